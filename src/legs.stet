@@ -1,0 +1,137 @@
+// Survey legs, and the voxels that each one opens.
+import ./space { Block, Cell, Point, max_distance, voxel_size }
+
+pub type Width = Int where 1 <= it <= max_distance
+
+// A straight, round passage with rounded ends. The width is in centimetres.
+pub data Leg { from: Point, to: Point, width: Width }
+
+// A voxel's longest diagonal, rounded up. A leg this wide opens every voxel that its centre line
+// touches, so narrower ones are painted at this width and never break up.
+const min_painted_width = 87
+
+pub table Mistake | message: Literal {
+  not_utf8        | "the line isn't UTF-8"
+  bad_shape       | "expected two points and a width, as in 0,0,0 12.5,3,-1 2"
+  bad_point       | "a point must be X,Y,Z in metres, with at most two decimals and within 100 km of 0"
+  bad_width       | "a width must be from 0.01 to 100000 metres, with at most two decimals"
+}
+
+// Reads one line of a survey. Returns none if it's blank or only has a comment.
+pub fn read_line(line: [u8]) -> Leg? {
+  (content, _) = line.cut('#')
+  text = content.utf8() else fail Mistake.not_utf8
+  if text.is_blank() { return none }
+  [from, to, width] = text.words().list() else fail Mistake.bad_shape
+  centimetres = space.read_coordinate(width) else fail Mistake.bad_width
+  Leg {
+    from: Point.read(from) else fail Mistake.bad_point,
+    to: Point.read(to) else fail Mistake.bad_point,
+    width: Width.of(centimetres) else fail Mistake.bad_width,
+  }
+}
+
+fn Leg.painted_width(self) -> Width { max(@width, min_painted_width) }
+
+type Component = Int where -100_000_000 <= it <= 100_000_000
+data Vector { x: Component, y: Component, z: Component }
+
+fn Vector.dot(self, other: Vector) -> Int { @x * other.x + @y * other.y + @z * other.z }
+
+fn Vector.minus(self, point: Point) -> Vector {
+  Vector { x: @x - point.x, y: @y - point.y, z: @z - point.z }
+}
+
+// Whether a ball of this diameter around `centre` reaches the leg's centre line. Both sides of each
+// comparison are squared, so nothing is rounded.
+fn Leg.is_near(self, centre: Vector, diameter: Int) -> Bool {
+  claim if 4 * squared_distance(centre, @from) <= diameter * diameter { result }
+  claim if 4 * squared_distance(centre, @to) <= diameter * diameter { result }
+
+  line = Vector { x: @to.x, y: @to.y, z: @to.z }.minus(@from)
+  offset = centre.minus(@from)
+  (along, length) = (offset.dot(line), line.dot(line))
+  prove squared_distance(centre, @to) == offset.dot(offset) - 2 * along + length
+  if along <= 0 { return 4 * offset.dot(offset) <= diameter * diameter }
+  if along >= length {
+    beyond = centre.minus(@to)
+    return 4 * beyond.dot(beyond) <= diameter * diameter
+  }
+
+  is_near_line(offset.dot(offset), along, length, diameter * diameter)
+}
+
+// By Pythagoras, the squared distance to the line is `offset - along * along / length`.
+fn is_near_line(offset: Int, along: Int, length: Int, limit: Int) -> Bool {
+  // The nearest point of a line is no further away than either end.
+  claim if length > 0 and 4 * offset <= limit { result }
+  claim if length > 0 and 4 * (offset - 2 * along + length) <= limit { result }
+
+  prove (length - along) * (length - along) >= 0
+  i128(4 * offset - limit) * length <= 4 * i128(along) * along
+}
+
+spec fn squared_distance(a: Vector, b: Point) -> Int {
+  (a.x - b.x) * (a.x - b.x) + (a.y - b.y) * (a.y - b.y) + (a.z - b.z) * (a.z - b.z)
+}
+
+proof fn near_its_voxel(centre: Vector, point: Point) {
+  claim if (centre.x - point.x).abs() <= 25
+      and (centre.y - point.y).abs() <= 25
+      and (centre.z - point.z).abs() <= 25 {
+    squared_distance(centre, point) <= 3 * 625
+  }
+}
+
+// A leg opens each voxel whose centre is within half its width of its centre line.
+pub fn Leg.opens(self, voxel: Cell) -> Bool {
+  claim if voxel == @from.voxel() or voxel == @to.voxel() { result }
+
+  centre = Vector { x: voxel.x * voxel_size, y: voxel.y * voxel_size, z: voxel.z * voxel_size }
+  proof near_its_voxel(centre, @from)
+  proof near_its_voxel(centre, @to)
+  prove @painted_width() * @painted_width() >= 87 * 87
+  @is_near(centre, @painted_width())
+}
+
+// Returns a block that has every voxel that the leg opens.
+pub fn Leg.extent(self) -> Block {
+  (x, y, z) = (@span(@from.x, @to.x), @span(@from.y, @to.y), @span(@from.z, @to.z))
+  Block { low: Cell { x: x.0, y: y.0, z: z.0 }, high: Cell { x: x.1, y: y.1, z: z.1 } }
+}
+
+// Returns the first and last voxel on one axis, for ends that are at `a` and `b` on it.
+fn Leg.span(self, a: space.Coordinate, b: space.Coordinate) -> (Int, Int) {
+  radius = @painted_width() / 2
+  (-(radius - min(a, b)).floor_div(voxel_size), (max(a, b) + radius).floor_div(voxel_size))
+}
+
+// A quick test, which is only false if the leg opens no voxel of the block. It asks whether the leg
+// reaches a ball around the block.
+pub fn Leg.may_open_any(self, block: Block) -> Bool {
+  (low, high, half) = (block.low, block.high, voxel_size / 2)
+  centre = Vector {
+    x: (low.x + high.x) * half,
+    y: (low.y + high.y) * half,
+    z: (low.z + high.z) * half,
+  }
+
+  diagonal = Vector {
+    x: (high.x - low.x) * voxel_size,
+    y: (high.y - low.y) * voxel_size,
+    z: (high.z - low.z) * voxel_size,
+  }
+
+  @is_near(centre, @painted_width() + diagonal.dot(diagonal).isqrt() + 1)
+}
+
+// Whether the leg opens any voxel of the block.
+pub fn Leg.opens_any(self, block: Block) -> Bool {
+  if block.has(@from.voxel()) or block.has(@to.voxel()) { return true }
+  @extent().overlap(block) is some(near) and @search(near)
+}
+
+fn Leg.search(self, block: Block) -> Bool {
+  (first, second) = block.halves() else return @opens(block.low)
+  @may_open_any(block) and (@search(first) or @search(second))
+}
