@@ -1,0 +1,34 @@
+import ./model { SmallLeg }
+
+const everywhere = Block {
+  low: Cell { x: -20_000, y: -20_000, z: -20_000 },
+  high: Cell { x: 20_000, y: 20_000, z: 20_000 },
+}
+
+fn tiles_with(open: Set<Cell>) -> Set<Cell> { Set.of(open.map(voxel => position_of(voxel))) }
+
+test "a leg touches exactly the tiles where it opens a voxel" (small: SmallLeg) {
+  touched = touched_by(small.leg(), everywhere)
+  expected = tiles_with(model.open_voxels([small.leg()]))
+  expect Set.of(touched) == expected and touched.size == expected.size
+}
+
+test "so does one that crosses many tiles" {
+  leg = model.leg(each("-20,-9,3 21,17,-16 0.2", "0,0,0 0,0,0 33", "-14.6,0.2,-20 -14.6,0.2,20 1"))
+  expect Set.of(touched_by(leg, everywhere)) == tiles_with(model.open_voxels([leg]))
+}
+
+test "a leg of several miles only touches the tiles along it" {
+  leg = model.leg("-4000,-4000,-1000 4000,3000,1000 2")
+  expect 1000 < touched_by(leg, everywhere).size < 2000
+}
+
+test "a tile has the model's voxels" (a: SmallLeg, b: SmallLeg) {
+  open = model.open_voxels([a.leg(), b.leg()])
+  for position in tiles_with(open) {
+    tile = draw(position, [a.leg(), b.leg()])
+    inside = open.filter(voxel => position_of(voxel) == position)
+    expect inside.all(voxel => tile.is_open(voxel))
+    expect tile.rows.sum(row => row.count_ones()) == inside.size
+  }
+}
