@@ -53,26 +53,64 @@ pub fn Tile.voxels(self) -> Block { voxels_of(Block { low: @position, high: @pos
 // Returns the index of the row that has this voxel, in the voxel's own tile.
 pub fn row_of(voxel: Cell) -> Int { voxel.z.floor_mod(side) * side + voxel.y.floor_mod(side) }
 
-pub fn bit_of(voxel: Cell) -> u32 { u32(1) << voxel.x.floor_mod(side) }
+pub fn bit_of(voxel: Cell) -> Int { voxel.x.floor_mod(side) }
+
+fn has_bit(row: u32, bit: Int) -> Bool { (row & (u32(1) << bit)) != 0 }
 
 pub fn Tile.is_open(self, voxel: Cell) -> Bool {
   require position_of(voxel) == @position
 
-  (@rows[row_of(voxel)] & bit_of(voxel)) != 0
+  has_bit(@rows[row_of(voxel)], bit_of(voxel))
 }
 
 // Opens the voxels of this tile that the leg opens.
 pub fn Tile.carve(edit self, leg: Leg) {
-  near = leg.extent().overlap(@voxels()) else return
-  for z in near.low.z..=near.high.z {
-    for y in near.low.y..=near.high.y {
-      edit row = @rows[row_of(Cell { x: 0, y, z })]
-      for x in near.low.x..=near.high.x {
-        voxel = Cell { x, y, z }
-        if (row & bit_of(voxel)) == 0 and leg.opens(voxel) { row |= bit_of(voxel) }
-      }
+  claim @position == old @position
+  claim every voxel: Cell {
+    if position_of(voxel) == @position {
+      @is_open(voxel) == ((old self).is_open(voxel) or leg.opens(voxel))
     }
   }
+
+  voxels = @voxels()
+  near = leg.extent().overlap(voxels) else return
+  for index in row_of(near.low)..row_of(near.high) + 1 {
+    invariant every voxel: Cell {
+      if position_of(voxel) == @position {
+        @is_open(voxel)
+          == ((old self).is_open(voxel) or (row_of(voxel) < index and leg.opens(voxel)))
+      }
+    }
+
+    start = Cell { x: voxels.low.x, y: voxels.low.y + index % side, z: voxels.low.z + index / side }
+    if near.low.y <= start.y <= near.high.y {
+      @rows[index] =
+        carve_row(@rows[index], leg, start, near.low.x - start.x, near.high.x - start.x + 1)
+    }
+  }
+}
+
+// `start` is the row's first voxel, and only the bits from `first` up to `end` are tried.
+fn carve_row(row: u32, leg: Leg, start: Cell, first: Int, end: Int) -> u32 {
+  require 0 <= first <= end <= side, start.x + side <= 1_000_000
+  claim every bit in 0..side {
+    has_bit(result, bit)
+      == (has_bit(row, bit)
+        or (first <= bit < end and leg.opens(Cell { ..start, x: start.x + bit })))
+  }
+
+  var carved = row
+  for next in first..end {
+    invariant every bit in 0..side {
+      has_bit(carved, bit)
+        == (has_bit(row, bit)
+          or (first <= bit < next and leg.opens(Cell { ..start, x: start.x + bit })))
+    }
+
+    if leg.opens(Cell { ..start, x: start.x + next }) { carved |= u32(1) << next }
+  }
+
+  carved
 }
 
 // Returns the tile as it is with just these legs in the cave.
