@@ -1,0 +1,26 @@
+import ./model { leg }
+
+test "a leg that two surveys measured stays in its tile until both are erased" {
+  (shared, own) = (leg("2,2,2 5,2,2 1"), leg("20,2,2 25,2,2 1"))
+  (first, second) = (Cell { x: 0, y: 0, z: 0 }, Cell { x: 1, y: 0, z: 0 })
+  within = Block.between(first, second)
+  var surveys = Surveys.new()
+  surveys.apply(:paint("ann", [shared, own]))
+  surveys.apply(:paint("bob", [shared]))
+  expect surveys.legs_by_tile(within).get(second) == [own]
+
+  surveys.apply(:erase("ann"))
+  expect surveys.legs_by_tile(within).keys() == [first]
+  surveys.apply(:erase("bob"))
+  expect surveys.legs_by_tile(within).is_empty()
+}
+
+test "a survey records each leg once" {
+  (a, b) = (leg("0,0,0 1,0,0 1"), leg("0,0,0 2,0,0 1"))
+  var surveys = Surveys.new()
+  surveys.apply(:paint("ann", [a]))
+  expect surveys.unrecorded("ann", [b, a, b]) == [b]
+  expect surveys.unrecorded("bob", [a]) == [a]
+}
+
+expect is_name("höhle-2") and ["", "a b", "a\n"].all(text => not is_name(text))
