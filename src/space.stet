@@ -1,5 +1,6 @@
 // Points, voxels and boxes. People give lengths in metres, and the program keeps them in whole
 // centimetres, so that all of its geometry is exact.
+import bytes { Bytes }
 
 // The side of a voxel, in centimetres. The centre of voxel n is at n times this.
 pub const voxel_size = 50
@@ -12,6 +13,7 @@ pub type Axis = x | y | z
 
 // A place in the mountain: x is east, y is north and z is up.
 pub data Point { x: Coordinate, y: Coordinate, z: Coordinate }
+pub Point is Bytes
 
 // A cell of a grid, which is either the grid of voxels or the coarser grid of tiles.
 pub data Cell { x: Index, y: Index, z: Index }
@@ -30,13 +32,10 @@ pub fn metres(centimetres: Int) -> Text {
   Metres.units(centimetres).text().without_trailing_zeros()
 }
 
-pub Point is FromText {
-  misfit = "must be X,Y,Z in metres, with at most two decimals and within 100 km of 0"
-
-  fn read(text: Str) -> Point? {
-    [x, y, z] = text.split(',').list() else return none
-    Point { x: try read_coordinate(x), y: try read_coordinate(y), z: try read_coordinate(z) }
-  }
+// Reads X,Y,Z. A Point isn't FromText, because it would then be saved as text, which is slow.
+pub fn Point.read(text: Str) -> Point? {
+  [x, y, z] = text.split(',').list() else return none
+  Point { x: try read_coordinate(x), y: try read_coordinate(y), z: try read_coordinate(z) }
 }
 
 pub Point is Shown {

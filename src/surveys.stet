@@ -1,4 +1,5 @@
 // What has been measured: each survey's legs. The cave's voxels follow from this alone.
+import bytes { Bytes }
 import ./legs { Leg }
 import ./space { Block, Cell }
 import ./tiles
@@ -10,6 +11,7 @@ fn is_name(text: Str) -> Bool {
 }
 
 pub type Change = paint(survey: Name, legs: List<Leg>) | erase(survey: Name)
+pub Change is Bytes { is_saved = true }
 
 pub type Surveys { pub readonly by_name: Map<Text, List<Leg>> }
 

@@ -1,0 +1,114 @@
+// Where everything is in a cave's file:
+//
+//   one block      the header
+//   many blocks    a block for each tile, which is a hole until something is painted there
+//   the rest       the ledger, which lists every paint and erase
+//
+// The ledger is the truth, and the header says how much of it counts. So a change happens at the
+// moment when the header is rewritten.
+import bytes { Bytes }
+import crc
+import ./space { Block, Cell, Point }
+import ./surveys { Change, Surveys }
+import ./tiles
+
+pub const block_size = 4096
+
+// One sector, which a disk writes whole or not at all.
+pub const header_size = 512
+
+const magic = "CAVE 1\r\n"
+const checked_from = magic.size + 4
+
+pub table Damage | message: Literal {
+  not_a_cave     | "it isn't a cave file"
+  bad_header     | "the cave's header is damaged"
+  bad_ledger     | "the cave's ledger is damaged"
+}
+
+// `from` and `to` are opposite corners of the cave, and never change.
+pub data Header { from: Point, to: Point, ledger_size: Size = 0, ledger_checksum: u32 = 0 }
+Header is Bytes { is_saved = true }
+
+pub fn Header.encode(self) -> List<u8> {
+  var body = bytes.encode(self)
+  if body.size > header_size - checked_from { panic("eight numbers fit in a sector") }
+  body.grow_to(header_size - checked_from, 0)
+  concat([magic, crc.crc32c(0, body).le_bytes(), body])
+}
+
+pub fn Header.decode(sector: [u8]) -> Header {
+  if sector.size != header_size or not sector.starts_with(magic) { fail Damage.not_a_cave }
+  if sector.le32(magic.size) != crc.crc32c(0, sector[checked_from..]) { fail Damage.bad_header }
+  var at = checked_from
+  bytes.try_decode_at<Header>(sector, edit at) else fail Damage.bad_header
+}
+
+pub fn Header.voxels(self) -> Block { Block.between(@from.voxel(), @to.voxel()) }
+
+pub fn Header.tiles(self) -> Block { tiles.covering(@voxels()) }
+
+// Returns the offset of a tile's block. Tiles are in order of z, then y, then x.
+pub fn Header.tile_at(self, position: Cell) -> Int {
+  require @tiles().has(position)
+  claim block_size <= result and result + block_size <= @ledger_at()
+
+  (1 + slot(@tiles(), position)) * block_size
+}
+
+fn slot(all: Block, position: Cell) -> Int {
+  require all.has(position)
+  claim 0 <= result < slot_count(all)
+
+  row = (position.z - all.low.z) * all.length(:y) + position.y - all.low.y
+  row * all.length(:x) + position.x - all.low.x
+}
+
+fn slot_count(all: Block) -> Int { all.length(:z) * all.length(:y) * all.length(:x) }
+
+pub proof fn tiles_never_share_bytes(header: Header, a: Cell, b: Cell) {
+  require header.tiles().has(a), header.tiles().has(b), a != b
+  claim (header.tile_at(a) - header.tile_at(b)).abs() >= block_size
+
+  slots_differ(header.tiles(), a, b)
+}
+
+proof fn slots_differ(all: Block, a: Cell, b: Cell) {
+  require all.has(a), all.has(b), a != b
+  claim slot(all, a) != slot(all, b)
+
+  (low, deep, wide) = (all.low, all.length(:y), all.length(:x))
+  digits_differ(a.z - low.z, a.y - low.y, b.z - low.z, b.y - low.y, deep)
+  row_a = (a.z - low.z) * deep + a.y - low.y
+  row_b = (b.z - low.z) * deep + b.y - low.y
+  digits_differ(row_a, a.x - low.x, row_b, b.x - low.x, wide)
+}
+
+// Two numbers of two digits each are only equal if their digits are.
+proof fn digits_differ(high_a: Int, low_a: Int, high_b: Int, low_b: Int, base: Int) {
+  require 0 <= low_a < base, 0 <= low_b < base
+  claim if high_a * base + low_a == high_b * base + low_b { high_a == high_b and low_a == low_b }
+}
+
+pub fn Header.ledger_at(self) -> Int { (1 + slot_count(@tiles())) * block_size }
+
+pub fn Header.ledger_end(self) -> Int { @ledger_at() + @ledger_size }
+
+// Returns the header that makes these bytes count, once they're at the end of the ledger.
+pub fn Header.extended(self, entries: [u8]) -> Header {
+  Header {
+    ..self,
+    ledger_size: @ledger_size + entries.size,
+    ledger_checksum: crc.crc32c(@ledger_checksum, entries),
+  }
+}
+
+pub fn Header.replay(self, ledger: [u8]) -> Surveys {
+  if crc.crc32c(0, ledger) != @ledger_checksum { fail Damage.bad_ledger }
+  var all = Surveys.new(), at = 0
+  while at < ledger.size {
+    all.apply(bytes.try_decode_at<Change>(ledger, edit at) else fail Damage.bad_ledger)
+  }
+
+  all
+}

@@ -1,0 +1,25 @@
+import ./model { leg }
+
+test "a header reads back" (header: Header) { expect Header.decode(header.encode()) == header }
+
+test "a damaged header is noticed" (header: Header, at: u16, flip: u8) {
+  var sector = header.encode()
+  sector[at % header_size] ^= max(flip, 1)
+  expect Header.decode(sector) fails :not_a_cave | :bad_header
+}
+
+test "a ledger replays its changes, unless a byte is damaged" {
+  (origin, first) = (Point { x: 0, y: 0, z: 0 }, leg("0,0,0 12.5,-3,1 2"))
+  changes: List<Change> = [:paint("ann", [first]), :paint("bob", [first]), :erase("ann")]
+  var header = Header { from: origin, to: origin }, ledger = List<u8>()
+  for change in changes {
+    header = header.extended(bytes.encode(change))
+    ledger.append(bytes.encode(change))
+  }
+
+  expect header.ledger_size == ledger.size
+  expect header.replay(ledger).by_name.keys() == ["bob"]
+  expect header.replay(ledger).by_name.get("bob") == [first]
+  ledger[each(0..ledger.size)] ^= 1
+  expect header.replay(ledger) fails :bad_ledger
+}
