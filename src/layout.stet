@@ -8,9 +8,11 @@
 // moment when the header is rewritten.
 import bytes { Bytes }
 import crc
+import xxh
+import ./legs { Leg }
 import ./space { Block, Cell, Point }
 import ./surveys { Change, Surveys }
-import ./tiles
+import ./tiles { Tile }
 
 pub const block_size = 4096
 
@@ -111,4 +113,41 @@ pub fn Header.replay(self, ledger: [u8]) -> Surveys {
   }
 
   all
+}
+
+// A tile's block has its rows, and then a seal, which is a hash of the rows, the tile's position
+// and the legs that it was painted from.
+const seal_at = tiles.row_count * 4
+
+pub fn encode_tile(tile: Tile, touching: [Leg]) -> List<u8> {
+  var block = List.filled(block_size, u8(0))
+  for index, row in tile.rows { block.store_le32(index * 4, row) }
+  block.store_le64(seal_at, seal(block[..seal_at], tile.position, touching))
+  block
+}
+
+// Returns none unless the block is whole, and was painted from these legs, in any order.
+pub fn decode_tile(block: [u8], position: Cell, touching: [Leg]) -> Tile? {
+  require block.size == block_size
+
+  if block.load_le64(seal_at) != seal(block[..seal_at], position, touching) { return none }
+  var tile = Tile { position }
+  for index in 0..tiles.row_count { tile.rows[index] = block.load_le32(index * 4) }
+  tile
+}
+
+fn seal(rows: [u8], position: Cell, touching: [Leg]) -> u64 {
+  var seed = hash([position.x, position.y, position.z])
+  for leg in touching {
+    (from, to) = (leg.from, leg.to)
+    seed = seed +% hash([from.x, from.y, from.z, to.x, to.y, to.z, leg.width])
+  }
+
+  xxh.xxh64(rows, seed)
+}
+
+fn hash(numbers: [Int]) -> u64 {
+  var hashed: u64 = 0
+  for number in numbers { hashed = xxh.xxh64(u64.wrap(number).le_bytes(), hashed) }
+  hashed
 }

@@ -23,3 +23,19 @@ test "a ledger replays its changes, unless a byte is damaged" {
   ledger[each(0..ledger.size)] ^= 1
   expect header.replay(ledger) fails :bad_ledger
 }
+
+test "a tile's block is only believed if it's whole, in its place, and from the same legs" {
+  (a, b) = (leg("1,1,1 9,2,3 2"), leg("5,5,5 5,5,14 1"))
+  position = Cell { x: 0, y: 0, z: 0 }
+  tile = tiles.draw(position, [a, b])
+  var block = encode_tile(tile, [a, b])
+  expect decode_tile(block, position, [b, a]) == tile
+  expect decode_tile(block, position, [a]) is none
+  expect decode_tile(block, position, [a, b, leg("1,1,1 2,2,2 1")]) is none
+  expect decode_tile(block, position, [a, Leg { ..b, width: 101 }]) is none
+  expect decode_tile(block, Cell { ..position, y: 1 }, [a, b]) is none
+  expect decode_tile(List.filled(block_size, 0), position, [a, b]) is none
+
+  block[each(0, 1800, seal_at - 1, seal_at + 7)] ^= 4
+  expect decode_tile(block, position, [a, b]) is none
+}

@@ -1,8 +1,9 @@
 // The command line: reads the arguments, calls the module for the command, and prints its answer.
 import cli
 import io
+import ./cave { Cave }
 import ./drafts
-import ./layout { Header }
+import ./layout { Damage, Header }
 import ./space { Point }
 
 // Keeps a voxel cave survey in one sparse file. All lengths are in metres.
@@ -10,6 +11,7 @@ data Options { command: Command }
 
 type Command =
   | create(cave: cli.File, Corners)  // make a cave of solid rock
+  | list(cave: cli.File)             // print each survey's name and its number of legs
 
 // Unless they're given, the cave is ten miles square and two and a half deep.
 data Corners {
@@ -42,13 +44,26 @@ fn create(path: Path, corners: Corners) {
   })
 }
 
-fn main() -> u8 {
-  options = cli.read<Options>("cave") catch e { return cli.report(e) }
-  match options.command {
-    :create(cave, corners) => create(cave.path(), corners)
-  } catch e {
-    return io.report(file_trouble, "cave: {e}")
+fn list(path: Path) {
+  surveys = Cave.open(path).surveys.by_name.map((name, all) => "{name} {all.size}")
+  for line in surveys.sorted() { Console.print(line) }
+}
+
+fn run(command: Command) -> u8 {
+  match command {
+    :create(file, corners) => create(file.path(), corners)
+    :list(file) => list(file.path())
   }
 
   0
+}
+
+fn main() -> u8 {
+  options = cli.read<Options>("cave") catch e { return cli.report(e) }
+  run(options.command) catch e {
+    match e {
+      io.Error(failure) => io.report(file_trouble, "cave: {failure}")
+      Damage(damage) => io.report(file_trouble, "cave: {damage.message}")
+    }
+  }
 }

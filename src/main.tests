@@ -1,6 +1,8 @@
 // These tests run the real main on a simulated machine. Its disk keeps holes in memory, so the cave
 // is a small one: 27 tiles, with a corner of eight at the origin.
-import server/scenarios { CommandResult, check_all_or_nothing, read_file_bytes, run_command }
+import server/scenarios {
+  CommandResult, check_all_or_nothing, read_file_bytes, run_command, write_file,
+}
 
 const create_small = "create c --from -15,-15,-15 --to 29,29,29"
 
@@ -14,5 +16,23 @@ test "create makes a file with a block for each tile, and never replaces one" wi
       == CommandResult { exit_code: 3, stderr: "cave: \"c\": it already exists\n" }
     expect read_file_bytes("c")?.size == 28 * 4096
     expect run_command("create d --from 1,2").exit_code == 2
+  })
+}
+
+test "whatever fails, create makes a whole cave or none" with scenarios {
+  with_machine(() => check_all_or_nothing(create_small, reads: ["list c"]))
+}
+
+test "a file that isn't a whole cave is refused" with scenarios {
+  with_machine(() => {
+    expect run_command(create_small).exit_code == 0
+    expect run_command("list c") == CommandResult {}
+    write_file("cut", (read_file_bytes("c") else [])[..8192])
+    expect run_command("list cut")
+      == CommandResult { exit_code: 3, stderr: "cave: the cave's ledger is damaged\n" }
+    write_file("notes", "0,0,0 1,1,1 1\n")
+    expect run_command("list notes")
+      == CommandResult { exit_code: 3, stderr: "cave: it isn't a cave file\n" }
+    expect run_command("list missing").exit_code == 3
   })
 }
