@@ -3,15 +3,42 @@
 import io
 import system
 import tasks
+import ./layout { Header, block_size }
+import ./space { Cell }
 
 // Each of these is a byte of the header's block. Locking it doesn't stop reads or writes.
 pub table Named | at: Size {
   header        | 0  // held to read or write the header, so that nobody reads half of a new one
+  ledger        | 1  // held to add to the ledger
 }
 
 pub fn acquire(file: io.File, lock: Named, mode: system.Lock) { wait_for(file, lock.at, 1, mode) }
 
 pub fn release(file: io.File, lock: Named) { wait_for(file, lock.at, 1, :unlock) }
+
+// Locks these tiles and no others. Everyone goes from the start of the file to its end, so no two
+// can wait for each other.
+pub fn acquire_tiles(file: io.File, header: Header, positions: [Cell]) {
+  for (at, size) in runs(positions.map(position => header.tile_at(position))) {
+    wait_for(file, at, size, :exclusive)
+  }
+}
+
+// Sorts the blocks at these offsets, and joins neighbours. Returns each run's offset and size.
+fn runs(offsets: [Int]) -> List<(Int, Int)> {
+  var joined = List<(Int, Int)>()
+  for at in offsets.sorted() {
+    if edit joined.last() is some(run) and run.0 + run.1 == at {
+      run.1 += block_size
+    } else {
+      joined.push((at, block_size))
+    }
+  }
+
+  joined
+}
+
+expect runs([20_480, 4096, 8192]) == [(4096, 8192), (20_480, 4096)]
 
 // `Disk.lock` never waits, so this keeps trying.
 fn wait_for(file: io.File, at: Int, count: Int, mode: system.Lock) {

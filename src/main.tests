@@ -1,12 +1,27 @@
 // These tests run the real main on a simulated machine. Its disk keeps holes in memory, so the cave
 // is a small one: 27 tiles, with a corner of eight at the origin.
 import server/scenarios {
-  CommandResult, check_all_or_nothing, read_file_bytes, run_command, write_file,
+  CommandResult, check_all_or_nothing, main_host, read_file_bytes, run_command, write_file,
 }
 
 const create_small = "create c --from -15,-15,-15 --to 29,29,29"
 
 fn with_machine(scene: fn()) { scenarios.run(main, autostart: false, scene) }
+
+fn with_cave(scene: fn()) {
+  with_machine(() => {
+    expect run_command(create_small) == CommandResult {}
+    scene()
+  })
+}
+
+fn paint(survey: Str, lines: Str) {
+  expect run_command("paint c {survey}", input: lines) == CommandResult {}
+}
+
+fn refusal(message: Str) -> CommandResult {
+  CommandResult { exit_code: 2, stderr: "cave: {message}\n" }
+}
 
 test "create makes a file with a block for each tile, and never replaces one" with scenarios {
   with_machine(() => {
@@ -34,5 +49,32 @@ test "a file that isn't a whole cave is refused" with scenarios {
     expect run_command("list notes")
       == CommandResult { exit_code: 3, stderr: "cave: it isn't a cave file\n" }
     expect run_command("list missing").exit_code == 3
+  })
+}
+
+test "paint adds legs to a survey, from a file or a pipe, and each only once" with scenarios {
+  with_cave(() => {
+    write_file("trip", "# The entrance\n0,0,0 5,0,0 1\n\n5,0,0 5,5,0 1\r\n")
+    expect run_command("paint c bob trip") == CommandResult {}
+    paint("bob", "5,0,0 5,5,0 1\n5,5,0 5,5,5 1")
+    paint("ann", "0,0,0 5,0,0 1")
+    expect run_command("list c") == CommandResult { stdout: "ann 1\nbob 3\n" }
+  })
+}
+
+test "a paint with one bad leg paints none" with scenarios {
+  with_cave(() => {
+    before = read_file_bytes("c")
+    expect run_command("paint c ann", input: "0,0,0 1,0,0 1\n0,0,0 1,0,0")
+      == refusal("line 2: expected two points and a width, as in 0,0,0 12.5,3,-1 2")
+    expect run_command("paint c ann", input: "0,0,0 1,0,0 1\n0,0,0 29,0,0 1") == refusal(
+      "the leg from 0,0,0 to 29,0,0 doesn't fit in the cave, which is from -15,-15,-15 to 29,29,29"
+    )
+    expect run_command("paint c ann", input: "# nothing") == refusal("there are no legs to paint")
+    expect run_command("paint c 'two words'", input: "0,0,0 1,0,0 1").exit_code == 2
+    main_host().edit_disk(disk => { disk.free_bytes = 5 * 4096 })
+    expect run_command("paint c ann", input: "0,0,0 0,0,0 2")
+      == refusal("the disk has no room for 8 new tiles")
+    expect read_file_bytes("c") == before
   })
 }

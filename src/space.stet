@@ -78,6 +78,18 @@ pub fn Block.between(a: Cell, b: Cell) -> Block {
   }
 }
 
+// Returns the smallest block that has all of the cells, or none if there aren't any.
+pub fn Block.around(cells: [Cell]) -> Block? {
+  first = try cells.first()
+  var block = Block { low: first, high: first }
+  for cell in cells { block = block.including(cell) }
+  block
+}
+
+pub fn Block.including(self, cell: Cell) -> Block {
+  Block { low: Block.between(@low, cell).low, high: Block.between(@high, cell).high }
+}
+
 pub fn Block.has(self, cell: Cell) -> Bool {
   @low.x <= cell.x <= @high.x and @low.y <= cell.y <= @high.y and @low.z <= cell.z <= @high.z
 }

@@ -55,23 +55,27 @@ pub fn Surveys.unrecorded(self, survey: Text, given: [Leg]) -> List<Leg> {
 }
 
 // The legs that open a voxel in each tile. A tile of solid rock has no entry.
-pub type LegsByTile = Map<Cell, List<Leg>>
+pub type LegsByTile { entries: Map<Cell, List<Leg>> = Map() }
+
+pub fn LegsByTile.positions(self) -> List<Cell> { @entries.keys() }
+
+pub fn LegsByTile.legs_in(self, position: Cell) -> [Leg] { @entries.get(position) else [] }
+
+fn LegsByTile.add(edit self, all: [Leg], within: Block) {
+  for leg in all {
+    for position in tiles.touched_by(leg, within) { @entries.get_or_insert(position, []).push(leg) }
+  }
+}
 
 // Covers just the tiles in `within`.
 pub fn legs_by_tile(all: [Leg], within: Block) -> LegsByTile {
-  var index = LegsByTile()
-  add_legs(edit index, all, within)
+  var index = LegsByTile {}
+  index.add(all, within)
   index
 }
 
 pub fn Surveys.legs_by_tile(self, within: Block) -> LegsByTile {
-  var index = LegsByTile()
-  for _, all in @by_name { add_legs(edit index, all, within) }
+  var index = LegsByTile {}
+  for _, all in @by_name { index.add(all, within) }
   index
-}
-
-fn add_legs(edit index: LegsByTile, all: [Leg], within: Block) {
-  for leg in all {
-    for position in tiles.touched_by(leg, within) { index.get_or_insert(position, []).push(leg) }
-  }
 }

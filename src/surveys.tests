@@ -7,12 +7,12 @@ test "a leg that two surveys measured stays in its tile until both are erased" {
   var surveys = Surveys.new()
   surveys.apply(:paint("ann", [shared, own]))
   surveys.apply(:paint("bob", [shared]))
-  expect surveys.legs_by_tile(within).get(second) == [own]
+  expect surveys.legs_by_tile(within).legs_in(second) == [own]
 
   surveys.apply(:erase("ann"))
-  expect surveys.legs_by_tile(within).keys() == [first]
+  expect surveys.legs_by_tile(within).positions() == [first]
   surveys.apply(:erase("bob"))
-  expect surveys.legs_by_tile(within).is_empty()
+  expect surveys.legs_by_tile(within).positions().is_empty()
 }
 
 test "a survey records each leg once" {

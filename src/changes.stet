@@ -1,0 +1,78 @@
+// The commands that change a cave in place. Each one locks its tiles, writes them, and then records
+// the change in the ledger. If it stops before that, the seals on the tiles that it wrote don't
+// match the ledger, so nobody believes them, and nothing has changed.
+import bytes
+import io
+import ./cave { Cave }
+import ./layout { Header }
+import ./legs { Leg }
+import ./locks
+import ./space { Block }
+import ./surveys { Change, Name }
+import ./tiles { Tile }
+
+pub type Refusal = no_legs | outside(leg: Leg, header: Header) | no_room(tiles: Int)
+
+pub fn paint(path: Path, survey: Name, given: [Leg]) {
+  file = open_to_change(path)
+  header = cave.read_header(file)
+  if given.first_where(leg => not header.voxels().contains(leg.extent())) is some(leg) {
+    fail Refusal.outside(leg, header)
+  }
+
+  positions = surveys.legs_by_tile(given, header.tiles()).positions()
+  region = Block.around(positions) else fail Refusal.no_legs
+  locks.acquire_tiles(file, header, positions)
+
+  // Nobody else can change the legs in these tiles now.
+  current = Cave.read(file)
+  fresh = current.surveys.unrecorded(survey, given)
+  (before, added) = (current.surveys.legs_by_tile(region), surveys.legs_by_tile(fresh, region))
+  check_room(current.file, positions.count(position => before.legs_in(position).is_empty()))
+  for position in positions {
+    (old_legs, new_legs) = (before.legs_in(position), added.legs_in(position))
+    var tile = current.tile(position, old_legs)
+    for leg in new_legs { tile.carve(leg) }
+    write_tile(current, tile, old_legs + new_legs)
+  }
+
+  record(current.file, :paint(survey, fresh))
+}
+
+fn open_to_change(path: Path) -> io.File { io.open_to_write(path, create: false) }
+
+// A mistyped width can ask for more than the disk has. Filling the disk on the way to failing would
+// leave no room for the tidy that gets the space back.
+fn check_room(file: io.File, new_tiles: Int) {
+  match Disk.free_space(file.handle) {
+    :ok(free) => if free / layout.block_size < new_tiles { fail Refusal.no_room(new_tiles) }
+    :failed(:unsupported) => {}
+    :failed(reason) => fail file.error(reason)
+  }
+}
+
+fn write_tile(current: Cave, tile: Tile, touching: [Leg]) {
+  current.file.write_at(current.header.tile_at(tile.position), layout.encode_tile(tile, touching))
+}
+
+// Adds the change to the ledger. It has happened once the header is rewritten, which has to wait
+// until the entry is on the disk.
+fn record(file: io.File, change: Change) {
+  locks.acquire(file, :ledger, :exclusive)
+  header = cave.read_header(file)
+  entry = bytes.encode(change)
+
+  // What a failed run left is cut off, and not just written over, because a block whose sync has
+  // failed may never be saved again.
+  if file.size() > header.ledger_end() { file.resize(header.ledger_end()) }
+  file.write_at(header.ledger_end(), entry)
+  file.sync()
+  write_header(file, header.extended(entry))
+  file.sync()
+}
+
+fn write_header(file: io.File, header: Header) {
+  locks.acquire(file, :header, :exclusive)
+  file.write_at(0, header.encode())
+  locks.release(file, :header)
+}
