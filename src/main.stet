@@ -1,4 +1,4 @@
-// The command line: reads the arguments, calls the module for the command, and prints its answer.
+// Reads the arguments, calls the module for the command, and prints its answer.
 import cli
 import io
 import system
@@ -7,38 +7,9 @@ import ./changes { Refusal }
 import ./drafts
 import ./layout { Damage, Header }
 import ./legs { Leg, Mistake }
-import ./space { Point }
-import ./surveys { Name }
-
-// Keeps a voxel cave survey in one sparse file. All lengths are in metres.
-data Options { command: Command }
-
-type Command =
-  | create(cave: cli.File, Corners)  // make a cave of solid rock
-  // add legs, each a line of X,Y,Z X,Y,Z WIDTH
-  | paint(cave: cli.File, survey: Name, legs: cli.File?)
-  | list(cave: cli.File)  // print each survey's name and its number of legs
-
-// Unless they're given, the cave is ten miles square and two and a half deep.
-data Corners {
-  from: Place = Place { point: Point { x: -800_000, y: -800_000, z: -200_000 } },  // one corner
-  to: Place = Place { point: Point { x: 800_000, y: 800_000, z: 200_000 } },  // the opposite corner
-}
-
-// A point on the command line.
-data Place { point: Point }
-
-Place is FromText {
-  misfit = "must be X,Y,Z in metres, with at most two decimals and within 100 km of 0"
-  fn read(text: Str) -> Place? { Place { point: try Point.read(text) } }
-}
-
-Place is Shown {
-  fn text(self) -> Text { "{@point}" }
-}
-
-Options is cli.Cli { command as "COMMAND" }
-Corners is cli.Cli { from as "--from X,Y,Z", to as "--to X,Y,Z" }
+import ./options { Command, Corners, Layer, Options, Window }
+import ./slices { Plane }
+import ./space { Block, voxel_index }
 
 // The exit codes. A wrong command line is also refused.
 const refused = 2
@@ -67,6 +38,15 @@ fn read_legs(file: Path?) -> List<Leg> {
   all
 }
 
+fn slice(path: Path, layer: Layer, window: Window) {
+  plane = Plane { axis: layer.axis, index: voxel_index(layer.at) }
+  corners = [window.from, window.to]
+    .filter_map(corner => corner)
+    .map(corner => plane.voxel(voxel_index(corner.right), voxel_index(corner.up)))
+  current = Cave.open(path)
+  io.with_stdout(add => slices.print(current, plane, Block.around(corners), add))
+}
+
 fn list(path: Path) {
   surveys = Cave.open(path).surveys.by_name.map((name, all) => "{name} {all.size}")
   for line in surveys.sorted() { Console.print(line) }
@@ -76,6 +56,7 @@ fn run(command: Command) -> u8 {
   match command {
     :create(file, corners) => create(file.path(), corners)
     :paint(file, survey, input) => changes.paint(file.path(), survey, read_legs(input?.path()))
+    :slice(file, layer, window) => slice(file.path(), layer, window)
     :list(file) => list(file.path())
   }
 
@@ -91,8 +72,8 @@ fn explain(refusal: Refusal) -> Text {
 }
 
 fn main() -> u8 {
-  options = cli.read<Options>("cave") catch e { return cli.report(e) }
-  run(options.command) catch e {
+  given = cli.read<Options>("cave") catch e { return cli.report(e) }
+  run(given.command) catch e {
     match e {
       BadLine(bad) => io.report(refused, "cave: line {bad.number}: {bad.mistake.message}")
       Refusal(refusal) => io.report(refused, "cave: {system.unquoted_line(explain(refusal))}")

@@ -78,3 +78,26 @@ test "a paint with one bad leg paints none" with scenarios {
     expect read_file_bytes("c") == before
   })
 }
+
+test "a slice frames what's open, with north or the surface at the top" with scenarios {
+  with_cave(() => {
+    paint("ann", "-1,0,0 1,0,0 0.5\n1,0,0 1,1,0 0.5\n-1,0,0 -1,0,-0.5 0.5")
+    expect run_command("slice c z=0").stdout == """
+      z = 0: x from -1.5 to 1.5 across, y from 1.5 to -0.5 down
+      #######
+      #####.#
+      #####.#
+      #.....#
+      #######
+
+      """
+    expect run_command("slice c y=0.1 --from -1,-0.5 --to 0,0").stdout
+      == "y = 0: x from -1 to 0 across, z from 0 to -0.5 down\n...\n.##\n"
+    expect run_command("slice c x=1").stdout
+      == "x = 1: y from -0.5 to 1.5 across, z from 0.5 to -0.5 down\n#####\n#...#\n#####\n"
+    expect run_command("slice c z=2").stdout.ends_with(": solid rock\n")
+    expect run_command("slice c z=0 --from 500,0 --to 501,0").stdout.ends_with("down\n###\n")
+    expect run_command("slice c w=0").exit_code == 2
+    expect run_command("slice c z=0 --from 0,0").exit_code == 2
+  })
+}

@@ -1,0 +1,72 @@
+// The command line. The comments on these types are the text of --help.
+import cli
+import ./space { Axis, Coordinate, Point, read_coordinate }
+import ./surveys { Name }
+
+// Keeps a voxel cave survey in one sparse file. All lengths are in metres.
+pub data Options { command: Command }
+
+pub type Command =
+  | create(cave: cli.File, Corners)  // make a cave of solid rock
+  // add legs, each a line of X,Y,Z X,Y,Z WIDTH
+  | paint(cave: cli.File, survey: Name, legs: cli.File?)
+  | slice(cave: cli.File, plane: Layer, Window)  // print a layer, with # for rock and . for passage
+  | list(cave: cli.File)                         // print each survey's name and its number of legs
+
+// Unless they're given, the cave is ten miles square and two and a half deep.
+pub data Corners {
+  from: Place = Place { point: Point { x: -800_000, y: -800_000, z: -200_000 } },  // one corner
+  to: Place = Place { point: Point { x: 800_000, y: 800_000, z: 200_000 } },  // the opposite corner
+}
+
+// A point on the command line.
+pub data Place { point: Point }
+
+pub Place is FromText {
+  misfit = "must be X,Y,Z in metres, with at most two decimals and within 100 km of 0"
+  fn read(text: Str) -> Place? { Place { point: try Point.read(text) } }
+}
+
+pub Place is Shown {
+  fn text(self) -> Text { "{@point}" }
+}
+
+// A layer on the command line.
+pub data Layer { axis: Axis, at: Coordinate }
+
+pub Layer is FromText {
+  misfit = "must be x, y or z, then = and a number of metres, as in z=-12.5"
+
+  fn read(text: Str) -> Layer? {
+    (axis, at) = text.cut('=')
+    Layer { axis: try Axis.from_name(axis), at: try read_coordinate(try at) }
+  }
+}
+
+pub Layer is Shown {
+  fn text(self) -> Text { "{@axis}={space.metres(@at)}" }
+}
+
+pub data Window {
+  from: PagePlace?,  // one corner of the part to print, on the other two axes
+  to: PagePlace?,    // the opposite corner
+} where (from is none) == (to is none), "--from and --to go together"
+
+pub data PagePlace { right: Coordinate, up: Coordinate }
+
+pub PagePlace is FromText {
+  misfit = "must be two numbers of metres, as in -20,5.5"
+
+  fn read(text: Str) -> PagePlace? {
+    (right, up) = text.cut(',')
+    PagePlace { right: try read_coordinate(right), up: try read_coordinate(try up) }
+  }
+}
+
+pub PagePlace is Shown {
+  fn text(self) -> Text { "{space.metres(@right)},{space.metres(@up)}" }
+}
+
+pub Window is cli.Cli { from as "--from A,B", to as "--to A,B" }
+pub Options is cli.Cli { command as "COMMAND" }
+pub Corners is cli.Cli { from as "--from X,Y,Z", to as "--to X,Y,Z" }
