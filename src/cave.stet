@@ -19,9 +19,14 @@ pub fn Cave.open(path: Path) -> Cave { Cave.read(file_details.open_regular_file(
 
 pub fn Cave.read(take file: io.File) -> Cave {
   header = read_header(file)
+  all = read_surveys(file, header)
+  Cave { file, header, surveys: all }
+}
+
+pub fn read_surveys(file: io.File, header: Header) -> Surveys {
   if header.ledger_end() > file.size() { fail Damage.bad_ledger }
   ledger = file.read_exact(header.ledger_at(), header.ledger_size) else fail Damage.bad_ledger
-  Cave { file, header, surveys: header.replay(ledger) }
+  header.replay(ledger)
 }
 
 pub fn read_header(file: io.File) -> Header {

@@ -11,7 +11,11 @@ import ./space { Block }
 import ./surveys { Change, Name }
 import ./tiles { Tile }
 
-pub type Refusal = no_legs | outside(leg: Leg, header: Header) | no_room(tiles: Int)
+pub type Refusal =
+  | no_legs
+  | outside(leg: Leg, header: Header)
+  | no_room(tiles: Int)
+  | no_survey(Name)
 
 pub fn paint(path: Path, survey: Name, given: [Leg]) {
   file = open_to_change(path)
@@ -22,6 +26,7 @@ pub fn paint(path: Path, survey: Name, given: [Leg]) {
 
   positions = surveys.legs_by_tile(given, header.tiles()).positions()
   region = Block.around(positions) else fail Refusal.no_legs
+  locks.acquire_survey(file, survey, :shared)
   locks.acquire_tiles(file, header, positions)
 
   // Nobody else can change the legs in these tiles now.
@@ -37,6 +42,31 @@ pub fn paint(path: Path, survey: Name, given: [Leg]) {
   }
 
   record(current.file, :paint(survey, fresh))
+}
+
+pub fn erase(path: Path, survey: Name) {
+  file = open_to_change(path)
+  locks.acquire_survey(file, survey, :exclusive)
+  header = cave.read_header(file)
+  doomed = cave.read_surveys(file, header).by_name.get(survey) else []
+  positions = surveys.legs_by_tile(doomed, header.tiles()).positions()
+  locks.acquire_tiles(file, header, positions)
+
+  // Other surveys may have changed in these tiles while this waited for them.
+  current = Cave.read(file)
+  if Block.around(positions) is some(region) {
+    var remaining = copy current.surveys
+    remaining.apply(:erase(survey))
+    after = remaining.legs_by_tile(region)
+    for position in positions {
+      write_tile(current, tiles.draw(position, after.legs_in(position)), after.legs_in(position))
+    }
+  }
+
+  // This is recorded even if there's no such survey. The erase that removed it may have stopped
+  // before its last sync, and a power cut mustn't bring back a survey that's reported as gone.
+  record(current.file, :erase(survey))
+  if doomed.is_empty() { fail Refusal.no_survey(survey) }
 }
 
 fn open_to_change(path: Path) -> io.File { io.open_to_write(path, create: false) }

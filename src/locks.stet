@@ -3,6 +3,7 @@
 import io
 import system
 import tasks
+import xxh
 import ./layout { Header, block_size }
 import ./space { Cell }
 
@@ -15,6 +16,13 @@ pub table Named | at: Size {
 pub fn acquire(file: io.File, lock: Named, mode: system.Lock) { wait_for(file, lock.at, 1, mode) }
 
 pub fn release(file: io.File, lock: Named) { wait_for(file, lock.at, 1, :unlock) }
+
+// A survey's painters share its lock, and an erase takes it alone, so that the survey can't grow
+// into tiles that the erase hasn't locked. The byte is far past the end of any file. If two names
+// get the same one, an erase only waits longer.
+pub fn acquire_survey(file: io.File, name: Str, mode: system.Lock) {
+  wait_for(file, (1 << 61) + Int(xxh.xxh64(name) >> 4), 1, mode)
+}
 
 // Locks these tiles and no others. Everyone goes from the start of the file to its end, so no two
 // can wait for each other.

@@ -56,6 +56,7 @@ fn run(command: Command) -> u8 {
   match command {
     :create(file, corners) => create(file.path(), corners)
     :paint(file, survey, input) => changes.paint(file.path(), survey, read_legs(input?.path()))
+    :erase(file, survey) => changes.erase(file.path(), survey)
     :slice(file, layer, window) => slice(file.path(), layer, window)
     :list(file) => list(file.path())
   }
@@ -67,6 +68,7 @@ fn explain(refusal: Refusal) -> Text {
   match refusal {
     :no_legs => "there are no legs to paint"
     :outside(leg, header) => "the leg from {leg.from} to {leg.to} doesn't fit in the cave, which is from {header.from} to {header.to}"
+    :no_survey(name) => "there's no survey named {name}"
     :no_room(count) => "the disk has no room for {count} new tiles"
   }
 }

@@ -101,3 +101,30 @@ test "a slice frames what's open, with north or the surface at the top" with sce
     expect run_command("slice c z=0 --from 0,0").exit_code == 2
   })
 }
+
+// Returns the voxels along the x axis from -3 to 3 metres.
+fn along_x() -> Text {
+  lines = run_command("slice c z=0 --from -3,0 --to 3,0").stdout
+  lines.lines()[1]
+}
+
+test "erasing a survey leaves what another one measured" with scenarios {
+  with_cave(() => {
+    paint("ann", "-2,0,0 1,0,0 0.5")
+    paint("bob", "-0.5,0,0 2,0,0 0.5")
+    paint("twin", "-0.5,0,0 2,0,0 0.5")
+    expect along_x() == "##.........##"
+    expect run_command("erase c ann") == CommandResult {}
+    expect along_x() == "#####......##"
+    expect run_command("erase c bob") == CommandResult {}
+    expect along_x() == "#####......##"
+    expect run_command("erase c bob") == refusal("there's no survey named bob")
+    expect run_command("erase c twin") == CommandResult {}
+    expect along_x() == "#############"
+
+    // The name can be used again, and doesn't bring back its old legs.
+    paint("ann", "0,0,0 0,0,0 0.5")
+    expect along_x() == "######.######"
+    expect run_command("list c").stdout == "ann 1\n"
+  })
+}

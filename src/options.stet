@@ -10,6 +10,7 @@ pub type Command =
   | create(cave: cli.File, Corners)  // make a cave of solid rock
   // add legs, each a line of X,Y,Z X,Y,Z WIDTH
   | paint(cave: cli.File, survey: Name, legs: cli.File?)
+  | erase(cave: cli.File, survey: Name)          // remove a survey, and keep what others measured
   | slice(cave: cli.File, plane: Layer, Window)  // print a layer, with # for rock and . for passage
   | list(cave: cli.File)                         // print each survey's name and its number of legs
 
