@@ -5,13 +5,16 @@ import system
 import ./cave { Cave }
 import ./changes { Refusal }
 import ./drafts
+import ./flood
 import ./layout { Damage, Header }
 import ./legs { Leg, Mistake }
 import ./options { Command, Corners, Layer, Options, Window }
 import ./slices { Plane }
-import ./space { Block, voxel_index }
+import ./space { Block, Point, voxel_index }
+import ./tiles
 
 // The exit codes. A wrong command line is also refused.
+const answer_is_no = 1
 const refused = 2
 const file_trouble = 3
 
@@ -47,6 +50,26 @@ fn slice(path: Path, layer: Layer, window: Window) {
   io.with_stdout(add => slices.print(current, plane, Block.around(corners), add))
 }
 
+fn connected(path: Path, from: Point, to: Point) -> u8 {
+  current = Cave.open(path)
+  index = current.surveys.legs_by_tile(current.header.tiles())
+  for point in [from, to] {
+    position = tiles.position_of(point.voxel())
+    if not current.tile(position, index.legs_in(position)).is_open(point.voxel()) {
+      Console.print("not connected: {point} is in solid rock")
+      return answer_is_no
+    }
+  }
+
+  is_joined = flood.connects(
+    from.voxel(),
+    to.voxel(),
+    position => current.tile(position, index.legs_in(position)),
+  )
+  Console.print(if is_joined { "connected" } else { "not connected" })
+  if is_joined { 0 } else { answer_is_no }
+}
+
 fn list(path: Path) {
   surveys = Cave.open(path).surveys.by_name.map((name, all) => "{name} {all.size}")
   for line in surveys.sorted() { Console.print(line) }
@@ -58,6 +81,7 @@ fn run(command: Command) -> u8 {
     :paint(file, survey, input) => changes.paint(file.path(), survey, read_legs(input?.path()))
     :erase(file, survey) => changes.erase(file.path(), survey)
     :slice(file, layer, window) => slice(file.path(), layer, window)
+    :connected(file, from, to) => return connected(file.path(), from.point, to.point)
     :list(file) => list(file.path())
   }
 

@@ -128,3 +128,19 @@ test "erasing a survey leaves what another one measured" with scenarios {
     expect run_command("list c").stdout == "ann 1\n"
   })
 }
+
+test "chambers connect while a passage joins them" with scenarios {
+  with_cave(() => {
+    question = "connected c -10,-10,-10 20,20,20"
+    paint("chambers", "-10,-10,-10 -10,-10,-10 6\n20,20,20 20,20,20 6")
+    expect run_command(question) == CommandResult { exit_code: 1, stdout: "not connected\n" }
+    paint("crawl", "-9,-9,-9 19,19,19 0.01")
+    expect run_command(question) == CommandResult { stdout: "connected\n" }
+    expect run_command("erase c crawl").exit_code == 0
+    expect run_command(question) == CommandResult { exit_code: 1, stdout: "not connected\n" }
+    for rock in ["0,0,0", "100000,0,-100000"] {
+      expect run_command("connected c 20,20,20 {rock}")
+        == CommandResult { exit_code: 1, stdout: "not connected: {rock} is in solid rock\n" }
+    }
+  })
+}

@@ -12,7 +12,9 @@ pub type Command =
   | paint(cave: cli.File, survey: Name, legs: cli.File?)
   | erase(cave: cli.File, survey: Name)          // remove a survey, and keep what others measured
   | slice(cave: cli.File, plane: Layer, Window)  // print a layer, with # for rock and . for passage
-  | list(cave: cli.File)                         // print each survey's name and its number of legs
+  // say whether passage joins two points, each X,Y,Z
+  | connected(cave: cli.File, from: Place, to: Place)
+  | list(cave: cli.File)  // print each survey's name and its number of legs
 
 // Unless they're given, the cave is ten miles square and two and a half deep.
 pub data Corners {
