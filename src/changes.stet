@@ -2,6 +2,7 @@
 // the change in the ledger. If it stops before that, the seals on the tiles that it wrote don't
 // match the ledger, so nobody believes them, and nothing has changed.
 import bytes
+import file_details
 import io
 import ./cave { Cave }
 import ./layout { Header }
@@ -16,6 +17,7 @@ pub type Refusal =
   | outside(leg: Leg, header: Header)
   | no_room(tiles: Int)
   | no_survey(Name)
+  | hard_linked
 
 pub fn paint(path: Path, survey: Name, given: [Leg]) {
   file = open_to_change(path)
@@ -69,7 +71,14 @@ pub fn erase(path: Path, survey: Name) {
   if doomed.is_empty() { fail Refusal.no_survey(survey) }
 }
 
-fn open_to_change(path: Path) -> io.File { io.open_to_write(path, create: false) }
+fn open_to_change(path: Path) -> io.File {
+  file = locks.enter(path, :shared)
+
+  // A tidy may have been killed before it synced the new file's name. A power cut would then bring
+  // back the old file, without this change.
+  io.sync_parent(file_details.resolve_link(path))
+  file
+}
 
 // A mistyped width can ask for more than the disk has. Filling the disk on the way to failing would
 // leave no room for the tidy that gets the space back.

@@ -1,5 +1,7 @@
 // Locks on bytes of the cave's file. The system drops a process's locks when it ends, so a killed
 // painter never leaves one behind.
+//
+// They're always taken in this order: door, room, a survey, tiles, ledger, header.
 import io
 import system
 import tasks
@@ -11,11 +13,27 @@ import ./space { Cell }
 pub table Named | at: Size {
   header        | 0  // held to read or write the header, so that nobody reads half of a new one
   ledger        | 1  // held to add to the ledger
+  room          | 2  // shared by all who change the file in place, and held alone by a tidy
+  door          | 3  // held while waiting for the room, so that a stream of painters can't starve a tidy
 }
 
 pub fn acquire(file: io.File, lock: Named, mode: system.Lock) { wait_for(file, lock.at, 1, mode) }
 
 pub fn release(file: io.File, lock: Named) { wait_for(file, lock.at, 1, :unlock) }
+
+// Opens the cave to change it, and holds its room until the file is dropped. No tidy can replace
+// the file meanwhile.
+pub fn enter(path: Path, mode: system.Lock) -> io.File {
+  loop {
+    file = io.open_to_write(path, create: false)
+    acquire(file, :door, mode)
+    acquire(file, :room, mode)
+    release(file, :door)
+
+    // If a tidy came first, the file that was opened is no longer the cave.
+    if io.stat(path) is some(named) and named.is_same_file(file.stat()) { return file }
+  }
+}
 
 // A survey's painters share its lock, and an erase takes it alone, so that the survey can't grow
 // into tiles that the erase hasn't locked. The byte is far past the end of any file. If two names

@@ -11,6 +11,7 @@ import ./legs { Leg, Mistake }
 import ./options { Command, Corners, Layer, Options, Window }
 import ./slices { Plane }
 import ./space { Block, Point, voxel_index }
+import ./tidy
 import ./tiles
 
 // The exit codes. A wrong command line is also refused.
@@ -70,6 +71,11 @@ fn connected(path: Path, from: Point, to: Point) -> u8 {
   if is_joined { 0 } else { answer_is_no }
 }
 
+fn tidy_up(path: Path) {
+  saving = tidy.tidy(path)
+  Console.print("the cave took {saving.before / 1024} KiB, and now takes {saving.after / 1024} KiB")
+}
+
 fn list(path: Path) {
   surveys = Cave.open(path).surveys.by_name.map((name, all) => "{name} {all.size}")
   for line in surveys.sorted() { Console.print(line) }
@@ -82,6 +88,7 @@ fn run(command: Command) -> u8 {
     :erase(file, survey) => changes.erase(file.path(), survey)
     :slice(file, layer, window) => slice(file.path(), layer, window)
     :connected(file, from, to) => return connected(file.path(), from.point, to.point)
+    :tidy(file) => tidy_up(file.path())
     :list(file) => list(file.path())
   }
 
@@ -93,6 +100,7 @@ fn explain(refusal: Refusal) -> Text {
     :no_legs => "there are no legs to paint"
     :outside(leg, header) => "the leg from {leg.from} to {leg.to} doesn't fit in the cave, which is from {header.from} to {header.to}"
     :no_survey(name) => "there's no survey named {name}"
+    :hard_linked => "the cave has another hard link, which a tidy would split off as a second cave"
     :no_room(count) => "the disk has no room for {count} new tiles"
   }
 }

@@ -144,3 +144,27 @@ test "chambers connect while a passage joins them" with scenarios {
     }
   })
 }
+
+// Returns how many of the small cave's tiles have anything in their blocks.
+fn used_tiles() -> Int {
+  file = read_file_bytes("c") else panic("the cave exists")
+  file[4096..28 * 4096].chunks(4096).filter(block => block.any(byte => byte != 0)).size
+}
+
+test "a tidy keeps the voxels and the surveys, and drops the erased tiles" with scenarios {
+  with_cave(() => {
+    paint("bad", "-10,-10,-10 20,20,20 4")
+    paint("good", "-2,0,0 1,0,0 0.5")
+    expect run_command("erase c bad").exit_code == 0
+    expect used_tiles() > 8
+    expect run_command("tidy c").exit_code == 0
+    expect used_tiles() == 2
+    expect along_x() == "##.......####"
+    expect run_command("list c").stdout == "good 1\n"
+
+    // The survey still knows its legs.
+    expect run_command("erase c good").exit_code == 0
+    expect run_command("tidy c").exit_code == 0
+    expect used_tiles() == 0 and read_file_bytes("c")?.size == 28 * 4096
+  })
+}

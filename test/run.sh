@@ -8,3 +8,30 @@ kilobytes() { du -k "$1" | cut -f1; }
 "$PROGRAM" create hill.cave
 [ "$(stat -c %s hill.cave)" -gt 1000000000000 ]
 [ "$(kilobytes hill.cave)" -le 16 ]
+
+# A tidy gives an erased survey's space back, and keeps the file's permissions.
+echo '-7000,-7000,-1500 7000,6000,1500 4' | "$PROGRAM" paint hill.cave blunder
+echo '0,0,0 40,0,0 2' | "$PROGRAM" paint hill.cave entrance
+"$PROGRAM" connected hill.cave -7000,-7000,-1500 7000,6000,1500
+"$PROGRAM" erase hill.cave blunder
+[ "$(kilobytes hill.cave)" -gt 8000 ]
+chmod 660 hill.cave
+"$PROGRAM" tidy hill.cave
+[ "$(kilobytes hill.cave)" -le 100 ]
+[ "$(stat -c %a hill.cave)" = 660 ]
+"$PROGRAM" connected hill.cave 0,0,0 40,0,0
+
+# Through a symbolic link, it's the real file that's replaced.
+mkdir elsewhere
+ln -s ../hill.cave elsewhere/link
+echo '40,0,0 40,40,0 2' | "$PROGRAM" paint elsewhere/link entrance
+"$PROGRAM" tidy elsewhere/link
+[ -L elsewhere/link ]
+"$PROGRAM" connected hill.cave 0,0,0 40,40,0
+
+# A second hard link would be left with the old file.
+ln hill.cave twin
+code=0
+"$PROGRAM" tidy hill.cave || code=$?
+[ "$code" = 2 ]
+[ hill.cave -ef twin ]
