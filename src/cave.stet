@@ -48,3 +48,22 @@ pub fn Cave.tile(self, position: Cell, touching: [Leg]) -> Tile {
   if touching.is_empty() { return Tile { position } }
   @stored_tile(position, touching) else tiles.draw(position, touching)
 }
+
+// How many tiles have a passage, and how many of those aren't stored as the ledger says.
+pub data Health { tiles: Int, stale: Int }
+
+// Draws every tile from its legs, and compares it with the stored one.
+pub fn check(path: Path) -> Health {
+  file = file_details.open_regular_file(path)
+  locks.share_all_tiles(file, read_header(file))
+  current = Cave.read(file)
+  index = current.surveys.legs_by_tile(current.header.tiles())
+  positions = index.positions()
+  var stale = 0
+  for position in positions {
+    touching = index.legs_in(position)
+    if current.stored_tile(position, touching) != tiles.draw(position, touching) { stale += 1 }
+  }
+
+  Health { tiles: positions.size, stale }
+}

@@ -50,6 +50,11 @@ pub fn acquire_tiles(file: io.File, header: Header, positions: [Cell]) {
   }
 }
 
+// Waits for a moment when nobody is painting or erasing, and keeps it that way.
+pub fn share_all_tiles(file: io.File, header: Header) {
+  wait_for(file, block_size, header.ledger_at() - block_size, :shared)
+}
+
 // Sorts the blocks at these offsets, and joins neighbours. Returns each run's offset and size.
 fn runs(offsets: [Int]) -> List<(Int, Int)> {
   var joined = List<(Int, Int)>()

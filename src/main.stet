@@ -76,6 +76,12 @@ fn tidy_up(path: Path) {
   Console.print("the cave took {saving.before / 1024} KiB, and now takes {saving.after / 1024} KiB")
 }
 
+fn check(path: Path) -> u8 {
+  health = cave.check(path)
+  Console.print("{health.tiles.with_noun("tile", "tiles")}, {health.stale} stale")
+  if health.stale == 0 { 0 } else { answer_is_no }
+}
+
 fn list(path: Path) {
   surveys = Cave.open(path).surveys.by_name.map((name, all) => "{name} {all.size}")
   for line in surveys.sorted() { Console.print(line) }
@@ -89,6 +95,7 @@ fn run(command: Command) -> u8 {
     :slice(file, layer, window) => slice(file.path(), layer, window)
     :connected(file, from, to) => return connected(file.path(), from.point, to.point)
     :tidy(file) => tidy_up(file.path())
+    :check(file) => return check(file.path())
     :list(file) => list(file.path())
   }
 

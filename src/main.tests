@@ -168,3 +168,19 @@ test "a tidy keeps the voxels and the surveys, and drops the erased tiles" with 
     expect used_tiles() == 0 and read_file_bytes("c")?.size == 28 * 4096
   })
 }
+
+test "a damaged tile changes no answer, and a paint or a tidy mends it" with scenarios {
+  with_cave(() => {
+    paint("ann", "-2,0,0 1,0,0 0.5")
+    expect run_command("check c") == CommandResult { stdout: "2 tiles, 0 stale\n" }
+    var file = read_file_bytes("c") else panic("the cave exists")
+    file[14 * 4096] ^= 0xff  // The first voxels of the middle tile, from 0,0,0 eastward.
+    write_file("c", file)
+    expect run_command("check c") == CommandResult { exit_code: 1, stdout: "2 tiles, 1 stale\n" }
+    expect along_x() == "##.......####"
+
+    expect run_command(each("tidy c", "paint c bob"), input: "5,5,5 6,6,6 1").exit_code == 0
+    expect run_command("check c") == CommandResult { stdout: "2 tiles, 0 stale\n" }
+    expect along_x() == "##.......####"
+  })
+}

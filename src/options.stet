@@ -14,8 +14,9 @@ pub type Command =
   | slice(cave: cli.File, plane: Layer, Window)  // print a layer, with # for rock and . for passage
   // say whether passage joins two points, each X,Y,Z
   | connected(cave: cli.File, from: Place, to: Place)
-  | tidy(cave: cli.File)  // give erased space back to the disk
-  | list(cave: cli.File)  // print each survey's name and its number of legs
+  | tidy(cave: cli.File)   // give erased space back to the disk
+  | check(cave: cli.File)  // count the tiles that a crash left for a tidy to repaint
+  | list(cave: cli.File)   // print each survey's name and its number of legs
 
 // Unless they're given, the cave is ten miles square and two and a half deep.
 pub data Corners {
