@@ -3,6 +3,8 @@
 import server/scenarios {
   CommandResult, check_all_or_nothing, main_host, read_file_bytes, run_command, write_file,
 }
+import ./model { SmallLeg }
+import ./space { Cell }
 
 const create_small = "create c --from -15,-15,-15 --to 29,29,29"
 
@@ -182,5 +184,60 @@ test "a damaged tile changes no answer, and a paint or a tidy mends it" with sce
     expect run_command(each("tidy c", "paint c bob"), input: "5,5,5 6,6,6 1").exit_code == 0
     expect run_command("check c") == CommandResult { stdout: "2 tiles, 0 stale\n" }
     expect along_x() == "##.......####"
+  })
+}
+
+type Mapper = ann | bob | cy
+type Step = paint(Mapper, SmallLeg) | erase(Mapper) | tidy
+
+// The model's picture of a layer, from -5 to 5 metres on the other two axes.
+fn picture(open: Set<Cell>, voxel: fn(Int, Int) -> Cell) -> List<Text> {
+  List.filled_by(
+    21,
+    line => List
+      .filled_by(21, column => {
+        if open.has(voxel(column - 10, 10 - line)) { "." } else { "#" }
+      })
+      .join(""),
+  )
+}
+
+fn printed(layer: Str) -> List<Text> {
+  output = run_command("slice c {layer} --from -5,-5 --to 5,5").stdout
+  output.lines()[1..].map(line => "{line}")
+}
+
+test "any paints, erases and tidies leave the model's cave" (steps: [Step; 8]) with scenarios {
+  with_cave(() => {
+    var live = List<(Mapper, Leg)>(), ends = List<Point>()
+    for step in steps {
+      match step {
+        :paint(mapper, small) => {
+          leg = small.leg()
+          paint(mapper.name, "{leg.from} {leg.to} {space.metres(leg.width)}")
+          live.push((mapper, leg))
+          ends.push(leg.to)
+        }
+        :erase(mapper) => {
+          expect run_command("erase c {mapper}").exit_code
+            == if live.any(entry => entry.0 == mapper) { 0 } else { 2 }
+          live.retain(entry => entry.0 != mapper)
+        }
+        :tidy => expect run_command("tidy c").exit_code == 0
+      }
+    }
+
+    open = model.open_voxels(live.map(entry => entry.1))
+    expect printed("z=-0.5") == picture(open, (x, y) => Cell { x, y, z: -1 })
+    expect printed("y=0") == picture(open, (x, z) => Cell { x, y: 0, z })
+    expect printed("x=1") == picture(open, (y, z) => Cell { x: 2, y, z })
+    expect run_command("check c").exit_code == 0
+    if ends.last() is some(from) {
+      joined = model.reachable(open, from.voxel())
+      for to in ends {
+        expect run_command("connected c {from} {to}").exit_code
+          == if joined.has(to.voxel()) { 0 } else { 1 }
+      }
+    }
   })
 }
