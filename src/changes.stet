@@ -19,6 +19,9 @@ pub type Refusal =
   | no_survey(Name)
   | hard_linked
 
+// The change may or may not have happened, and some of the file's blocks may never be saved again.
+pub data SyncFailed { cause: io.Error }
+
 pub fn paint(path: Path, survey: Name, given: [Leg]) {
   file = open_to_change(path)
   header = cave.read_header(file)
@@ -105,9 +108,9 @@ fn record(file: io.File, change: Change) {
   // failed may never be saved again.
   if file.size() > header.ledger_end() { file.resize(header.ledger_end()) }
   file.write_at(header.ledger_end(), entry)
-  file.sync()
+  file.sync() catch cause { fail SyncFailed { cause } }
   write_header(file, header.extended(entry))
-  file.sync()
+  file.sync() catch cause { fail SyncFailed { cause } }
 }
 
 fn write_header(file: io.File, header: Header) {

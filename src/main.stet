@@ -3,7 +3,7 @@ import cli
 import io
 import system
 import ./cave { Cave }
-import ./changes { Refusal }
+import ./changes { Refusal, SyncFailed }
 import ./drafts
 import ./flood
 import ./layout { Damage, Header }
@@ -40,6 +40,15 @@ fn read_legs(file: Path?) -> List<Leg> {
   })
 
   all
+}
+
+// After a failed sync, tiles that still read back may be missing from the disk, and writing them
+// again doesn't help. Their seals keep the answers right, but only a fresh copy makes them last.
+fn change<E>(path: Path, work: fn() fails E | SyncFailed) {
+  work() catch SyncFailed { cause } {
+    _ = tidy.tidy(path) catch _ { Log.line("cave: run a tidy once the disk is working") }
+    fail cause
+  }
 }
 
 fn slice(path: Path, layer: Layer, window: Window) {
@@ -90,8 +99,11 @@ fn list(path: Path) {
 fn run(command: Command) -> u8 {
   match command {
     :create(file, corners) => create(file.path(), corners)
-    :paint(file, survey, input) => changes.paint(file.path(), survey, read_legs(input?.path()))
-    :erase(file, survey) => changes.erase(file.path(), survey)
+    :paint(file, survey, input) => {
+      all = read_legs(input?.path())
+      change(file.path(), () => changes.paint(file.path(), survey, all))
+    }
+    :erase(file, survey) => change(file.path(), () => changes.erase(file.path(), survey))
     :slice(file, layer, window) => slice(file.path(), layer, window)
     :connected(file, from, to) => return connected(file.path(), from.point, to.point)
     :tidy(file) => tidy_up(file.path())

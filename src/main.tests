@@ -1,7 +1,10 @@
 // These tests run the real main on a simulated machine. Its disk keeps holes in memory, so the cave
 // is a small one: 27 tiles, with a corner of eight at the origin.
+import sim
+import tasks
 import server/scenarios {
-  CommandResult, check_all_or_nothing, main_host, read_file_bytes, run_command, write_file,
+  CommandResult, check_all_or_nothing, check_concurrent, power_loss, main_host, read_file_bytes,
+  run_command, write_file,
 }
 import ./model { SmallLeg }
 import ./space { Cell }
@@ -239,5 +242,110 @@ test "any paints, erases and tidies leave the model's cave" (steps: [Step; 8]) w
           == if joined.has(to.voxel()) { 0 } else { 1 }
       }
     }
+  })
+}
+
+// Ann's survey is painted, and crosses a tile's edge. The files hold legs that are yet to come.
+fn with_busy_cave(scene: fn()) {
+  with_cave(() => {
+    paint("ann", "-2,1,1 2,1,1 0.5")
+    write_file("east", "2,1,1 16,1,1 0.5\n16,1,1 16,3,1 0.5")
+    write_file("cross", "-1,3,1 1,1,1 0.5\n1,1,1 1,-2,1 0.5")
+    write_file("far", "20,20,20 22,20,20 0.5")
+    scene()
+  })
+}
+
+const reads: List<Text> = ["list c", "slice c z=1", "connected c -2,1,1 16,3,1"]
+
+test "whatever fails, a change happens completely or not at all" with scenarios {
+  command = each("paint c bob east", "paint c ann cross", "erase c ann", "tidy c")
+  with_busy_cave(() => check_all_or_nothing(command, reads: reads))
+}
+
+table Concurrent | arguments: Str {
+  paint_bob      | "paint c bob east"
+  paint_cy       | "paint c cy cross"
+  extend_ann     | "paint c ann east"
+  erase_ann      | "erase c ann"
+  tidy           | "tidy c"
+  slice          | "slice c z=1"
+  connected      | "connected c -2,1,1 16,3,1"
+  check          | "check c"
+}
+
+// The check shows that no painter wrote over another's tile, which the seals would otherwise hide.
+test "two commands at once act as if one ran after the other" with scenarios {
+  set_time_limit(300s)
+  (first, second) = (each(Concurrent.all), each(Concurrent.all))
+  with_busy_cave(
+    () => check_concurrent(first.arguments, second.arguments, reads: reads + ["check c"])
+  )
+}
+
+// Expects all of a survey's two legs if its paint succeeded, and otherwise all or none.
+fn expect_whole(survey: Str, from: Str, to: Str, painted: CommandResult) {
+  is_listed = run_command("list c").stdout.contains("{survey} 2\n")
+  expect is_listed or painted.exit_code != 0
+  if is_listed {
+    expect run_command("connected c {from} {to}").stdout == "connected\n"
+  } else {
+    for end in [from, to] {
+      expect run_command("connected c {end} {end}").stdout.contains("solid rock")
+    }
+  }
+}
+
+test "painters who overlap each other and a tidy lose nothing, whatever fails" with scenarios {
+  set_time_limit(300s)
+  with_busy_cave(() => {
+    commands = ["paint c bob east", "paint c cy cross", "tidy c"]
+    results = simulate(() => tasks.map(commands, command => run_command(command)))
+    expect run_command("paint c dee far").exit_code == 0
+    power_loss()
+    expect_whole("bob", "3,1,1", "16,3,1", results[0])
+    expect_whole("cy", "-1,3,1", "1,-2,1", results[1])
+    expect run_command("connected c -2,1,1 2,1,1").exit_code == 0
+    expect run_command("connected c 20,20,20 22,20,20").exit_code == 0
+  })
+}
+
+test "a paint after a failed command outlasts a power cut" with scenarios {
+  with_busy_cave(() => {
+    command = each("tidy c", "paint c cy cross", "erase c ann")
+    _ = simulate(() => run_command(command))
+    painted = run_command("paint c bob east")
+    expect painted.exit_code == 0
+    before = reads.map(read => run_command(read))
+    power_loss()
+    expect_whole("bob", "3,1,1", "16,3,1", painted)
+    expect reads.map(read => run_command(read)) == before
+  })
+}
+
+// Bob is suspended before each of his file operations in turn, while Cy paints.
+test "a painter who stops while painting only holds up those who need his tiles" with scenarios {
+  with_busy_cave(() => {
+    (cy_legs, overlaps) = each(("far", false), ("cross", true))
+    untouched = read_file_bytes("c") else panic("the cave exists")
+    operation = each(1..=60)
+    (bob, cy) = sim.pause_at_file_operation(
+      operation,
+      1m,
+      () => run_command("paint c bob east"),
+      _ => {
+        // He has written the first of his two tiles, and not the second.
+        file = read_file_bytes("c") else panic("the cave exists")
+        changed = List
+          .filled_by(27, n => (n + 1) * 4096)
+          .count(at => file[at..at + 4096] != untouched[at..at + 4096])
+        started = Clock.monotonic()
+        expect run_command("paint c cy {cy_legs}").exit_code == 0
+        if changed == 1 { expect (Clock.monotonic() - started > 30s) == overlaps }
+      },
+    )
+
+    expect bob.exit_code == 0
+    if operation == 60 { expect cy is none }  // So no operation was left out.
   })
 }
