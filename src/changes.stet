@@ -23,6 +23,9 @@ pub type Refusal =
 pub data SyncFailed { cause: io.Error }
 
 pub fn paint(path: Path, survey: Name, given: [Leg]) {
+  claim before write_tile(_, _, _) { locks.acquire_tiles returned _ }
+  claim if succeeds { record returned _ }
+
   file = open_to_change(path)
   header = cave.read_header(file)
   if given.first_where(leg => not header.voxels().contains(leg.extent())) is some(leg) {
@@ -50,6 +53,9 @@ pub fn paint(path: Path, survey: Name, given: [Leg]) {
 }
 
 pub fn erase(path: Path, survey: Name) {
+  claim before write_tile(_, _, _) { locks.acquire_tiles returned _ }
+  claim if succeeds { record returned _ }
+
   file = open_to_change(path)
   locks.acquire_survey(file, survey, :exclusive)
   header = cave.read_header(file)
@@ -100,16 +106,29 @@ fn write_tile(current: Cave, tile: Tile, touching: [Leg]) {
 // Adds the change to the ledger. It has happened once the header is rewritten, which has to wait
 // until the entry is on the disk.
 fn record(file: io.File, change: Change) {
+  claim before append_entry(_, _, _) { locks.acquire(_, :ledger, :exclusive) returned _ }
+  claim before write_header(_, _) { append_entry returned _ }
+  claim after write_header(_, _) returned _ { io.File.sync called }
+  claim if succeeds { write_header returned _ and io.File.sync never failed }
+
   locks.acquire(file, :ledger, :exclusive)
   header = cave.read_header(file)
   entry = bytes.encode(change)
+  append_entry(file, header.ledger_end(), entry)
+  write_header(file, header.extended(entry))
+  file.sync() catch cause { fail SyncFailed { cause } }
+}
+
+fn append_entry(file: io.File, end: Int, entry: [u8]) {
+  claim after io.File.write_at(_, _, _) returned _ { io.File.sync called }
+  claim if succeeds {
+    io.File.write_at(_, end, entry) returned _ and io.File.sync never failed
+  }
 
   // What a failed run left is cut off, and not just written over, because a block whose sync has
   // failed may never be saved again.
-  if file.size() > header.ledger_end() { file.resize(header.ledger_end()) }
-  file.write_at(header.ledger_end(), entry)
-  file.sync() catch cause { fail SyncFailed { cause } }
-  write_header(file, header.extended(entry))
+  if file.size() > end { file.resize(end) }
+  file.write_at(end, entry)
   file.sync() catch cause { fail SyncFailed { cause } }
 }
 

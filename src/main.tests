@@ -259,6 +259,7 @@ fn with_busy_cave(scene: fn()) {
 const reads: List<Text> = ["list c", "slice c z=1", "connected c -2,1,1 16,3,1"]
 
 test "whatever fails, a change happens completely or not at all" with scenarios {
+  set_time_limit(300s)
   command = each("paint c bob east", "paint c ann cross", "erase c ann", "tidy c")
   with_busy_cave(() => check_all_or_nothing(command, reads: reads))
 }

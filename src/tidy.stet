@@ -13,6 +13,10 @@ import ./surveys { Change }
 pub data Saving { before: Int, after: Int }
 
 pub fn tidy(path: Path) -> Saving {
+  claim before Disk.publish(_, _, _) {
+    locks.enter(_, :exclusive) returned _ and write_copy returned _
+  }
+
   // Renaming over a symbolic link would leave the real file behind, with its painters.
   real = file_details.resolve_link(path)
   current = Cave.read(locks.enter(real, :exclusive))
