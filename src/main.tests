@@ -3,8 +3,8 @@
 import sim
 import tasks
 import server/scenarios {
-  CommandResult, check_all_or_nothing, check_concurrent, power_loss, main_host, read_file_bytes,
-  run_command, write_file,
+  CommandResult, check_all_or_nothing, check_concurrent, power_loss, set_disk_fault, start_command,
+  wait, main_host, read_file_bytes, run_command, write_file,
 }
 import ./model { SmallLeg }
 import ./space { Cell }
@@ -267,6 +267,7 @@ test "whatever fails, a change happens completely or not at all" with scenarios 
 table Concurrent | arguments: Str {
   paint_bob      | "paint c bob east"
   paint_cy       | "paint c cy cross"
+  paint_far      | "paint c dee far"
   extend_ann     | "paint c ann east"
   erase_ann      | "erase c ann"
   tidy           | "tidy c"
@@ -324,29 +325,71 @@ test "a paint after a failed command outlasts a power cut" with scenarios {
   })
 }
 
-// Bob is suspended before each of his file operations in turn, while Cy paints.
-test "a painter who stops while painting only holds up those who need his tiles" with scenarios {
-  with_busy_cave(() => {
-    (cy_legs, overlaps) = each(("far", false), ("cross", true))
-    untouched = read_file_bytes("c") else panic("the cave exists")
-    operation = each(1..=60)
-    (bob, cy) = sim.pause_at_file_operation(
+// Suspends Bob's paint once he has written the first of his two tiles, and calls `meanwhile`.
+fn while_bob_is_suspended(meanwhile: concurrent fn()) {
+  untouched = read_file_bytes("c") else panic("the cave exists")
+  for operation in 1..=60 {
+    (bob, was_midway) = sim.pause_at_file_operation(
       operation,
       1m,
       () => run_command("paint c bob east"),
       _ => {
-        // He has written the first of his two tiles, and not the second.
-        file = read_file_bytes("c") else panic("the cave exists")
-        changed = List
-          .filled_by(27, n => (n + 1) * 4096)
-          .count(at => file[at..at + 4096] != untouched[at..at + 4096])
-        started = Clock.monotonic()
-        expect run_command("paint c cy {cy_legs}").exit_code == 0
-        if changed == 1 { expect (Clock.monotonic() - started > 30s) == overlaps }
+        is_midway = read_file_bytes("c") != untouched
+        if is_midway { meanwhile() }
+        is_midway
       },
     )
 
     expect bob.exit_code == 0
-    if operation == 60 { expect cy is none }  // So no operation was left out.
+    if was_midway == true { return }
+    write_file("c", untouched)
+  }
+
+  panic("Bob never wrote a tile")
+}
+
+test "a painter who stops while painting only holds up those who need his tiles" with scenarios {
+  (cy_legs, overlaps) = each(("far", false), ("cross", true))
+  with_busy_cave(() => while_bob_is_suspended(() => {
+    started = Clock.monotonic()
+    expect run_command("paint c cy {cy_legs}").exit_code == 0
+    expect (Clock.monotonic() - started > 30s) == overlaps
+  }))
+}
+
+test "nobody sees a paint that's under way, or waits for it to read" with scenarios {
+  with_busy_cave(() => {
+    before = reads.map(read => run_command(read))
+    while_bob_is_suspended(() => { expect reads.map(read => run_command(read)) == before })
+  })
+}
+
+test "new painters queue behind a tidy that's waiting" with scenarios {
+  with_busy_cave(() => {
+    while_bob_is_suspended(() => {
+      tidying = start_command("tidy c")
+      expect tidying.wait_for_exit(1s) is none
+      expect start_command("paint c cy far").wait_for_exit(1s) is none
+    })
+
+    wait(5s)
+    expect run_command("list c").stdout == "ann 1\nbob 2\ncy 1\n"
+  })
+}
+
+// The fresh copy fails too, so the next painter meets what the failed sync left. Those tiles are
+// lost for good, which the scene would object to, but that changes no answer.
+test "a paint outlasts a power cut, even after the disk has been failing" with scenarios {
+  with_busy_cave(() => {
+    set_disk_fault(:error_after(1), checks_next_run: false)
+    long = List.filled_by(300, n => "1,1,1 2,2,{space.metres(n)} 1").join("\n")
+    failed = run_command("paint c cy", input: long)
+    expect failed.exit_code == 3 and failed.stderr.contains("run a tidy")
+    set_disk_fault(:ok, optional: true, checks_next_run: false)
+
+    paint("dee", long)
+    power_loss()
+    expect run_command("list c").stdout == "ann 1\ndee 300\n"
+    expect run_command("connected c -2,1,1 2,2,2.5").stdout == "connected\n"
   })
 }
