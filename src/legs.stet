@@ -1,4 +1,6 @@
 // Survey legs, and the voxels that each one opens.
+part legs_proofs
+
 import ./space { Block, Cell, Point, max_distance, voxel_size }
 
 pub type Width = Int where 1 <= it <= max_distance
@@ -56,7 +58,6 @@ fn Leg.is_near(self, centre: Vector, diameter: Int) -> Bool {
   line = Vector { x: @to.x, y: @to.y, z: @to.z }.minus(@from)
   offset = centre.minus(@from)
   (along, length) = (offset.dot(line), line.dot(line))
-  prove squared_distance(centre, @to) == offset.dot(offset) - 2 * along + length
   proof in_ball(offset.x, offset.y, offset.z, diameter)
   proof in_ball(centre.x - @to.x, centre.y - @to.y, centre.z - @to.z, diameter)
   proof in_tube(offset, line, offset.dot(offset), along, length, diameter)
@@ -75,75 +76,7 @@ fn is_near_line(offset: Int, along: Int, length: Int, limit: Int) -> Bool {
   claim if length > 0 and 4 * offset <= limit { result }
   claim if length > 0 and 4 * (offset - 2 * along + length) <= limit { result }
 
-  prove (length - along) * (length - along) >= 0
   i128(4 * offset - limit) * length <= 4 * i128(along) * along
-}
-
-spec fn squared_distance(a: Vector, b: Point) -> Int {
-  (a.x - b.x) * (a.x - b.x) + (a.y - b.y) * (a.y - b.y) + (a.z - b.z) * (a.z - b.z)
-}
-
-// On one axis, an offset is between the ends of a line, give or take half of the diameter.
-spec fn is_between(offset: Int, line: Int, diameter: Int) -> Bool {
-  2 * min(line, 0) - diameter <= 2 * offset <= 2 * max(line, 0) + diameter
-}
-
-proof fn in_ball(x: Int, y: Int, z: Int, diameter: Int) {
-  claim if diameter >= 0 and 4 * (x * x + y * y + z * z) <= diameter * diameter {
-    2 * x.abs() <= diameter and 2 * y.abs() <= diameter and 2 * z.abs() <= diameter
-  }
-}
-
-proof fn in_tube(
-  offset: Vector,
-  line: Vector,
-  squared: Int,
-  along: Int,
-  length: Int,
-  diameter: Int,
-) {
-  require squared == offset.dot(offset), along == offset.dot(line), length == line.dot(line)
-  claim if diameter >= 0
-      and 0 < along < length
-      and (4 * squared - diameter * diameter) * length <= 4 * along * along {
-    is_between(offset.x, line.x, diameter)
-      and is_between(offset.y, line.y, diameter)
-      and is_between(offset.z, line.z, diameter)
-  }
-
-  if diameter >= 0
-      and 0 < along < length
-      and (4 * squared - diameter * diameter) * length <= 4 * along * along {
-    // This is the way from the nearest point of the line, multiplied by `length`.
-    x = offset.x * length - along * line.x
-    y = offset.y * length - along * line.y
-    z = offset.z * length - along * line.z
-    prove x * x + y * y + z * z == length * (squared * length - along * along)
-    scale_up(squared, along, length, diameter)
-    in_ball(x, y, z, diameter * length)
-    scale_down(offset.x, line.x, along, length, diameter)
-    scale_down(offset.y, line.y, along, length, diameter)
-    scale_down(offset.z, line.z, along, length, diameter)
-  }
-}
-
-proof fn scale_up(squared: Int, along: Int, length: Int, diameter: Int) {
-  require length > 0, (4 * squared - diameter * diameter) * length <= 4 * along * along
-  claim 4 * (length * (squared * length - along * along))
-    <= (diameter * length) * (diameter * length)
-}
-
-proof fn scale_down(offset: Int, line: Int, along: Int, length: Int, diameter: Int) {
-  require 0 < along < length, 2 * (offset * length - along * line).abs() <= diameter * length
-  claim is_between(offset, line, diameter)
-}
-
-proof fn near_its_voxel(centre: Vector, point: Point) {
-  claim if (centre.x - point.x).abs() <= 25
-      and (centre.y - point.y).abs() <= 25
-      and (centre.z - point.z).abs() <= 25 {
-    squared_distance(centre, point) <= 3 * 625
-  }
 }
 
 // A leg opens each voxel whose centre is within half its width of its centre line.
@@ -152,9 +85,10 @@ pub fn Leg.opens(self, voxel: Cell) -> Bool {
   claim if result { @extent().has(voxel) }
 
   centre = Vector { x: voxel.x * voxel_size, y: voxel.y * voxel_size, z: voxel.z * voxel_size }
+
+  // Each end is within half a diagonal of its voxel's centre.
   proof near_its_voxel(centre, @from)
   proof near_its_voxel(centre, @to)
-  prove @painted_width() * @painted_width() >= 87 * 87
   @is_near(centre, @painted_width())
 }
 
