@@ -17,3 +17,21 @@
 5. Tidying changes no voxel, and afterwards erased passages take no disk space.
 6. I can get from one end of a leg to the other, however narrow it is.
 7. A painter who is working on other tiles doesn't make me wait.
+
+## Other rules
+- A survey's name is one word. Painting under a name that exists adds to that survey, and a leg that
+  it already has is ignored.
+- A paint is refused whole if a line is wrong, if it has no legs, if any leg reaches outside the
+  cave, or if the disk has no room for its new tiles. Erased tiles count as new ones.
+- Coordinates are within 100 km of 0. A cave's corners can't be changed, and `create` refuses a cave
+  that's larger than the file system's largest file, or a name that's taken.
+- Erasing a survey that isn't there is refused.
+- A point in rock, or outside the cave, is connected to nothing, not even itself.
+- A point halfway between two voxels is in the higher one.
+- A slice without `--from` and `--to` shows all that's open in its layer, with a border of rock.
+- Commands wait for locks for as long as it takes. New painters queue behind a tidy that's waiting,
+  and painters also wait while a `check` runs.
+- A tidy follows a symbolic link, keeps the file's permissions, and is refused if the file has a
+  second hard link. It removes the hidden copy that a killed tidy left.
+- After a failed sync, a paint or an erase tries a tidy before it reports the failure.
+- A damaged header or ledger stops every command but `create`, and nothing repairs it.
