@@ -44,9 +44,32 @@ fn Vector.minus(self, point: Point) -> Vector {
   Vector { x: @x - point.x, y: @y - point.y, z: @z - point.z }
 }
 
+spec fn centre_of(voxel: Cell) -> Vector {
+  Vector { x: voxel.x * 50, y: voxel.y * 50, z: voxel.z * 50 }
+}
+
+// The point of a leg's centre line that's `top / bottom` of the way along it.
+spec data Fraction { top: Int, bottom: Int }
+
+// Whether that point is in the ball of this diameter around `centre`. Each length is multiplied by
+// `bottom`, so that it's whole.
+spec fn is_in_ball(leg: Leg, at: Fraction, centre: Vector, diameter: Int) -> Bool {
+  opaque
+  x = (centre.x - leg.from.x) * at.bottom - at.top * (leg.to.x - leg.from.x)
+  y = (centre.y - leg.from.y) * at.bottom - at.top * (leg.to.y - leg.from.y)
+  z = (centre.z - leg.from.z) * at.bottom - at.top * (leg.to.z - leg.from.z)
+  0 <= at.top <= at.bottom and at.bottom > 0 and is_within_ball(x, y, z, diameter * at.bottom)
+}
+
+// Whether an offset from a ball's centre stays inside it.
+spec fn is_within_ball(x: Int, y: Int, z: Int, diameter: Int) -> Bool {
+  4 * (x * x + y * y + z * z) <= diameter * diameter
+}
+
 // Whether a ball of this diameter around `centre` reaches the leg's centre line. Both sides of each
 // comparison are squared, so nothing is rounded.
 fn Leg.is_near(self, centre: Vector, diameter: Int) -> Bool {
+  claim result == any at: Fraction { is_in_ball(self, at, centre, diameter) }
   claim if 4 * squared_distance(centre, @from) <= diameter * diameter { result }
   claim if 4 * squared_distance(centre, @to) <= diameter * diameter { result }
   claim if result and diameter >= 0 {
@@ -61,6 +84,7 @@ fn Leg.is_near(self, centre: Vector, diameter: Int) -> Bool {
   proof in_ball(offset.x, offset.y, offset.z, diameter)
   proof in_ball(centre.x - @to.x, centre.y - @to.y, centre.z - @to.z, diameter)
   proof in_tube(offset, line, offset.dot(offset), along, length, diameter)
+  proof nearest_decides(self, centre, diameter, offset.dot(offset), along, length)
   if along <= 0 { return 4 * offset.dot(offset) <= diameter * diameter }
   if along >= length {
     beyond = centre.minus(@to)
@@ -81,6 +105,7 @@ fn is_near_line(offset: Int, along: Int, length: Int, limit: Int) -> Bool {
 
 // A leg opens each voxel whose centre is within half its width of its centre line.
 pub fn Leg.opens(self, voxel: Cell) -> Bool {
+  claim result == any at: Fraction { is_in_ball(self, at, centre_of(voxel), max(@width, 87)) }
   claim if voxel == @from.voxel() or voxel == @to.voxel() { result }
   claim if result { @extent().has(voxel) }
 
@@ -107,6 +132,10 @@ fn Leg.span(self, a: space.Coordinate, b: space.Coordinate) -> (Int, Int) {
 // A quick test, which is only false if the leg opens no voxel of the block. It asks whether the leg
 // reaches a ball around the block.
 pub fn Leg.may_open_any(self, block: Block) -> Bool {
+  claim every voxel: Cell {
+    if block.has(voxel) and @opens(voxel) { result }
+  }
+
   (low, high, half) = (block.low, block.high, voxel_size / 2)
   centre = Vector {
     x: (low.x + high.x) * half,
@@ -120,16 +149,30 @@ pub fn Leg.may_open_any(self, block: Block) -> Bool {
     z: (high.z - low.z) * voxel_size,
   }
 
-  @is_near(centre, @painted_width() + diagonal.dot(diagonal).isqrt() + 1)
+  across = diagonal.dot(diagonal).isqrt() + 1
+  prove every voxel: Cell, at: Fraction {
+    if block.has(voxel) and is_in_ball(self, at, centre_of(voxel), @painted_width()) {
+      is_in_ball(self, at, centre, @painted_width() + across)
+    }
+  } by {
+    in_box(centre_of(voxel), centre, diagonal, across)
+    ball_in_ball(self, at, centre_of(voxel), @painted_width(), centre, across)
+  }
+
+  @is_near(centre, @painted_width() + across)
 }
 
 // Whether the leg opens any voxel of the block.
 pub fn Leg.opens_any(self, block: Block) -> Bool {
+  claim result == any voxel: Cell { block.has(voxel) and @opens(voxel) }
+
   if block.has(@from.voxel()) or block.has(@to.voxel()) { return true }
   @extent().overlap(block) is some(near) and @search(near)
 }
 
 fn Leg.search(self, block: Block) -> Bool {
+  claim result == any voxel: Cell { block.has(voxel) and @opens(voxel) }
+
   (first, second) = block.halves() else return @opens(block.low)
   @may_open_any(block) and (@search(first) or @search(second))
 }

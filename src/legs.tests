@@ -41,6 +41,18 @@ test "a search of a block finds what trying each voxel does" (
     == model.open_voxels([small.leg()]).any(voxel => block.has(voxel))
 }
 
+test "a wide block isn't passed over when a leg only grazes its corner" {
+  far = each(
+    Cell { x: 59, y: 29, z: 29 },
+    Cell { x: 5, y: 900, z: 5 },
+    Cell { x: 9, y: 9, z: 7000 },
+  )
+  block = Block.between(Cell { x: 0, y: 0, z: 0 }, far)
+  expect model.leg("-9,9,-0.5 9,-9,-0.5 1").may_open_any(block)
+  expect model.leg("-9,9,-0.5 9,-9,-0.5 1").opens_any(block)
+  expect not model.leg("-9,9,-0.5 9,-9,-0.5 0.99").opens_any(block)
+}
+
 test "the largest legs don't overflow" (leg: Leg, voxel: Cell) {
   if leg.opens(voxel) {
     expect leg.extent().has(voxel) and leg.may_open_any(leg.extent())

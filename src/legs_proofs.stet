@@ -1,4 +1,4 @@
-// The geometry behind the claims that a leg opens both of its ends, and nothing outside its extent.
+// The geometry behind the claims about which voxels a leg opens.
 part of legs
 
 spec fn squared_distance(a: Vector, b: Point) -> Int {
@@ -59,4 +59,182 @@ proof fn near_its_voxel(centre: Vector, point: Point) {
       and (centre.z - point.z).abs() <= 25 {
     squared_distance(centre, point) <= 3 * 625
   }
+}
+
+// If any point of the centre line is in the ball, then the nearest one is. That's an end, or else
+// the point that's `along / length` of the way.
+proof fn nearest_decides(
+  leg: Leg,
+  centre: Vector,
+  diameter: Int,
+  squared: Int,
+  along: Int,
+  length: Int,
+) {
+  require squared == squared_distance(centre, leg.from)
+  require along == along_line(leg, centre), length == squared_length(leg)
+  claim (any at: Fraction { is_in_ball(leg, at, centre, diameter) })
+    == is_nearest_in(squared, along, length, diameter * diameter)
+
+  nearest = if along <= 0 {
+    Fraction { top: 0, bottom: 1 }
+  } else if along >= length {
+    Fraction { top: 1, bottom: 1 }
+  } else {
+    Fraction { top: along, bottom: length }
+  }
+
+  prove if is_nearest_in(squared, along, length, diameter * diameter) {
+    is_in_ball(leg, nearest, centre, diameter)
+  } by {
+    as_quadratic(leg, nearest, centre, diameter, squared, along, length)
+    nearest_is_in(nearest.top, nearest.bottom, squared, along, length, diameter * diameter)
+  }
+
+  prove every at: Fraction {
+    if is_in_ball(leg, at, centre, diameter) {
+      is_nearest_in(squared, along, length, diameter * diameter)
+    }
+  } by {
+    as_quadratic(leg, at, centre, diameter, squared, along, length)
+    none_is_nearer(at.top, at.bottom, squared, along, length, diameter * diameter)
+  }
+}
+
+spec fn along_line(leg: Leg, centre: Vector) -> Int {
+  (from, to) = (leg.from, leg.to)
+  (centre.x - from.x) * (to.x - from.x)
+    + (centre.y - from.y) * (to.y - from.y)
+    + (centre.z - from.z) * (to.z - from.z)
+}
+
+spec fn squared_length(leg: Leg) -> Int {
+  squared_distance(Vector { x: leg.to.x, y: leg.to.y, z: leg.to.z }, leg.from)
+}
+
+spec fn is_nearest_in(squared: Int, along: Int, length: Int, limit: Int) -> Bool {
+  if along <= 0 { return 4 * squared <= limit }
+  if along >= length { return 4 * (squared - 2 * along + length) <= limit }
+  (4 * squared - limit) * length <= 4 * along * along
+}
+
+// The squared distance to the point at `top / bottom`, multiplied by the square of `bottom`.
+spec fn quadratic(top: Int, bottom: Int, squared: Int, along: Int, length: Int) -> Int {
+  squared * bottom * bottom - 2 * along * top * bottom + length * top * top
+}
+
+proof fn as_quadratic(
+  leg: Leg,
+  at: Fraction,
+  centre: Vector,
+  diameter: Int,
+  squared: Int,
+  along: Int,
+  length: Int,
+) {
+  require squared == squared_distance(centre, leg.from)
+  require along == along_line(leg, centre), length == squared_length(leg)
+  claim is_in_ball(leg, at, centre, diameter)
+    == (0 <= at.top <= at.bottom
+      and at.bottom > 0
+      and 4 * quadratic(at.top, at.bottom, squared, along, length)
+        <= diameter * diameter * at.bottom * at.bottom)
+}
+
+proof fn nearest_is_in(top: Int, bottom: Int, squared: Int, along: Int, length: Int, limit: Int) {
+  require is_nearest_in(squared, along, length, limit)
+  require if along <= 0 {
+    top == 0 and bottom == 1
+  } else if along >= length {
+    top == 1 and bottom == 1
+  } else {
+    top == along and bottom == length
+  }
+
+  claim 4 * quadratic(top, bottom, squared, along, length) <= limit * bottom * bottom
+}
+
+proof fn none_is_nearer(top: Int, bottom: Int, squared: Int, along: Int, length: Int, limit: Int) {
+  require 0 <= top <= bottom, bottom > 0, length >= 0
+  require 4 * quadratic(top, bottom, squared, along, length) <= limit * bottom * bottom
+  claim is_nearest_in(squared, along, length, limit)
+
+  distance = quadratic(top, bottom, squared, along, length)
+  if along <= 0 {
+    prove distance >= squared * bottom * bottom
+  } else if along >= length {
+    prove distance - (squared - 2 * along + length) * bottom * bottom
+      == (bottom - top) * (2 * along * bottom - length * (bottom + top))
+    prove 2 * along * bottom - length * (bottom + top) >= 0
+    prove distance >= (squared - 2 * along + length) * bottom * bottom
+  } else {
+    gap = along * bottom - length * top
+    prove distance * length == (squared * length - along * along) * bottom * bottom + gap * gap
+    prove 4 * distance * length <= limit * bottom * bottom * length
+    prove ((4 * squared - limit) * length - 4 * along * along) * (bottom * bottom) <= 0
+  }
+}
+
+// A point of a box is in the ball around the box.
+proof fn in_box(point: Vector, centre: Vector, diagonal: Vector, across: Int) {
+  require 2 * (centre.x - point.x).abs() <= diagonal.x
+  require 2 * (centre.y - point.y).abs() <= diagonal.y
+  require 2 * (centre.z - point.z).abs() <= diagonal.z
+  require diagonal.dot(diagonal) <= across * across
+  claim is_within_ball(centre.x - point.x, centre.y - point.y, centre.z - point.z, across)
+}
+
+// A ball that's moved still has its points, if it grows by as much as it moved.
+proof fn ball_in_ball(
+  leg: Leg,
+  at: Fraction,
+  small: Vector,
+  diameter: Int,
+  large: Vector,
+  growth: Int,
+) {
+  require diameter >= 0, growth >= 0, is_in_ball(leg, at, small, diameter)
+  require is_within_ball(large.x - small.x, large.y - small.y, large.z - small.z, growth)
+  claim is_in_ball(leg, at, large, diameter + growth)
+
+  x = (small.x - leg.from.x) * at.bottom - at.top * (leg.to.x - leg.from.x)
+  y = (small.y - leg.from.y) * at.bottom - at.top * (leg.to.y - leg.from.y)
+  z = (small.z - leg.from.z) * at.bottom - at.top * (leg.to.z - leg.from.z)
+  (u, v, w) = (large.x - small.x, large.y - small.y, large.z - small.z)
+  scale_up(u, v, w, growth, at.bottom)
+  triangle(
+    x,
+    y,
+    z,
+    diameter * at.bottom,
+    u * at.bottom,
+    v * at.bottom,
+    w * at.bottom,
+    growth * at.bottom,
+  )
+}
+
+proof fn scale_up(x: Int, y: Int, z: Int, diameter: Int, factor: Int) {
+  require is_within_ball(x, y, z, diameter)
+  claim is_within_ball(x * factor, y * factor, z * factor, diameter * factor)
+}
+
+// The triangle inequality.
+proof fn triangle(x: Int, y: Int, z: Int, first: Int, u: Int, v: Int, w: Int, second: Int) {
+  require first >= 0, second >= 0, is_within_ball(x, y, z, first), is_within_ball(u, v, w, second)
+  claim is_within_ball(x + u, y + v, z + w, first + second)
+
+  (a, b, dot) = (x * x + y * y + z * z, u * u + v * v + w * w, x * u + y * v + z * w)
+  (i, j, k) = (y * w - z * v, z * u - x * w, x * v - y * u)
+  prove a * b == dot * dot + i * i + j * j + k * k
+  prove dot * dot <= a * b
+  roots_multiply(a, b, dot, first, second)
+}
+
+proof fn roots_multiply(a: Int, b: Int, dot: Int, first: Int, second: Int) {
+  require 0 <= 4 * a <= first * first, 0 <= 4 * b <= second * second, first >= 0, second >= 0
+  require dot * dot <= a * b
+  claim 4 * dot <= first * second
+
+  prove 16 * a * b <= (first * second) * (first * second)
 }
