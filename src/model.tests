@@ -16,6 +16,18 @@ pub fn SmallLeg.leg(self) -> Leg {
   }
 }
 
+// Legs of up to 500 m, which cross dozens of tiles.
+pub type Far = Int where -15_000 <= it <= 15_000
+pub data LongLeg { from: (Far, Far, Far), to: (Far, Far, Far), width: Narrow }
+
+pub fn LongLeg.leg(self) -> Leg {
+  Leg {
+    from: Point { x: @from.0, y: @from.1, z: @from.2 },
+    to: Point { x: @to.0, y: @to.1, z: @to.2 },
+    width: @width,
+  }
+}
+
 // Finds the nearest point of the centre line, as a fraction, and measures the distance to it.
 pub fn opens(leg: Leg, voxel: Cell) -> Bool {
   axes = [
@@ -57,11 +69,22 @@ pub fn open_voxels(all: [Leg]) -> Set<Cell> {
   open
 }
 
+// Returns the open voxels that join the leg's first end, without trying the whole of its box.
+pub fn passage_along(leg: Leg) -> Set<Cell> {
+  (x, y, z) = (leg.from.x + 25, leg.from.y + 25, leg.from.z + 25)
+  start = Cell { x: x.floor_div(50), y: y.floor_div(50), z: z.floor_div(50) }
+  reachable_where(voxel => opens(leg, voxel), start)
+}
+
 // Returns the open voxels that can be reached from `start` through faces.
 pub fn reachable(open: Set<Cell>, start: Cell) -> Set<Cell> {
+  reachable_where(voxel => open.has(voxel), start)
+}
+
+fn reachable_where(is_open: fn(Cell) -> Bool, start: Cell) -> Set<Cell> {
   var seen = Set<Cell>(), waiting: List<Cell> = [start]
   while waiting.pop() is some(at) {
-    if not open.has(at) or seen.has(at) { continue }
+    if seen.has(at) or not is_open(at) { continue }
     seen.add(at)
     for step in [-1, 1] {
       waiting.push(Cell { ..at, x: at.x + step })

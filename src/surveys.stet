@@ -21,6 +21,16 @@ pub spec fn has_leg(surveys: Surveys, name: Text, leg: Leg) -> Bool {
   surveys.by_name.get(name) is some(all) and all.has(leg)
 }
 
+// Whether any survey has this leg.
+pub spec fn is_measured(surveys: Surveys, leg: Leg) -> Bool {
+  any name: Text { has_leg(surveys, name, leg) }
+}
+
+// Whether a leg of any survey opens this voxel. This is what the cave is, and it ignores tiles.
+pub spec fn is_passage(surveys: Surveys, voxel: Cell) -> Bool {
+  any leg: Leg { is_measured(surveys, leg) and leg.opens(voxel) }
+}
+
 pub fn Surveys.apply(edit self, change: Change) {
   // A paint adds its legs to its survey, and loses nobody's.
   claim if change is :paint(survey, added) {
@@ -34,6 +44,16 @@ pub fn Surveys.apply(edit self, change: Change) {
   claim if change is :erase(survey) {
     every name: Text, leg: Leg {
       has_leg(self, name, leg) == (has_leg(old self, name, leg) and name != survey)
+    }
+  }
+
+  // So a paint closes no passage, and an erase closes just those that no other survey measured.
+  claim every voxel: Cell {
+    is_passage(self, voxel) == match change {
+      :paint(_, added) => is_passage(old self, voxel) or any leg in added { leg.opens(voxel) }
+      :erase(survey) => any name: Text, leg: Leg {
+        name != survey and has_leg(old self, name, leg) and leg.opens(voxel)
+      }
     }
   }
 
@@ -56,26 +76,80 @@ pub fn Surveys.unrecorded(self, survey: Text, given: [Leg]) -> List<Leg> {
 
 // The legs that open a voxel in each tile. A tile of solid rock has no entry.
 pub type LegsByTile { entries: Map<Cell, List<Leg>> = Map() }
+  claim every _, all in @entries { not all.is_empty() }
 
-pub fn LegsByTile.positions(self) -> List<Cell> { @entries.keys() }
+pub fn LegsByTile.positions(self) -> List<Cell> {
+  claim every position: Cell { result.has(position) == not @legs_in(position).is_empty() }
+
+  @entries.keys()
+}
 
 pub fn LegsByTile.legs_in(self, position: Cell) -> [Leg] { @entries.get(position) else [] }
 
 fn LegsByTile.add(edit self, all: [Leg], within: Block) {
-  for leg in all {
-    for position in tiles.touched_by(leg, within) { @entries.get_or_insert(position, []).push(leg) }
+  claim every position: Cell, leg: Leg {
+    @legs_in(position).has(leg)
+      == ((old self).legs_in(position).has(leg)
+        or (all.has(leg) and within.has(position) and tiles.touches(leg, position)))
   }
+
+  for done, next in all {
+    invariant every position: Cell, leg: Leg {
+      @legs_in(position).has(leg)
+        == ((old self).legs_in(position).has(leg)
+          or (all[..done].has(leg) and within.has(position) and tiles.touches(leg, position)))
+    }
+
+    @add_leg(next, tiles.touched_by(next, within))
+  }
+}
+
+fn LegsByTile.add_leg(edit self, added: Leg, positions: [Cell]) {
+  claim every position: Cell, leg: Leg {
+    @legs_in(position).has(leg)
+      == ((old self).legs_in(position).has(leg) or (leg == added and positions.has(position)))
+  }
+
+  for position in positions { @entries.get_or_insert(position, []).push(added) }
 }
 
 // Covers just the tiles in `within`.
 pub fn legs_by_tile(all: [Leg], within: Block) -> LegsByTile {
+  claim every position: Cell, leg: Leg {
+    result.legs_in(position).has(leg)
+      == (all.has(leg) and within.has(position) and tiles.touches(leg, position))
+  }
+
   var index = LegsByTile {}
   index.add(all, within)
   index
 }
 
 pub fn Surveys.legs_by_tile(self, within: Block) -> LegsByTile {
+  claim every position: Cell, leg: Leg {
+    result.legs_in(position).has(leg)
+      == (is_measured(self, leg) and within.has(position) and tiles.touches(leg, position))
+  }
+
+  // So a tile that's drawn from its own legs has all of the passage there, and no more.
+  claim every voxel: Cell {
+    position = tiles.position_of(voxel)
+    if within.has(position) {
+      (any leg in result.legs_in(position) { leg.opens(voxel) }) == is_passage(self, voxel)
+    }
+  }
+
   var index = LegsByTile {}
-  for _, all in @by_name { index.add(all, within) }
+  for _, all in @by_name {
+    invariant every position: Cell, leg: Leg {
+      index.legs_in(position).has(leg)
+        == (within.has(position)
+          and tiles.touches(leg, position)
+          and any name: Text { not _rest.has(name) and has_leg(self, name, leg) })
+    }
+
+    index.add(all, within)
+  }
+
   index
 }

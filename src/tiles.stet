@@ -27,8 +27,17 @@ pub fn voxels_of(positions: Block) -> Block {
   }
 }
 
-// Returns the positions of the tiles in `within` where the leg opens at least one voxel.
+// Whether the leg opens at least one voxel of the tile at this position.
+pub spec fn touches(leg: Leg, position: Cell) -> Bool {
+  any voxel: Cell { position_of(voxel) == position and leg.opens(voxel) }
+}
+
+// Returns the positions of the tiles in `within` that the leg touches, each once.
 pub fn touched_by(leg: Leg, within: Block) -> List<Cell> {
+  claim every position: Cell {
+    result.count_of(position) == Int(within.has(position) and touches(leg, position))
+  }
+
   var found = List<Cell>()
   if covering(leg.extent()).overlap(within) is some(near) { find_touched(leg, near, edit found) }
   found
@@ -36,6 +45,11 @@ pub fn touched_by(leg: Leg, within: Block) -> List<Cell> {
 
 // Halving keeps a long diagonal leg from trying every tile in its extent.
 fn find_touched(leg: Leg, positions: Block, edit found: List<Cell>) {
+  claim every position: Cell {
+    found.count_of(position)
+      == (old found).count_of(position) + Int(positions.has(position) and touches(leg, position))
+  }
+
   if positions.halves() is some((first, second)) {
     if not leg.may_open_any(voxels_of(positions)) { return }
     find_touched(leg, first, edit found)
@@ -74,6 +88,12 @@ pub fn Tile.carve(edit self, leg: Leg) {
 
   voxels = @voxels()
   near = leg.extent().overlap(voxels) else return
+  prove every voxel: Cell {
+    if position_of(voxel) == @position and leg.opens(voxel) {
+      near.has(voxel) and row_of(near.low) <= row_of(voxel) <= row_of(near.high)
+    }
+  }
+
   for index in row_of(near.low)..row_of(near.high) + 1 {
     invariant every voxel: Cell {
       if position_of(voxel) == @position {
@@ -83,6 +103,12 @@ pub fn Tile.carve(edit self, leg: Leg) {
     }
 
     start = Cell { x: voxels.low.x, y: voxels.low.y + index % side, z: voxels.low.z + index / side }
+    prove every voxel: Cell {
+      if position_of(voxel) == @position and row_of(voxel) == index {
+        voxel == Cell { ..start, x: start.x + bit_of(voxel) }
+      }
+    }
+
     if near.low.y <= start.y <= near.high.y {
       @rows[index] =
         carve_row(@rows[index], leg, start, near.low.x - start.x, near.high.x - start.x + 1)
@@ -115,7 +141,24 @@ fn carve_row(row: u32, leg: Leg, start: Cell, first: Int, end: Int) -> u32 {
 
 // Returns the tile as it is with just these legs in the cave.
 pub fn draw(position: Cell, all: [Leg]) -> Tile {
+  claim result.position == position
+  claim every voxel: Cell {
+    if position_of(voxel) == position {
+      result.is_open(voxel) == any leg in all { leg.opens(voxel) }
+    }
+  }
+
   var tile = Tile { position }
-  for leg in all { tile.carve(leg) }
+  for done, leg in all {
+    invariant tile.position == position
+    invariant every voxel: Cell {
+      if position_of(voxel) == position {
+        tile.is_open(voxel) == any each in all[..done] { each.opens(voxel) }
+      }
+    }
+
+    tile.carve(leg)
+  }
+
   tile
 }

@@ -1,4 +1,4 @@
-import ./model { SmallLeg }
+import ./model { LongLeg, SmallLeg }
 
 const everywhere = Block {
   low: Cell { x: -20_000, y: -20_000, z: -20_000 },
@@ -16,6 +16,18 @@ test "a leg touches exactly the tiles where it opens a voxel" (small: SmallLeg) 
 test "so does one that crosses many tiles" {
   leg = model.leg(each("-20,-9,3 21,17,-16 0.2", "0,0,0 0,0,0 33", "-14.6,0.2,-20 -14.6,0.2,20 1"))
   expect Set.of(touched_by(leg, everywhere)) == tiles_with(model.open_voxels([leg]))
+}
+
+test "so does a long one, in any direction" (long: LongLeg) {
+  leg = long.leg()
+  expect Set.of(touched_by(leg, everywhere)) == tiles_with(model.passage_along(leg))
+}
+
+test "a long leg keeps the tiles whose corners it only clips" {
+  leg = model.leg("-60,45,90 90,-75,-30 1")
+  passage = model.passage_along(leg)
+  expect passage.has(leg.to.voxel())
+  expect Set.of(touched_by(leg, everywhere)) == tiles_with(passage)
 }
 
 test "a leg of several miles only touches the tiles along it" {
