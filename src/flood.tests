@@ -52,3 +52,17 @@ test "a row's last voxel doesn't join its first, and rock joins nothing" {
   expect not connects_in(Set.of([first, last]), last, first)
   expect not connects_in(Set.of([last]), first, first)
 }
+
+test "the spare bits at the end of a row aren't a way round" {
+  (from, to) = (Cell { x: side - 1, y: 0, z: 0 }, Cell { x: side - 1, y: 2, z: 0 })
+  expect not connects(from, to, position => {
+    var tile = Tile { position }
+    if position == tiles.position_of(from) {
+      for y in 0..3 {
+        tile.rows[y] = if y == 1 { 0xc000_0000 } else { 0xe000_0000 }
+      }
+    }
+
+    tile
+  })
+}

@@ -2,7 +2,7 @@
 import bytes { Bytes }
 import ./legs { Leg }
 import ./space { Block, Cell }
-import ./tiles
+import ./tiles { Tile }
 
 pub type Name = Text where is_name(it), "must be one word, with no control characters"
 
@@ -28,7 +28,15 @@ pub spec fn is_measured(surveys: Surveys, leg: Leg) -> Bool {
 
 // Whether a leg of any survey opens this voxel. This is what the cave is, and it ignores tiles.
 pub spec fn is_passage(surveys: Surveys, voxel: Cell) -> Bool {
+  opaque
   any leg: Leg { is_measured(surveys, leg) and leg.opens(voxel) }
+}
+
+// Whether this is the tile at `position`, with all of the passage there and no more.
+pub spec fn shows(surveys: Surveys, position: Cell, tile: Tile) -> Bool {
+  tile.position == position and every voxel: Cell {
+    if tiles.position_of(voxel) == position { tile.is_open(voxel) == is_passage(surveys, voxel) }
+  }
 }
 
 pub fn Surveys.apply(edit self, change: Change) {

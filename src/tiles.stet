@@ -69,7 +69,7 @@ pub fn row_of(voxel: Cell) -> Int { voxel.z.floor_mod(side) * side + voxel.y.flo
 
 pub fn bit_of(voxel: Cell) -> Int { voxel.x.floor_mod(side) }
 
-fn has_bit(row: u32, bit: Int) -> Bool { (row & (u32(1) << bit)) != 0 }
+pub fn has_bit(row: u32, bit: Int) -> Bool { (row & (u32(1) << bit)) != 0 }
 
 pub fn Tile.is_open(self, voxel: Cell) -> Bool {
   require position_of(voxel) == @position
