@@ -2,11 +2,12 @@
 // add to the ledger, and a tile is only believed if it matches the ledger that was read.
 import file_details
 import io
+import ./flood { Flood }
 import ./layout { Damage, Header }
 import ./legs { Leg }
 import ./locks
-import ./space { Cell }
-import ./surveys { Surveys }
+import ./space { Cell, Point }
+import ./surveys { LegsByTile, Surveys, is_index_of, is_passage, is_within }
 import ./tiles { Tile }
 
 pub type Cave {
@@ -42,11 +43,57 @@ pub fn Cave.stored_tile(self, position: Cell, touching: [Leg]) -> Tile? {
   layout.decode_tile(block, position, touching)
 }
 
+// Whether each stored tile that was believed is what its legs draw. That's the job of its seal,
+// which is a hash, so the proofs have to suppose it.
+pub spec fn seals_have_held() -> Bool {
+  every Cave.stored_tile(_, position, touching) returned stored {
+    if stored is some(tile) { tiles.is_drawn(tile, position, touching) }
+  }
+}
+
 // Returns the tile that these legs make. The stored one may be torn or out of date, after a crash
 // or while someone is painting, and then this draws it again.
 pub fn Cave.tile(self, position: Cell, touching: [Leg]) -> Tile {
+  claim if succeeds and seals_have_held() { tiles.is_drawn(result, position, touching) }
+
   if touching.is_empty() { return Tile { position } }
   @stored_tile(position, touching) else tiles.draw(position, touching)
+}
+
+// A point that's in rock is named, since it's likely to be a mistake.
+pub type Connection = joined | apart | in_rock(Point)
+
+pub fn Cave.connection(self, from: Point, to: Point) -> Connection {
+  claim if succeeds and seals_have_held() and is_within(@surveys, @header.tiles()) {
+    (result is :joined) == flood.is_joined(@surveys, from.voxel(), to.voxel())
+      and (result is :in_rock(_))
+        == not (is_passage(@surveys, from.voxel()) and is_passage(@surveys, to.voxel()))
+  }
+
+  index = @surveys.legs_by_tile(@header.tiles())
+  if not @is_open(index, from.voxel()) { return :in_rock(from) }
+  if not @is_open(index, to.voxel()) { return :in_rock(to) }
+  var search = Flood(from.voxel(), to.voxel())
+  loop {
+    invariant search.from == from.voxel() and search.to == to.voxel()
+    invariant if seals_have_held() and is_index_of(index, @surveys) {
+      flood.is_in(search, @surveys)
+    }
+
+    match search.advance() {
+      :needs(position) => search.add(@tile(position, index.legs_in(position)))
+      :done(is_joined) => return if is_joined { :joined } else { :apart }
+    }
+  }
+}
+
+fn Cave.is_open(self, index: LegsByTile, voxel: Cell) -> Bool {
+  claim if succeeds and seals_have_held() and is_index_of(index, @surveys) {
+    result == is_passage(@surveys, voxel)
+  }
+
+  position = tiles.position_of(voxel)
+  @tile(position, index.legs_in(position)).is_open(voxel)
 }
 
 // How many tiles have a passage, and how many of those aren't stored as the ledger says.

@@ -57,35 +57,71 @@ spec fn is_left(visits: Visits, voxel: Cell) -> Bool {
     and has_bit(visit.rows[tiles.row_of(voxel)], tiles.bit_of(voxel))
 }
 
-// `load` is called at most once for each tile's position.
-pub fn connects<E>(from: Cell, to: Cell, load: fn(Cell) -> Tile fails E) -> Bool {
-  claim every cave: Surveys {
-    if succeeds and has_loaded_from(cave) { result == is_joined(cave, from, to) }
-  }
-
-  var visits = Visits {}, waiting = Deque<Front>()
-  waiting.push_back(front_at(from))
-  proof begins(from, to, visits, waiting.items())
-  while waiting.pop_front() is some(front) {
-    invariant every cave: Surveys {
-      if has_loaded_from(cave) { is_flood(cave, from, to, visits, waiting.items()) }
-    }
-
-    position = tiles.position_of(front.start)
-    if not visits.by_position.has(position) { visits.add(position, load_tile(position, load)) }
-    reached = visits.reach(front)
-    if reached.has(to) { return true }
-    add_neighbours(edit waiting, reached)
-  }
-
-  false
+// A search that's under way. Its caller reads the tiles that it asks for.
+pub type Flood {
+  pub readonly from: Cell,
+  pub readonly to: Cell,
+  visits: Visits,
+  waiting: Deque<Front>,
 }
 
-// A claim can name this function's calls, and not those of `load`.
-fn load_tile<E>(position: Cell, load: fn(Cell) -> Tile fails E) -> Tile { load(position) }
+// It needs each tile's position at most once.
+pub type Progress = needs(position: Cell) | done(is_joined: Bool)
 
-pub spec fn has_loaded_from(cave: Surveys) -> Bool {
-  every load_tile(position, _) returned tile { surveys.shows(cave, position, tile) }
+// Whether the flood is on its way to the right answer for this cave.
+pub spec fn is_in(flood: Flood, cave: Surveys) -> Bool {
+  is_flood(cave, flood.from, flood.to, flood.visits, flood.waiting.items())
+}
+
+pub spec fn lacks(flood: Flood, position: Cell) -> Bool {
+  not flood.visits.by_position.has(position)
+}
+
+pub fn Flood.new(from: Cell, to: Cell) -> Flood {
+  claim result.from == from and result.to == to
+  claim every cave: Surveys { is_in(result, cave) }
+
+  flood = Flood { from, to, visits: Visits {}, waiting: Deque.of([front_at(from)]) }
+  proof begins(from, to, flood.visits, flood.waiting.items())
+  flood
+}
+
+// Floods as far as it can with the tiles that it has.
+pub fn Flood.advance(edit self) -> Progress {
+  claim @from == old @from and @to == old @to
+  claim every cave: Surveys {
+    if is_in(old self, cave) {
+      match result {
+        :needs(position) => is_in(self, cave) and lacks(self, position)
+        :done(answer) => answer == is_joined(cave, @from, @to)
+      }
+    }
+  }
+
+  while @waiting.first() is some(next) {
+    invariant every cave: Surveys {
+      if is_in(old self, cave) { is_in(self, cave) }
+    }
+
+    position = tiles.position_of(next.start)
+    if not @visits.by_position.has(position) { return :needs(position) }
+    reached = @visits.reach(@waiting.pop_front() else panic("it has a first"))
+    if reached.has(@to) { return :done(true) }
+    add_neighbours(edit @waiting, reached)
+  }
+
+  :done(false)
+}
+
+pub fn Flood.add(edit self, tile: Tile) {
+  claim @from == old @from and @to == old @to
+  claim every cave: Surveys {
+    if is_in(old self, cave) and lacks(old self, tile.position) and surveys.shows(cave, tile) {
+      is_in(self, cave)
+    }
+  }
+
+  @visits.add(tile)
 }
 
 fn front_at(voxel: Cell) -> Front {
@@ -95,11 +131,11 @@ fn front_at(voxel: Cell) -> Front {
   Front { start: Cell { ..voxel, x: voxel.x - bit }, bits: u32(1) << bit }
 }
 
-fn Visits.add(edit self, position: Cell, tile: Tile) {
-  claim is_added(old self, self, position, tile)
+fn Visits.add(edit self, tile: Tile) {
+  claim is_added(old self, self, tile)
 
   open_rows = tile.rows.count(row => row != 0)
-  @by_position[position] = if open_rows == 0 {
+  @by_position[tile.position] = if open_rows == 0 {
     none
   } else {
     Box.of(Visit { rows: tile.rows, open_rows })

@@ -1,6 +1,16 @@
 import random
 import ./model
 
+fn connects(from: Cell, to: Cell, load: fn(Cell) -> Tile) -> Bool {
+  var flood = Flood(from, to)
+  loop {
+    match flood.advance() {
+      :needs(position) => flood.add(load(position))
+      :done(answer) => return answer
+    }
+  }
+}
+
 fn connects_in(open: Set<Cell>, from: Cell, to: Cell) -> Bool {
   var loaded = Set<Cell>()
   connects(from, to, position => {

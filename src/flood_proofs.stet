@@ -27,10 +27,10 @@ spec fn is_flood(cave: Surveys, from: Cell, to: Cell, visits: Visits, queue: [Fr
     and not is_reached(cave, visits, to)
 }
 
-spec fn is_added(before: Visits, after: Visits, position: Cell, tile: Tile) -> Bool {
+spec fn is_added(before: Visits, after: Visits, tile: Tile) -> Bool {
   opaque
   every voxel: Cell {
-    if tiles.position_of(voxel) == position {
+    if tiles.position_of(voxel) == tile.position {
       is_loaded(after, voxel)
         and is_left(after, voxel) == has_bit(tile.rows[tiles.row_of(voxel)], tiles.bit_of(voxel))
     } else {
@@ -154,13 +154,12 @@ proof fn loads(
   before: Visits,
   after: Visits,
   queue: [Front],
-  position: Cell,
   tile: Tile,
 ) {
-  require is_flood(cave, from, to, before, queue), not before.by_position.has(position)
-  require surveys.shows(cave, position, tile), is_added(before, after, position, tile)
+  require is_flood(cave, from, to, before, queue), not before.by_position.has(tile.position)
+  require surveys.shows(cave, tile), is_added(before, after, tile)
 
-  about is_flood(cave, from, to, before, queue), is_added(before, after, position, tile)
+  about is_flood(cave, from, to, before, queue), is_added(before, after, tile)
   claim is_flood(cave, from, to, after, queue)
 
   prove every voxel: Cell {

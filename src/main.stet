@@ -5,14 +5,12 @@ import system
 import ./cave { Cave }
 import ./changes { Refusal, SyncFailed }
 import ./drafts
-import ./flood
 import ./layout { Damage, Header }
 import ./legs { Leg, Mistake }
 import ./options { Command, Corners, Layer, Options, Window }
 import ./slices { Plane }
 import ./space { Block, Point, voxel_index }
 import ./tidy
-import ./tiles
 
 // The exit codes. A wrong command line is also refused.
 const answer_is_no = 1
@@ -61,23 +59,14 @@ fn slice(path: Path, layer: Layer, window: Window) {
 }
 
 fn connected(path: Path, from: Point, to: Point) -> u8 {
-  current = Cave.open(path)
-  index = current.surveys.legs_by_tile(current.header.tiles())
-  for point in [from, to] {
-    position = tiles.position_of(point.voxel())
-    if not current.tile(position, index.legs_in(position)).is_open(point.voxel()) {
-      Console.print("not connected: {point} is in solid rock")
-      return answer_is_no
-    }
-  }
+  connection = Cave.open(path).connection(from, to)
+  Console.print(match connection {
+    :joined => "connected"
+    :apart => "not connected"
+    :in_rock(point) => "not connected: {point} is in solid rock"
+  })
 
-  is_joined = flood.connects(
-    from.voxel(),
-    to.voxel(),
-    position => current.tile(position, index.legs_in(position)),
-  )
-  Console.print(if is_joined { "connected" } else { "not connected" })
-  if is_joined { 0 } else { answer_is_no }
+  if connection is :joined { 0 } else { answer_is_no }
 }
 
 fn tidy_up(path: Path) {

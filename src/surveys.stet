@@ -32,10 +32,19 @@ pub spec fn is_passage(surveys: Surveys, voxel: Cell) -> Bool {
   any leg: Leg { is_measured(surveys, leg) and leg.opens(voxel) }
 }
 
-// Whether this is the tile at `position`, with all of the passage there and no more.
-pub spec fn shows(surveys: Surveys, position: Cell, tile: Tile) -> Bool {
-  tile.position == position and every voxel: Cell {
-    if tiles.position_of(voxel) == position { tile.is_open(voxel) == is_passage(surveys, voxel) }
+// Whether all of the passage is in the tiles at these positions.
+pub spec fn is_within(surveys: Surveys, positions: Block) -> Bool {
+  every voxel: Cell {
+    if is_passage(surveys, voxel) { positions.has(tiles.position_of(voxel)) }
+  }
+}
+
+// Whether the tile has all of the passage that's there, and no more.
+pub spec fn shows(surveys: Surveys, tile: Tile) -> Bool {
+  every voxel: Cell {
+    if tiles.position_of(voxel) == tile.position {
+      tile.is_open(voxel) == is_passage(surveys, voxel)
+    }
   }
 }
 
@@ -94,6 +103,14 @@ pub fn LegsByTile.positions(self) -> List<Cell> {
 
 pub fn LegsByTile.legs_in(self, position: Cell) -> [Leg] { @entries.get(position) else [] }
 
+// Whether the legs that are listed for each tile open all of the passage there, and no more.
+pub spec fn is_index_of(index: LegsByTile, surveys: Surveys) -> Bool {
+  every voxel: Cell {
+    (any leg in index.legs_in(tiles.position_of(voxel)) { leg.opens(voxel) })
+      == is_passage(surveys, voxel)
+  }
+}
+
 fn LegsByTile.add(edit self, all: [Leg], within: Block) {
   claim every position: Cell, leg: Leg {
     @legs_in(position).has(leg)
@@ -139,13 +156,7 @@ pub fn Surveys.legs_by_tile(self, within: Block) -> LegsByTile {
       == (is_measured(self, leg) and within.has(position) and tiles.touches(leg, position))
   }
 
-  // So a tile that's drawn from its own legs has all of the passage there, and no more.
-  claim every voxel: Cell {
-    position = tiles.position_of(voxel)
-    if within.has(position) {
-      (any leg in result.legs_in(position) { leg.opens(voxel) }) == is_passage(self, voxel)
-    }
-  }
+  claim if is_within(self, within) { is_index_of(result, self) }
 
   var index = LegsByTile {}
   for _, all in @by_name {

@@ -139,23 +139,22 @@ fn carve_row(row: u32, leg: Leg, start: Cell, first: Int, end: Int) -> u32 {
   carved
 }
 
-// Returns the tile as it is with just these legs in the cave.
-pub fn draw(position: Cell, all: [Leg]) -> Tile {
-  claim result.position == position
-  claim every voxel: Cell {
+// Whether this is the tile at `position`, and its open voxels are those that these legs open.
+pub spec fn is_drawn(tile: Tile, position: Cell, all: [Leg]) -> Bool {
+  tile.position == position and every voxel: Cell {
     if position_of(voxel) == position {
-      result.is_open(voxel) == any leg in all { leg.opens(voxel) }
+      tile.is_open(voxel) == any leg in all { leg.opens(voxel) }
     }
   }
+}
+
+// Returns the tile as it is with just these legs in the cave.
+pub fn draw(position: Cell, all: [Leg]) -> Tile {
+  claim is_drawn(result, position, all)
 
   var tile = Tile { position }
   for done, leg in all {
-    invariant tile.position == position
-    invariant every voxel: Cell {
-      if position_of(voxel) == position {
-        tile.is_open(voxel) == any each in all[..done] { each.opens(voxel) }
-      }
-    }
+    invariant is_drawn(tile, position, all[..done])
 
     tile.carve(leg)
   }
