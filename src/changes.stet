@@ -26,9 +26,16 @@ pub fn paint(path: Path, survey: Name, given: [Leg]) {
   claim before write_tile(_, _, _) { locks.acquire_tiles returned _ }
   claim if succeeds { record returned _ }
 
+  // It's refused before it locks or writes a tile, if any leg is outside the cave.
+  claim before locks.acquire_tiles(_, header, _) {
+    every leg in given { header.has_room_for(leg) }
+  }
+
+  claim if fails Refusal.outside(leg, header) { given.has(leg) and not header.has_room_for(leg) }
+
   file = open_to_change(path)
   header = cave.read_header(file)
-  if given.first_where(leg => not header.voxels().contains(leg.extent())) is some(leg) {
+  if given.first_where(leg => not header.has_room_for(leg)) is some(leg) {
     fail Refusal.outside(leg, header)
   }
 

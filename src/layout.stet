@@ -50,6 +50,28 @@ pub fn Header.voxels(self) -> Block { Block.between(@from.voxel(), @to.voxel()) 
 
 pub fn Header.tiles(self) -> Block { tiles.covering(@voxels()) }
 
+// Whether a leg may be painted in this cave.
+pub fn Header.has_room_for(self, leg: Leg) -> Bool {
+  claim result
+    == (fits_between(@from.x, @to.x, leg.from.x, leg.to.x, leg.width)
+      and fits_between(@from.y, @to.y, leg.from.y, leg.to.y, leg.width)
+      and fits_between(@from.z, @to.z, leg.from.z, leg.to.z, leg.width))
+
+  // No part of a leg that's accepted is left without a tile.
+  claim every voxel: Cell {
+    if result and leg.opens(voxel) { @tiles().has(tiles.position_of(voxel)) }
+  }
+
+  @voxels().contains(leg.extent())
+}
+
+// On one axis, a leg stops short of the centres of the first voxels beyond the cave's corners.
+spec fn fits_between(corner: Int, opposite: Int, from: Int, to: Int, width: Int) -> Bool {
+  below = (min(corner, opposite) + 25).floor_div(50) * 50 - 50
+  above = (max(corner, opposite) + 25).floor_div(50) * 50 + 50
+  2 * below < 2 * min(from, to) - max(width, 87) and 2 * max(from, to) + max(width, 87) < 2 * above
+}
+
 // Returns the offset of a tile's block. Tiles are in order of z, then y, then x.
 pub fn Header.tile_at(self, position: Cell) -> Int {
   require @tiles().has(position)

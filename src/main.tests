@@ -7,7 +7,7 @@ import server/scenarios {
   wait, main_host, read_file_bytes, run_command, write_file,
 }
 import ./model { SmallLeg }
-import ./space { Cell }
+import ./space { Axis, Cell }
 
 const create_small = "create c --from -15,-15,-15 --to 29,29,29"
 
@@ -81,6 +81,29 @@ test "a paint with one bad leg paints none" with scenarios {
     expect run_command("paint c ann", input: "0,0,0 0,0,0 2")
       == refusal("the disk has no room for 8 new tiles")
     expect read_file_bytes("c") == before
+  })
+}
+
+// Returns the point that's `at` centimetres along one axis, and at 5 metres on the other two.
+fn on_axis(axis: Axis, at: Int) -> Text {
+  Axis.all.map(other => if other == axis { space.metres(at) } else { "5" }).join(",")
+}
+
+test "a leg may fill the cave's outermost layer, but not reach the next" with scenarios {
+  axis = each(Axis.all)
+  (wall, outward) = each((-1500, -1), (2900, 1))
+  with_cave(() => {
+    before = read_file_bytes("c")
+    (inside, outside) = (on_axis(axis, wall - 50 * outward), on_axis(axis, wall + 50 * outward))
+    for ends in ["5,5,5 {inside}", "{inside} 5,5,5"] {
+      refused = run_command("paint c ann", input: "{ends} 2")
+      expect refused.exit_code == 2 and refused.stderr.contains("doesn't fit in the cave")
+    }
+
+    expect read_file_bytes("c") == before
+    paint("ann", "5,5,5 {inside} 1.99")
+    expect run_command("connected c 5,5,5 {on_axis(axis, wall)}").stdout == "connected\n"
+    expect run_command("connected c 5,5,5 {outside}").stdout.ends_with("is in solid rock\n")
   })
 }
 
