@@ -54,6 +54,7 @@ pub spec fn seals_have_held() -> Bool {
 // Returns the tile that these legs make. The stored one may be torn or out of date, after a crash
 // or while someone is painting, and then this draws it again.
 pub fn Cave.tile(self, position: Cell, touching: [Leg]) -> Tile {
+  claim if succeeds { result.position == position }
   claim if succeeds and seals_have_held() { tiles.is_drawn(result, position, touching) }
 
   if touching.is_empty() { return Tile { position } }

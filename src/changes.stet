@@ -8,7 +8,7 @@ import ./cave { Cave }
 import ./layout { Header }
 import ./legs { Leg }
 import ./locks
-import ./space { Block }
+import ./space { Block, Cell }
 import ./surveys { Change, Name }
 import ./tiles { Tile }
 
@@ -22,8 +22,12 @@ pub type Refusal =
 // The change may or may not have happened, and some of the file's blocks may never be saved again.
 pub data SyncFailed { cause: io.Error }
 
+spec fn has_locked(position: Cell) -> Bool {
+  any locks.acquire_tiles(_, _, positions) returned _ { positions.has(position) }
+}
+
 pub fn paint(path: Path, survey: Name, given: [Leg]) {
-  claim before write_tile(_, _, _) { locks.acquire_tiles returned _ }
+  claim before write_tile(_, tile, _) { has_locked(tile.position) }
   claim if succeeds { record returned _ }
 
   // It's refused before it locks or writes a tile, if any leg is outside the cave.
@@ -32,6 +36,32 @@ pub fn paint(path: Path, survey: Name, given: [Leg]) {
   }
 
   claim if fails Refusal.outside(leg, header) { given.has(leg) and not header.has_room_for(leg) }
+
+  // Until its last step, it only keeps other painters out of the tiles that its legs touch.
+  claim before locks.enter(_, mode) { mode is :shared }
+  claim before locks.acquire_survey(_, name, mode) { name == survey and mode is :shared }
+  claim before locks.acquire(_, lock, mode) {
+    mode is :shared
+      or lock is :ledger
+      or (lock is :header and locks.acquire(_, :ledger, _) returned _)
+  }
+
+  claim before locks.acquire_tiles(_, _, positions) {
+    locks.acquire_survey returned _ and every position in positions {
+      any leg in given { tiles.touches(leg, position) }
+    }
+  }
+
+  claim before write_tile(_, _, _) { locks.acquire(_, :ledger, _) never called }
+  claim never uses Disk.lock except [
+    locks.acquire,
+    locks.release,
+    locks.acquire_survey,
+    locks.acquire_tiles,
+  ]
+
+  // It keeps its tiles and the room to the end.
+  claim before locks.release(_, lock) { lock is :door | :header }
 
   file = open_to_change(path)
   header = cave.read_header(file)
@@ -60,7 +90,12 @@ pub fn paint(path: Path, survey: Name, given: [Leg]) {
 }
 
 pub fn erase(path: Path, survey: Name) {
-  claim before write_tile(_, _, _) { locks.acquire_tiles returned _ }
+  claim before write_tile(_, tile, _) { has_locked(tile.position) }
+  claim before locks.acquire_tiles(_, _, _) {
+    locks.acquire_survey(_, survey, :exclusive) returned _
+  }
+
+  claim before locks.release(_, lock) { lock is :door | :header }
   claim if succeeds { record returned _ }
 
   file = open_to_change(path)

@@ -17,13 +17,25 @@ pub table Named | at: Size {
   door          | 3  // held while waiting for the room, so that a stream of painters can't starve a tidy
 }
 
-pub fn acquire(file: io.File, lock: Named, mode: system.Lock) { wait_for(file, lock.at, 1, mode) }
+pub fn acquire(file: io.File, lock: Named, mode: system.Lock) {
+  claim before Disk.lock(_, at, count, asked) { at == lock.at and count == 1 and asked == mode }
+  claim if succeeds { wait_for returned _ }
 
-pub fn release(file: io.File, lock: Named) { wait_for(file, lock.at, 1, :unlock) }
+  wait_for(file, lock.at, 1, mode)
+}
+
+pub fn release(file: io.File, lock: Named) {
+  claim before Disk.lock(_, at, count, _) { at == lock.at and count == 1 }
+
+  wait_for(file, lock.at, 1, :unlock)
+}
 
 // Opens the cave to change it, and holds its room until the file is dropped. No tidy can replace
 // the file meanwhile.
 pub fn enter(path: Path, mode: system.Lock) -> io.File {
+  claim if succeeds { acquire(_, :room, mode) returned _ }
+  claim before release(_, lock) { lock is :door }
+
   loop {
     file = io.open_to_write(path, create: false)
     acquire(file, :door, mode)
@@ -39,15 +51,49 @@ pub fn enter(path: Path, mode: system.Lock) -> io.File {
 // into tiles that the erase hasn't locked. The byte is far past the end of any file. If two names
 // get the same one, an erase only waits longer.
 pub fn acquire_survey(file: io.File, name: Str, mode: system.Lock) {
+  claim before Disk.lock(_, at, count, asked) { at >= 1 << 61 and count == 1 and asked == mode }
+  claim if succeeds { wait_for returned _ }
+
   wait_for(file, (1 << 61) + Int(xxh.xxh64(name) >> 4), 1, mode)
 }
 
 // Locks these tiles and no others. Everyone goes from the start of the file to its end, so no two
 // can wait for each other.
 pub fn acquire_tiles(file: io.File, header: Header, positions: [Cell]) {
-  for (at, size) in runs(positions.map(position => header.tile_at(position))) {
+  claim before Disk.lock(_, at, size, mode) {
+    mode is :exclusive and every byte in at..at + size {
+      any position in positions { is_in_block(byte, header.tile_at(position)) }
+    }
+  }
+
+  claim before wait_for(_, at, _, _) {
+    every wait_for(_, earlier, _, _) returned _ { earlier <= at }
+  }
+
+  claim if succeeds {
+    every position in positions {
+      any wait_for(_, at, size, _) returned _ { has_block((at, size), header.tile_at(position)) }
+    }
+  }
+
+  joined = runs(positions.map(position => header.tile_at(position)))
+  for done, (at, size) in joined {
+    invariant every run in joined[..done] {
+      any wait_for(_, start, count, _) returned _ { (start, count) == run }
+    }
+
+    invariant every wait_for(_, earlier, _, _) returned _ {
+      every run in joined[done..] { earlier <= run.0 }
+    }
+
     wait_for(file, at, size, :exclusive)
   }
+}
+
+spec fn is_in_block(byte: Int, block: Int) -> Bool { block <= byte < block + block_size }
+
+spec fn has_block(run: (Int, Int), block: Int) -> Bool {
+  run.0 <= block and block + block_size <= run.0 + run.1
 }
 
 // Waits for a moment when nobody is painting or erasing, and keeps it that way.
@@ -57,8 +103,16 @@ pub fn share_all_tiles(file: io.File, header: Header) {
 
 // Sorts the blocks at these offsets, and joins neighbours. Returns each run's offset and size.
 fn runs(offsets: [Int]) -> List<(Int, Int)> {
+  claim is_cover(result, offsets)
+  claim every i in 0..result.size, j in i..result.size { result[i].0 <= result[j].0 }
+
   var joined = List<(Int, Int)>()
-  for at in offsets.sorted() {
+  sorted = offsets.sorted()
+  for done, at in sorted {
+    invariant is_cover(joined, sorted[..done])
+    invariant every i in 0..joined.size, j in i..joined.size { joined[i].0 <= joined[j].0 }
+    invariant every run in joined, later in sorted[done..] { run.0 <= later }
+
     if edit joined.last() is some(run) and run.0 + run.1 == at {
       run.1 += block_size
     } else {
@@ -67,6 +121,18 @@ fn runs(offsets: [Int]) -> List<(Int, Int)> {
   }
 
   joined
+}
+
+// Whether the runs have all of these blocks, and no other byte.
+spec fn is_cover(joined: [(Int, Int)], blocks: [Int]) -> Bool {
+  (every block in blocks {
+    any run in joined { has_block(run, block) }
+  })
+    and every run in joined {
+      run.1 > 0 and every byte in run.0..run.0 + run.1 {
+        any block in blocks { is_in_block(byte, block) }
+      }
+    }
 }
 
 expect runs([20_480, 4096, 8192]) == [(4096, 8192), (20_480, 4096)]

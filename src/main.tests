@@ -348,14 +348,14 @@ test "a paint after a failed command outlasts a power cut" with scenarios {
   })
 }
 
-// Suspends Bob's paint once he has written the first of his two tiles, and calls `meanwhile`.
-fn while_bob_is_suspended(meanwhile: concurrent fn()) {
+// Suspends a command once it has written its first tile, and calls `meanwhile`.
+fn while_suspended(command: Str, meanwhile: concurrent fn()) {
   untouched = read_file_bytes("c") else panic("the cave exists")
   for operation in 1..=60 {
-    (bob, was_midway) = sim.pause_at_file_operation(
+    (suspended, was_midway) = sim.pause_at_file_operation(
       operation,
       1m,
-      () => run_command("paint c bob east"),
+      () => run_command(command),
       _ => {
         is_midway = read_file_bytes("c") != untouched
         if is_midway { meanwhile() }
@@ -363,12 +363,23 @@ fn while_bob_is_suspended(meanwhile: concurrent fn()) {
       },
     )
 
-    expect bob.exit_code == 0
+    expect suspended.exit_code == 0
     if was_midway == true { return }
     write_file("c", untouched)
   }
 
-  panic("Bob never wrote a tile")
+  panic("the command never wrote a tile")
+}
+
+fn while_bob_is_suspended(meanwhile: concurrent fn()) {
+  while_suspended("paint c bob east", meanwhile)
+}
+
+// Paints these legs, and returns whether that had to wait for a command that's suspended.
+fn paint_waits(survey: Str, lines: Str) -> Bool {
+  started = Clock.monotonic()
+  paint(survey, lines)
+  Clock.monotonic() - started > 30s
 }
 
 test "a painter who stops while painting only holds up those who need his tiles" with scenarios {
@@ -378,6 +389,38 @@ test "a painter who stops while painting only holds up those who need his tiles"
     expect run_command("paint c cy {cy_legs}").exit_code == 0
     expect (Clock.monotonic() - started > 30s) == overlaps
   }))
+}
+
+// Returns a leg in the middle of the small cave's nth tile, in the order of the file.
+fn leg_in_tile(n: Int) -> Text {
+  point = [n % 3, n / 3 % 3, n / 9].map(at => "{at * 15 - 8}").join(",")
+  "{point} {point} 1\n"
+}
+
+test "that goes for every tile, and for those who add to the same survey" with scenarios {
+  run_as_written()
+  (survey, bobs) = (each("bob", "cy"), [1, 2, 4, 13, 25])
+  with_cave(() => {
+    write_file("scattered", bobs.map(n => leg_in_tile(n)).join(""))
+    needed = each(0..bobs.size)
+    while_suspended("paint c bob scattered", () => {
+      for n in 0..27 {
+        if not bobs.has(n) { expect not paint_waits(survey, leg_in_tile(n)) }
+      }
+
+      expect paint_waits(survey, leg_in_tile(bobs[needed]))
+    })
+
+    expect run_command("check c").stdout == "27 tiles, 0 stale\n"
+  })
+}
+
+test "an erase that stops only holds up its own survey and its own tiles" with scenarios {
+  (survey, tile, waits) = each(("bob", 26, false), ("bob", 13, true), ("ann", 26, true))
+  with_busy_cave(() => {
+    while_suspended("erase c ann", () => { expect paint_waits(survey, leg_in_tile(tile)) == waits })
+    expect run_command("list c").stdout == "{survey} 1\n"
+  })
 }
 
 test "nobody sees a paint that's under way, or waits for it to read" with scenarios {
