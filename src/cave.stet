@@ -31,6 +31,13 @@ pub fn read_surveys(file: io.File, header: Header) -> Surveys {
 }
 
 pub fn read_header(file: io.File) -> Header {
+  claim before io.File.read_exact(_, _, _) {
+    locks.acquire(_, :header, :shared) returned _ and locks.release never called
+  }
+
+  claim if succeeds { locks.release(_, :header) returned _ }
+  claim never uses files except [locks.acquire, locks.release, io.File.read_exact]
+
   locks.acquire(file, :header, :shared)
   sector = file.read_exact(0, layout.header_size)
   locks.release(file, :header)

@@ -149,6 +149,7 @@ fn write_tile(current: Cave, tile: Tile, touching: [Leg]) {
 // until the entry is on the disk.
 fn record(file: io.File, change: Change) {
   claim before append_entry(_, _, _) { locks.acquire(_, :ledger, :exclusive) returned _ }
+  claim before cave.read_header(_) { locks.acquire(_, :ledger, :exclusive) returned _ }
   claim before write_header(_, _) { append_entry returned _ }
   claim after write_header(_, _) returned _ { io.File.sync called }
   claim if succeeds { write_header returned _ and io.File.sync never failed }
@@ -175,6 +176,14 @@ fn append_entry(file: io.File, end: Int, entry: [u8]) {
 }
 
 fn write_header(file: io.File, header: Header) {
+  claim before io.File.write_at(_, _, _) {
+    locks.acquire(_, :header, :exclusive) returned _ and locks.release never called
+  }
+
+  claim if succeeds {
+    io.File.write_at(_, 0, _) returned _ and locks.release(_, :header) returned _
+  }
+
   locks.acquire(file, :header, :exclusive)
   file.write_at(0, header.encode())
   locks.release(file, :header)

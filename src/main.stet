@@ -12,6 +12,9 @@ import ./slices { Plane }
 import ./space { Block, Point, voxel_index }
 import ./tidy
 
+// Nothing reads the header without its lock.
+claim never uses Header.decode except [cave.read_header]
+
 // The exit codes. A wrong command line is also refused.
 const answer_is_no = 1
 const refused = 2
