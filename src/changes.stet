@@ -150,7 +150,14 @@ fn write_tile(current: Cave, tile: Tile, touching: [Leg]) {
 fn record(file: io.File, change: Change) {
   claim before append_entry(_, _, _) { locks.acquire(_, :ledger, :exclusive) returned _ }
   claim before cave.read_header(_) { locks.acquire(_, :ledger, :exclusive) returned _ }
-  claim before write_header(_, _) { append_entry returned _ }
+  claim before write_header(_, extended) {
+    last cave.read_header returned header and any append_entry(_, end, entry) returned _ {
+      end == header.ledger_end()
+        and bytes.spells(entry, change)
+        and layout.is_extended(header, entry, extended)
+    }
+  }
+
   claim after write_header(_, _) returned _ { io.File.sync called }
   claim if succeeds { write_header returned _ and io.File.sync never failed }
 

@@ -6,12 +6,14 @@
 //
 // The ledger is the truth, and the header says how much of it counts. So a change happens at the
 // moment when the header is rewritten.
+part layout_proofs
+
 import bytes { Bytes }
 import crc
 import xxh
 import ./legs { Leg }
 import ./space { Block, Cell, Point }
-import ./surveys { Change, Surveys }
+import ./surveys { Change, Surveys, has_leg }
 import ./tiles { Tile }
 
 pub const block_size = 4096
@@ -119,8 +121,26 @@ pub fn Header.ledger_at(self) -> Int { (1 + slot_count(@tiles())) * block_size }
 
 pub fn Header.ledger_end(self) -> Int { @ledger_at() + @ledger_size }
 
+// Whether these are the bytes that the header counts, and their changes leave just these surveys.
+pub spec fn is_saved(header: Header, ledger: [u8], saved: Surveys) -> Bool {
+  opaque
+  header.ledger_size == ledger.size
+    and header.ledger_checksum == crc.crc32c_of(0, ledger)
+    and any history: History {
+      is_ledger_of(ledger, history.changes) and leaves(history.changes, saved)
+    }
+}
+
+pub spec fn is_extended(before: Header, entries: [u8], after: Header) -> Bool {
+  (after.from, after.to) == (before.from, before.to)
+    and after.ledger_size == before.ledger_size + entries.size
+    and after.ledger_checksum == crc.crc32c_of(before.ledger_checksum, entries)
+}
+
 // Returns the header that makes these bytes count, once they're at the end of the ledger.
 pub fn Header.extended(self, entries: [u8]) -> Header {
+  claim is_extended(self, entries, result)
+
   Header {
     ..self,
     ledger_size: @ledger_size + entries.size,
@@ -128,13 +148,82 @@ pub fn Header.extended(self, entries: [u8]) -> Header {
   }
 }
 
-pub fn Header.replay(self, ledger: [u8]) -> Surveys {
-  if crc.crc32c(0, ledger) != @ledger_checksum { fail Damage.bad_ledger }
-  var all = Surveys.new(), at = 0
-  while at < ledger.size {
-    all.apply(bytes.try_decode_at<Change>(ledger, edit at) else fail Damage.bad_ledger)
+// A change that's added to the ledger does what it would do to the surveys, and nothing else.
+pub proof fn extending_saves(
+  header: Header,
+  ledger: [u8],
+  before: Surveys,
+  change: Change,
+  entry: [u8],
+  extended: Header,
+  after: Surveys,
+) {
+  require is_saved(header, ledger, before),
+    bytes.spells(entry, change),
+    surveys.is_change(before, change, after)
+  require is_extended(header, entry, extended)
+  claim is_saved(extended, ledger + entry, after)
+
+  checksum_continues(ledger, entry)
+  prove every history: History {
+    if is_ledger_of(ledger, history.changes) and leaves(history.changes, before) {
+      is_saved(extended, ledger + entry, after)
+    }
+  } by {
+    longer = History { changes: history.changes + [change] }
+    one_more(history.changes, change)
+    prove is_ledger_of(ledger + entry, longer.changes) and leaves(longer.changes, after)
+  }
+}
+
+// Returns a header for the same cave, and a ledger that has just one paint for each survey.
+pub fn Header.restarted(self, all: Surveys) -> (Header, List<u8>) {
+  claim result.0.from == @from and result.0.to == @to and is_saved(result.0, result.1, all)
+
+  var ledger = List<u8>()
+  spec var history = History { changes: [] }
+  for survey, measured in all.by_name {
+    invariant is_ledger_of(ledger, history.changes)
+    invariant every name: Text, leg: Leg {
+      is_recorded(history.changes, name, leg) == (not _rest.has(name) and has_leg(all, name, leg))
+    }
+
+    change = Change.paint(survey, measured)
+    bytes.encode_to(change, edit ledger)
+    proof one_more(history.changes, change)
+    spec history = History { changes: history.changes + [change] }
   }
 
+  prove leaves(history.changes, all)
+  (Header { from: @from, to: @to }.extended(ledger), ledger)
+}
+
+pub fn Header.replay(self, ledger: [u8]) -> Surveys {
+  claim every saved: Surveys {
+    if is_saved(self, ledger, saved) {
+      succeeds
+        and every name: Text, leg: Leg { has_leg(result, name, leg) == has_leg(saved, name, leg) }
+    }
+  }
+
+  if crc.crc32c(0, ledger) != @ledger_checksum { fail Damage.bad_ledger }
+  var all = Surveys.new(), at = 0
+  spec var done = 0
+  while at < ledger.size {
+    invariant every history: History {
+      if is_ledger_of(ledger, history.changes) {
+        0 <= done <= history.changes.size
+          and at == entries(history.changes[..done]).size
+          and leaves(history.changes[..done], all)
+      }
+    }
+
+    proof next_entry(ledger, done)
+    all.apply(bytes.try_decode_at<Change>(ledger, edit at) else fail Damage.bad_ledger)
+    spec done += 1
+  }
+
+  proof next_entry(ledger, done)
   all
 }
 

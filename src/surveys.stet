@@ -48,21 +48,21 @@ pub spec fn shows(surveys: Surveys, tile: Tile) -> Bool {
   }
 }
 
-pub fn Surveys.apply(edit self, change: Change) {
-  // A paint adds its legs to its survey, and loses nobody's.
-  claim if change is :paint(survey, added) {
-    every name: Text, leg: Leg {
-      has_leg(self, name, leg)
-        == (has_leg(old self, name, leg) or (name == survey and added.has(leg)))
-    }
-  }
+// Whether the surveys are left as this change should leave them.
+pub spec fn is_change(before: Surveys, change: Change, after: Surveys) -> Bool {
+  every name: Text, leg: Leg {
+    has_leg(after, name, leg) == match change {
+      // A paint adds its legs to its survey, and loses nobody's.
+      :paint(survey, added) => has_leg(before, name, leg) or (name == survey and added.has(leg))
 
-  // An erase removes its own survey's legs, and leaves the same leg in any other survey.
-  claim if change is :erase(survey) {
-    every name: Text, leg: Leg {
-      has_leg(self, name, leg) == (has_leg(old self, name, leg) and name != survey)
+      // An erase removes its own survey's legs, and leaves the same leg in any other survey.
+      :erase(survey) => has_leg(before, name, leg) and name != survey
     }
   }
+}
+
+pub fn Surveys.apply(edit self, change: Change) {
+  claim is_change(old self, change, self)
 
   // So a paint closes no passage, and an erase closes just those that no other survey measured.
   claim every voxel: Cell {

@@ -1,5 +1,4 @@
 // Gives erased space back to the disk, by replacing the cave's file with a fresh sparse copy.
-import bytes
 import file_details
 import io
 import ./cave { Cave }
@@ -7,7 +6,6 @@ import ./changes { Refusal }
 import ./drafts
 import ./layout { Header }
 import ./locks
-import ./surveys { Change }
 
 // The space that the file took on the disk, in bytes.
 pub data Saving { before: Int, after: Int }
@@ -36,9 +34,7 @@ pub fn tidy(path: Path) -> Saving {
 
 // Copies the tiles that have a passage in them, and the legs of the surveys that are left.
 fn write_copy(current: Cave, draft: io.File) {
-  var ledger = List<u8>()
-  for name, all in current.surveys.by_name { bytes.encode_to(Change.paint(name, all), edit ledger) }
-  header = Header { from: current.header.from, to: current.header.to }.extended(ledger)
+  (header, ledger) = current.header.restarted(current.surveys)
   draft.resize(header.ledger_at())
   draft.write_at(0, header.encode())
 

@@ -1,0 +1,54 @@
+// Why a ledger reads back as the changes that were written to it.
+part of layout
+
+spec data History { changes: List<Change> }
+
+spec fn entries(changes: [Change]) -> [u8] { changes.flat_map(change => bytes.written(change)) }
+
+spec fn is_ledger_of(ledger: [u8], changes: [Change]) -> Bool {
+  ledger == entries(changes) and every change in changes { bytes.fits(change) }
+}
+
+// Whether the leg was painted in this survey, and the survey hasn't been erased since.
+spec fn is_recorded(changes: [Change], name: Text, leg: Leg) -> Bool {
+  last = changes.last() else return false
+  was_recorded = is_recorded(changes[..changes.size - 1], name, leg)
+  match last {
+    :paint(survey, added) => was_recorded or (name == survey and added.has(leg))
+    :erase(survey) => was_recorded and name != survey
+  }
+}
+
+spec fn leaves(changes: [Change], all: Surveys) -> Bool {
+  every name: Text, leg: Leg { has_leg(all, name, leg) == is_recorded(changes, name, leg) }
+}
+
+proof fn checksum_continues(ledger: [u8], entry: [u8]) {
+  claim crc.crc32c_of(crc.crc32c_of(0, ledger), entry) == crc.crc32c_of(0, ledger + entry)
+}
+
+proof fn one_more(changes: [Change], change: Change) {
+  claim entries(changes + [change]) == entries(changes) + bytes.written(change)
+}
+
+// After `done` entries, the ledger either ends or goes on with the next change.
+proof fn next_entry(ledger: [u8], done: Int) {
+  claim every history: History {
+    changes = history.changes
+    if is_ledger_of(ledger, changes) and 0 <= done < changes.size {
+      (at, end) = (entries(changes[..done]).size, entries(changes[..done + 1]).size)
+      at < end <= ledger.size and ledger[at..end] == bytes.written(changes[done])
+    }
+  } by {
+    if is_ledger_of(ledger, history.changes) and 0 <= done < history.changes.size {
+      splits_at(history.changes, done)
+    }
+  }
+}
+
+proof fn splits_at(changes: [Change], done: Int) {
+  require 0 <= done < changes.size
+  claim entries(changes[..done + 1]) == entries(changes[..done]) + bytes.written(changes[done])
+  claim entries(changes) == entries(changes[..done + 1]) + entries(changes[done + 1..])
+  claim bytes.written(changes[done]).size > 0
+}
