@@ -5,7 +5,10 @@ import ./cave { Cave }
 import ./changes { Refusal }
 import ./drafts
 import ./layout { Header }
+import ./legs { Leg }
 import ./locks
+import ./surveys
+import ./tiles
 
 // The space that the file took on the disk, in bytes.
 pub data Saving { before: Int, after: Int }
@@ -13,6 +16,26 @@ pub data Saving { before: Int, after: Int }
 pub fn tidy(path: Path) -> Saving {
   claim before Disk.publish(_, _, _) {
     locks.enter(_, :exclusive) returned _ and write_copy returned _
+  }
+
+  // It holds the room alone, from before it reads the cave until the copy has its name.
+  claim before Cave.read(file) {
+    any locks.enter(_, mode) returned entered { mode is :exclusive and identical(entered, file) }
+  }
+
+  claim before locks.release(_, lock) { lock is not :room or Disk.publish returned :done }
+  claim before locks.acquire(_, lock, mode) { lock is not :room or mode is :exclusive }
+  claim never uses Disk.lock except [locks.acquire, locks.release]
+
+  // So the file can't have been closed sooner, which would have let go of the room too.
+  claim if succeeds {
+    locks.enter.calls.size == 1 and any locks.enter returned entered {
+      any locks.release(file, lock) returned _ { lock is :room and identical(file, entered) }
+    }
+  }
+
+  claim before write_copy(copied, _) {
+    any Cave.read returned current { identical(current, copied) }
   }
 
   // Renaming over a symbolic link would leave the real file behind, with its painters.
@@ -34,6 +57,35 @@ pub fn tidy(path: Path) -> Saving {
 
 // Copies the tiles that have a passage in them, and the legs of the surveys that are left.
 fn write_copy(current: Cave, draft: io.File) {
+  // The copy has the same corners, and every survey's legs.
+  claim if succeeds {
+    any Header.encode(header) returned sector {
+      (header.from, header.to) == (current.header.from, current.header.to)
+        and io.File.write_at(_, 0, sector) returned _
+        and last io.File.write_at(_, at, ledger) returned _
+        and at == header.ledger_at()
+        and layout.is_saved(header, ledger, current.surveys)
+    }
+  }
+
+  claim before io.File.write_at(_, at, _) {
+    at >= layout.block_size or io.File.write_at never called
+  }
+
+  claim before io.File.resize(_, _) { io.File.write_at never called }
+
+  // It only has tiles with a passage in them, and each has the cave's voxels.
+  claim before layout.encode_tile(tile, touching) {
+    not touching.is_empty() and every leg: Leg {
+      touching.has(leg)
+        == (surveys.is_measured(current.surveys, leg) and tiles.touches(leg, tile.position))
+    }
+  }
+
+  claim before layout.encode_tile(tile, touching) {
+    if cave.seals_have_held() { tiles.is_drawn(tile, tile.position, touching) }
+  }
+
   (header, ledger) = current.header.restarted(current.surveys)
   draft.resize(header.ledger_at())
   draft.write_at(0, header.encode())
