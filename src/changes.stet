@@ -30,6 +30,17 @@ pub fn paint(path: Path, survey: Name, given: [Leg]) {
   claim before write_tile(_, tile, _) { has_locked(tile.position) }
   claim if succeeds { record returned _ }
 
+  // What it records is all of its legs that the survey lacks.
+  claim before record(_, change) {
+    change is :paint(name, added)
+      and name == survey
+      and any Cave.read returned current {
+        every leg: Leg {
+          added.has(leg) == (given.has(leg) and not surveys.has_leg(current.surveys, survey, leg))
+        }
+      }
+  }
+
   // It's refused before it locks or writes a tile, if any leg is outside the cave.
   claim before locks.acquire_tiles(_, header, _) {
     every leg in given { header.has_room_for(leg) }
@@ -82,7 +93,7 @@ pub fn paint(path: Path, survey: Name, given: [Leg]) {
   for position in positions {
     (old_legs, new_legs) = (before.legs_in(position), added.legs_in(position))
     var tile = current.tile(position, old_legs)
-    for leg in new_legs { tile.carve(leg) }
+    tile.carve_all(new_legs)
     write_tile(current, tile, old_legs + new_legs)
   }
 
@@ -96,6 +107,7 @@ pub fn erase(path: Path, survey: Name) {
   }
 
   claim before locks.release(_, lock) { lock is :door | :header }
+  claim before record(_, change) { change == :erase(survey) }
   claim if succeeds { record returned _ }
 
   file = open_to_change(path)

@@ -11,9 +11,15 @@ import ./options { Command, Corners, Layer, Options, Window }
 import ./slices { Plane }
 import ./space { Block, Point, voxel_index }
 import ./tidy
+import ./tiles
 
 // Nothing reads the header without its lock.
 claim never uses Header.decode except [cave.read_header]
+
+// No command seals a tile that isn't what its legs draw, unless it read one like that.
+claim before layout.encode_tile(tile, touching) {
+  if cave.seals_have_held() { tiles.is_drawn(tile, tile.position, touching) }
+}
 
 // The exit codes. A wrong command line is also refused.
 const answer_is_no = 1

@@ -74,16 +74,12 @@ fn write_copy(current: Cave, draft: io.File) {
 
   claim before io.File.resize(_, _) { io.File.write_at never called }
 
-  // It only has tiles with a passage in them, and each has the cave's voxels.
+  // It only has tiles with a passage in them, each with all of its legs.
   claim before layout.encode_tile(tile, touching) {
     not touching.is_empty() and every leg: Leg {
       touching.has(leg)
         == (surveys.is_measured(current.surveys, leg) and tiles.touches(leg, tile.position))
     }
-  }
-
-  claim before layout.encode_tile(tile, touching) {
-    if cave.seals_have_held() { tiles.is_drawn(tile, tile.position, touching) }
   }
 
   (header, ledger) = current.header.restarted(current.surveys)

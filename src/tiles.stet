@@ -116,6 +116,27 @@ pub fn Tile.carve(edit self, leg: Leg) {
   }
 }
 
+pub fn Tile.carve_all(edit self, all: [Leg]) {
+  claim @position == old @position
+  claim every voxel: Cell {
+    if position_of(voxel) == @position {
+      @is_open(voxel) == ((old self).is_open(voxel) or any leg in all { leg.opens(voxel) })
+    }
+  }
+
+  for done, next in all {
+    invariant @position == old @position
+    invariant every voxel: Cell {
+      if position_of(voxel) == @position {
+        @is_open(voxel)
+          == ((old self).is_open(voxel) or any leg in all[..done] { leg.opens(voxel) })
+      }
+    }
+
+    @carve(next)
+  }
+}
+
 // `start` is the row's first voxel, and only the bits from `first` up to `end` are tried.
 fn carve_row(row: u32, leg: Leg, start: Cell, first: Int, end: Int) -> u32 {
   require 0 <= first <= end <= side, start.x + side <= 1_000_000
@@ -153,11 +174,6 @@ pub fn draw(position: Cell, all: [Leg]) -> Tile {
   claim is_drawn(result, position, all)
 
   var tile = Tile { position }
-  for done, leg in all {
-    invariant is_drawn(tile, position, all[..done])
-
-    tile.carve(leg)
-  }
-
+  tile.carve_all(all)
   tile
 }
