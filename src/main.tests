@@ -268,6 +268,69 @@ test "any paints, erases and tidies leave the model's cave" (steps: [Step; 8]) w
   })
 }
 
+// Returns the lines that a slice with no window should print for a layer of this passage.
+fn framed(open: Set<Cell>, axis: Axis, index: Int) -> List<Text> {
+  [right, up] = Axis.all.filter(other => other != axis) else panic("there are three axes")
+  layer = Set.of(
+    open.keys()
+      .filter(voxel => voxel.on(axis) == index)
+      .map(voxel => (voxel.on(right), voxel.on(up)))
+  )
+  (across, down) = (layer.map(at => at.0).sorted(), layer.map(at => at.1).sorted())
+  (left, last) = (across[0] - 1, across[across.size - 1] + 1)
+  (top, bottom) = (down[down.size - 1] + 1, down[0] - 1)
+  title = "{axis} = {space.metres(index * 50)}: "
+    + "{right} from {space.metres(left * 50)} to {space.metres(last * 50)} across, "
+    + "{up} from {space.metres(top * 50)} to {space.metres(bottom * 50)} down"
+  var lines: List<Text> = [title]
+  for v in reverse bottom..top + 1 {
+    lines.push(
+      List
+        .filled_by(last - left + 1, u => if layer.has((left + u, v)) { "." } else { "#" })
+        .join("")
+    )
+  }
+
+  lines
+}
+
+// Anywhere in a cave that's six tiles on a side.
+type Spot = Int where -4200 <= it <= 4200
+data FlatLeg { from: (Spot, Spot), to: (Spot, Spot), width: model.Narrow }
+
+// Paints legs that lie in one layer, and compares that layer's slice with the model's.
+fn expect_framed(axis: Axis, level: Int, flat: [FlatLeg]) {
+  lines = flat.map(leg => {
+    ends = [leg.from, leg.to].map(end => {
+      var point: List<Int> = [end.0, end.1]
+      point.insert(Int(axis), level * 50)
+      point.map(at => space.metres(at)).join(",")
+    })
+
+    "{ends.join(" ")} {space.metres(leg.width)}"
+  })
+
+  var open = Set<Cell>()
+  for line in lines { open.add_all(model.passage_along(model.leg(line))) }
+  expect run_command("create c --from -45,-45,-45 --to 44,44,44") == CommandResult {}
+  paint("ann", lines.join("\n"))
+  expect run_command("slice c {axis}={space.metres(level * 50)}").stdout
+    == framed(open, axis, level).join("\n") + "\n"
+}
+
+test "a slice with no window has every band of tiles, even past empty ones" with scenarios {
+  run_as_written()
+  (axis, level) = (each(Axis.all), each(-31, 0))
+  chamber = FlatLeg { from: (3000, -4200), to: (3000, -4200), width: 300 }
+  ramp = FlatLeg { from: (-4200, 4200), to: (2000, -1000), width: 100 }
+  with_machine(() => expect_framed(axis, level, [chamber, ramp]))
+}
+
+test "a slice with no window shows the model's layer" (axis: Axis, flat: [FlatLeg; 2], level: Spot)
+    with scenarios {
+  with_machine(() => expect_framed(axis, level / 50, flat))
+}
+
 // Ann's survey is painted, and crosses a tile's edge. The files hold legs that are yet to come.
 fn with_busy_cave(scene: fn()) {
   with_cave(() => {

@@ -21,6 +21,10 @@ chmod 660 hill.cave
 [ "$(stat -c %a hill.cave)" = 660 ]
 "$PROGRAM" connected hill.cave 0,0,0 40,0,0
 
+# A long, narrow leg that only clips the corners of some tiles is still one passage.
+echo '-60,45,90 90,-75,-30 1' | "$PROGRAM" paint hill.cave shaft
+"$PROGRAM" connected hill.cave -60,45,90 90,-75,-30
+
 # Through a symbolic link, it's the real file that's replaced.
 mkdir elsewhere
 ln -s ../hill.cave elsewhere/link
