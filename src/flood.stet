@@ -5,14 +5,13 @@
 // its front are in memory.
 part flood_proofs
 
+import ./legs { Leg }
 import ./space { Cell }
 import ./surveys { Surveys, is_passage }
 import ./tiles { Tile, has_bit, side }
 
 // Whether two voxels share a face.
-spec fn is_beside(a: Cell, b: Cell) -> Bool {
-  (a.x - b.x).abs() + (a.y - b.y).abs() + (a.z - b.z).abs() == 1
-}
+spec fn is_beside(a: Cell, b: Cell) -> Bool { space.steps_between(a, b) == 1 }
 
 spec data Route { voxels: List<Cell> }
 
@@ -28,6 +27,16 @@ spec fn is_route(cave: Surveys, route: Route, from: Cell, to: Cell) -> Bool {
 pub spec fn is_joined(cave: Surveys, from: Cell, to: Cell) -> Bool {
   opaque
   any route: Route { is_route(cave, route, from, to) }
+}
+
+// I can get from one end of a leg to the other, however narrow it is.
+pub proof fn a_leg_joins_its_ends(cave: Surveys, leg: Leg) {
+  require surveys.is_measured(cave, leg)
+  claim is_joined(cave, leg.from.voxel(), leg.to.voxel())
+
+  legs.meets_its_start(leg)
+  joins_itself(cave, leg.from.voxel())
+  walks_on(cave, leg, leg.from.voxel())
 }
 
 // Some voxels of the row that begins at the voxel `start`.

@@ -335,3 +335,22 @@ proof fn joins_beside(cave: Surveys, from: Cell, a: Cell, b: Cell) {
     prove is_route(cave, Route { voxels: route.voxels + [b] }, from, b)
   }
 }
+
+proof fn walks_on(cave: Surveys, leg: Leg, voxel: Cell) {
+  require surveys.is_measured(cave, leg),
+    legs.meets(leg, voxel),
+    is_joined(cave, leg.from.voxel(), voxel)
+  claim is_joined(cave, leg.from.voxel(), leg.to.voxel())
+  decreases space.steps_between(voxel, leg.to.voxel())
+
+  if voxel != leg.to.voxel() {
+    legs.goes_on(leg, voxel)
+    prove every next: Cell {
+      if legs.is_next(leg, voxel, next) { is_joined(cave, leg.from.voxel(), leg.to.voxel()) }
+    } by {
+      legs.opens_what_it_meets(leg, next)
+      joins_beside(cave, leg.from.voxel(), voxel, next)
+      walks_on(cave, leg, next)
+    }
+  }
+}

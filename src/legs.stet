@@ -1,5 +1,5 @@
 // Survey legs, and the voxels that each one opens.
-part legs_proofs
+part legs_proofs, legs_walk
 
 import ./space { Block, Cell, Point, max_distance, voxel_size }
 

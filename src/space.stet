@@ -70,6 +70,11 @@ pub fn Cell.moved_to(self, axis: Axis, index: Index) -> Cell {
   }
 }
 
+// How many faces there are to go through, on the shortest way from one cell to the other.
+pub spec fn steps_between(a: Cell, b: Cell) -> Int {
+  (a.x - b.x).abs() + (a.y - b.y).abs() + (a.z - b.z).abs()
+}
+
 // Returns the smallest block that has both cells.
 pub fn Block.between(a: Cell, b: Cell) -> Block {
   Block {
