@@ -84,6 +84,20 @@ test "a paint with one bad leg paints none" with scenarios {
   })
 }
 
+test "a paint only needs room for its new tiles, and erased ones are new" with scenarios {
+  with_cave(() => {
+    paint("ann", "5,5,5 20,5,5 1")
+    paint("gone", "5,20,5 5,20,5 1")
+    expect run_command("erase c gone").exit_code == 0
+    lines = "5,6,5 20,6,5 1\n5,6,5 5,20,5 1\n5,6,5 5,6,20 1"
+    main_host().edit_disk(disk => { disk.free_bytes = 2 * 4096 - 1 })
+    expect run_command("paint c bob", input: lines)
+      == refusal("the disk has no room for 2 new tiles")
+    main_host().edit_disk(disk => { disk.free_bytes = 2 * 4096 })
+    paint("bob", lines)
+  })
+}
+
 // Returns the point that's `at` centimetres along one axis, and at 5 metres on the other two.
 fn on_axis(axis: Axis, at: Int) -> Text {
   Axis.all.map(other => if other == axis { space.metres(at) } else { "5" }).join(",")
