@@ -85,6 +85,11 @@ pub fn Block.between(a: Cell, b: Cell) -> Block {
 
 // Returns the smallest block that has all of the cells, or none if there aren't any.
 pub fn Block.around(cells: [Cell]) -> Block? {
+  claim (result is none) == cells.is_empty()
+  claim if result is some(block) {
+    every cell in cells { block.has(cell) }
+  }
+
   first = try cells.first()
   var block = Block { low: first, high: first }
   for cell in cells { block = block.including(cell) }
