@@ -80,7 +80,7 @@ pub fn paint(path: Path, survey: Name, given: [Leg]) {
     fail Refusal.outside(leg, header)
   }
 
-  positions = surveys.legs_by_tile(given, header.tiles()).positions()
+  positions = surveys.tiles_touched(given, header.tiles())
   region = Block.around(positions) else fail Refusal.no_legs
   locks.acquire_survey(file, survey, :shared)
   locks.acquire_tiles(file, header, positions)
@@ -114,7 +114,7 @@ pub fn erase(path: Path, survey: Name) {
   locks.acquire_survey(file, survey, :exclusive)
   header = cave.read_header(file)
   doomed = cave.read_surveys(file, header).by_name.get(survey) else []
-  positions = surveys.legs_by_tile(doomed, header.tiles()).positions()
+  positions = surveys.tiles_touched(doomed, header.tiles())
   locks.acquire_tiles(file, header, positions)
 
   // Other surveys may have changed in these tiles while this waited for them.

@@ -188,6 +188,7 @@ fn spread(seeds: u32, open: u32) -> u32 {
 
   var reached = seeds & open
   loop {
+    // It grows by one bit at a time, so it can't jump over rock.
     invariant is_seeded(seeds, reached)
 
     wider = (reached | (reached <<% 1) | (reached >> 1)) & open

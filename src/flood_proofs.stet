@@ -116,10 +116,6 @@ proof fn widens(seeds: u32, bits: u32, wider: u32) {
   claim is_seeded(seeds, wider)
 
   prove every bit in 0..32 {
-    if has_bit(bits, bit) { has_bit(wider, bit) }
-  }
-
-  prove every bit in 0..32 {
     if has_bit(wider, bit) {
       any seed in 0..32 { has_bit(seeds, seed) and is_run(wider, seed, bit) }
     }
@@ -132,7 +128,6 @@ proof fn widens(seeds: u32, bits: u32, wider: u32) {
       bit + 1
     }
 
-    prove source < 32 and has_bit(bits, source)
     prove every seed in 0..32 {
       if is_run(bits, seed, source) { is_run(wider, seed, bit) }
     }
@@ -181,19 +176,12 @@ proof fn reached_is_joined(
   claim is_joined(cave, from, voxel)
 
   bit = voxel.x - reached.start.x
-  prove every each: Cell {
-    if reached.has(each) { is_passage(cave, each) }
-  }
-
   prove every seed in 0..32 {
     if has_bit(queue[0].bits, seed) and is_run(reached.bits, seed, bit) {
       is_joined(cave, from, voxel)
     }
   } by {
     prove seed < side
-    first = Cell { ..voxel, x: reached.start.x + seed }
-    prove reached.has(first) and queue[0].has(first)
-    prove is_joined(cave, from, first)
     joins_run(cave, from, reached, seed, bit)
   }
 }
@@ -212,7 +200,6 @@ proof fn joins_run(cave: Surveys, from: Cell, front: Front, seed: Int, bit: Int)
     nearer = if bit < seed { bit + 1 } else { bit - 1 }
     joins_run(cave, from, front, seed, nearer)
     voxel = Cell { ..front.start, x: front.start.x + bit }
-    prove front.has(voxel)
     joins_beside(cave, from, Cell { ..front.start, x: front.start.x + nearer }, voxel)
   }
 }

@@ -108,6 +108,8 @@ proof fn slots_differ(all: Block, a: Cell, b: Cell) {
   digits_differ(a.z - low.z, a.y - low.y, b.z - low.z, b.y - low.y, deep)
   row_a = (a.z - low.z) * deep + a.y - low.y
   row_b = (b.z - low.z) * deep + b.y - low.y
+
+  // The first two digits make a row, and then x is the last.
   digits_differ(row_a, a.x - low.x, row_b, b.x - low.x, wide)
 }
 
@@ -164,14 +166,12 @@ pub proof fn extending_saves(
   require is_extended(header, entry, extended)
   claim is_saved(extended, ledger + entry, after)
 
-  checksum_continues(ledger, entry)
   prove every history: History {
     if is_ledger_of(ledger, history.changes) and leaves(history.changes, before) {
       is_saved(extended, ledger + entry, after)
     }
   } by {
     longer = History { changes: history.changes + [change] }
-    one_more(history.changes, change)
     prove is_ledger_of(ledger + entry, longer.changes) and leaves(longer.changes, after)
   }
 }
@@ -190,11 +190,9 @@ pub fn Header.restarted(self, all: Surveys) -> (Header, List<u8>) {
 
     change = Change.paint(survey, measured)
     bytes.encode_to(change, edit ledger)
-    proof one_more(history.changes, change)
     spec history = History { changes: history.changes + [change] }
   }
 
-  prove leaves(history.changes, all)
   (Header { from: @from, to: @to }.extended(ledger), ledger)
 }
 

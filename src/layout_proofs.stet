@@ -23,14 +23,6 @@ spec fn leaves(changes: [Change], all: Surveys) -> Bool {
   every name: Text, leg: Leg { has_leg(all, name, leg) == is_recorded(changes, name, leg) }
 }
 
-proof fn checksum_continues(ledger: [u8], entry: [u8]) {
-  claim crc.crc32c_of(crc.crc32c_of(0, ledger), entry) == crc.crc32c_of(0, ledger + entry)
-}
-
-proof fn one_more(changes: [Change], change: Change) {
-  claim entries(changes + [change]) == entries(changes) + bytes.written(change)
-}
-
 // After `done` entries, the ledger either ends or goes on with the next change.
 proof fn next_entry(ledger: [u8], done: Int) {
   claim every history: History {
@@ -39,16 +31,5 @@ proof fn next_entry(ledger: [u8], done: Int) {
       (at, end) = (entries(changes[..done]).size, entries(changes[..done + 1]).size)
       at < end <= ledger.size and ledger[at..end] == bytes.written(changes[done])
     }
-  } by {
-    if is_ledger_of(ledger, history.changes) and 0 <= done < history.changes.size {
-      splits_at(history.changes, done)
-    }
   }
-}
-
-proof fn splits_at(changes: [Change], done: Int) {
-  require 0 <= done < changes.size
-  claim entries(changes[..done + 1]) == entries(changes[..done]) + bytes.written(changes[done])
-  claim entries(changes) == entries(changes[..done + 1]) + entries(changes[done + 1..])
-  claim bytes.written(changes[done]).size > 0
 }

@@ -155,7 +155,6 @@ pub fn Leg.may_open_any(self, block: Block) -> Bool {
       is_in_ball(self, at, centre, @painted_width() + across)
     }
   } by {
-    in_box(centre_of(voxel), centre, diagonal, across)
     ball_in_ball(self, at, centre_of(voxel), @painted_width(), centre, across)
   }
 

@@ -96,7 +96,6 @@ proof fn nearest_decides(
       is_nearest_in(squared, along, length, diameter * diameter)
     }
   } by {
-    as_quadratic(leg, at, centre, diameter, squared, along, length)
     none_is_nearer(at.top, at.bottom, squared, along, length, diameter * diameter)
   }
 }
@@ -161,27 +160,19 @@ proof fn none_is_nearer(top: Int, bottom: Int, squared: Int, along: Int, length:
 
   distance = quadratic(top, bottom, squared, along, length)
   if along <= 0 {
+    // The line only leads away from its first end.
     prove distance >= squared * bottom * bottom
   } else if along >= length {
+    // It's still getting nearer when it reaches its other end.
     prove distance - (squared - 2 * along + length) * bottom * bottom
       == (bottom - top) * (2 * along * bottom - length * (bottom + top))
     prove 2 * along * bottom - length * (bottom + top) >= 0
-    prove distance >= (squared - 2 * along + length) * bottom * bottom
   } else {
     gap = along * bottom - length * top
     prove distance * length == (squared * length - along * along) * bottom * bottom + gap * gap
     prove 4 * distance * length <= limit * bottom * bottom * length
     prove ((4 * squared - limit) * length - 4 * along * along) * (bottom * bottom) <= 0
   }
-}
-
-// A point of a box is in the ball around the box.
-proof fn in_box(point: Vector, centre: Vector, diagonal: Vector, across: Int) {
-  require 2 * (centre.x - point.x).abs() <= diagonal.x
-  require 2 * (centre.y - point.y).abs() <= diagonal.y
-  require 2 * (centre.z - point.z).abs() <= diagonal.z
-  require diagonal.dot(diagonal) <= across * across
-  claim is_within_ball(centre.x - point.x, centre.y - point.y, centre.z - point.z, across)
 }
 
 // A ball that's moved still has its points, if it grows by as much as it moved.
@@ -201,7 +192,6 @@ proof fn ball_in_ball(
   y = (small.y - leg.from.y) * at.bottom - at.top * (leg.to.y - leg.from.y)
   z = (small.z - leg.from.z) * at.bottom - at.top * (leg.to.z - leg.from.z)
   (u, v, w) = (large.x - small.x, large.y - small.y, large.z - small.z)
-  scale_up(u, v, w, growth, at.bottom)
   triangle(
     x,
     y,
@@ -214,11 +204,6 @@ proof fn ball_in_ball(
   )
 }
 
-proof fn scale_up(x: Int, y: Int, z: Int, diameter: Int, factor: Int) {
-  require is_within_ball(x, y, z, diameter)
-  claim is_within_ball(x * factor, y * factor, z * factor, diameter * factor)
-}
-
 // The triangle inequality.
 proof fn triangle(x: Int, y: Int, z: Int, first: Int, u: Int, v: Int, w: Int, second: Int) {
   require first >= 0, second >= 0, is_within_ball(x, y, z, first), is_within_ball(u, v, w, second)
@@ -226,6 +211,8 @@ proof fn triangle(x: Int, y: Int, z: Int, first: Int, u: Int, v: Int, w: Int, se
 
   (a, b, dot) = (x * x + y * y + z * z, u * u + v * v + w * w, x * u + y * v + z * w)
   (i, j, k) = (y * w - z * v, z * u - x * w, x * v - y * u)
+
+  // Lagrange's identity, which gives the Cauchy-Schwarz inequality.
   prove a * b == dot * dot + i * i + j * j + k * k
   prove dot * dot <= a * b
   roots_multiply(a, b, dot, first, second)

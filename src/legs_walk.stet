@@ -71,16 +71,19 @@ pub proof fn goes_on(leg: Leg, voxel: Cell) {
     leaves_layer(from.z, to.z, voxel.z, at)
     one_is_first(x, y, z)
     if is_first(x, y, z) {
+      // It crosses a face in x, and stays in its layers of y and z.
       stays_in_layer(from.y, to.y, voxel.y, at, x)
       stays_in_layer(from.z, to.z, voxel.z, at, x)
       next = Cell { ..voxel, x: towards(voxel.x, to.x) }
       prove is_in_voxel(leg, next, x) and is_next(leg, voxel, next)
     } else if is_first(y, x, z) {
+      // It crosses a face in y, and stays in its layers of x and z.
       stays_in_layer(from.x, to.x, voxel.x, at, y)
       stays_in_layer(from.z, to.z, voxel.z, at, y)
       next = Cell { ..voxel, y: towards(voxel.y, to.y) }
       prove is_in_voxel(leg, next, y) and is_next(leg, voxel, next)
     } else {
+      // It crosses a face in z, and stays in its layers of x and y.
       stays_in_layer(from.x, to.x, voxel.x, at, z)
       stays_in_layer(from.y, to.y, voxel.y, at, z)
       next = Cell { ..voxel, z: towards(voxel.z, to.z) }
@@ -146,10 +149,4 @@ proof fn stays_above(level: Int, slope: Int, a: Fraction, b: Fraction, c: Fracti
   require a.bottom > 0, b.bottom > 0, c.bottom > 0, is_no_later(a, b), is_no_later(b, c)
   require level * a.bottom <= slope * a.top, level * c.bottom <= slope * c.top
   claim level * b.bottom <= slope * b.top
-
-  if slope >= 0 {
-    prove level * b.bottom * a.bottom <= slope * a.top * b.bottom <= slope * b.top * a.bottom
-  } else {
-    prove level * b.bottom * c.bottom <= slope * c.top * b.bottom <= slope * b.top * c.bottom
-  }
 }

@@ -82,10 +82,6 @@ pub fn acquire_tiles(file: io.File, header: Header, positions: [Cell]) {
       any wait_for(_, start, count, _) returned _ { (start, count) == run }
     }
 
-    invariant every wait_for(_, earlier, _, _) returned _ {
-      every run in joined[done..] { earlier <= run.0 }
-    }
-
     wait_for(file, at, size, :exclusive)
   }
 }
@@ -110,7 +106,6 @@ fn runs(offsets: [Int]) -> List<(Int, Int)> {
   sorted = offsets.sorted()
   for done, at in sorted {
     invariant is_cover(joined, sorted[..done])
-    invariant every i in 0..joined.size, j in i..joined.size { joined[i].0 <= joined[j].0 }
     invariant every run in joined, later in sorted[done..] { run.0 <= later }
 
     if edit joined.last() is some(run) and run.0 + run.1 == at {

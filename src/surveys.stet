@@ -118,15 +118,7 @@ fn LegsByTile.add(edit self, all: [Leg], within: Block) {
         or (all.has(leg) and within.has(position) and tiles.touches(leg, position)))
   }
 
-  for done, next in all {
-    invariant every position: Cell, leg: Leg {
-      @legs_in(position).has(leg)
-        == ((old self).legs_in(position).has(leg)
-          or (all[..done].has(leg) and within.has(position) and tiles.touches(leg, position)))
-    }
-
-    @add_leg(next, tiles.touched_by(next, within))
-  }
+  for next in all { @add_leg(next, tiles.touched_by(next, within)) }
 }
 
 fn LegsByTile.add_leg(edit self, added: Leg, positions: [Cell]) {
@@ -148,6 +140,16 @@ pub fn legs_by_tile(all: [Leg], within: Block) -> LegsByTile {
   var index = LegsByTile {}
   index.add(all, within)
   index
+}
+
+// Returns the positions of the tiles in `within` that any of these legs touch.
+pub fn tiles_touched(all: [Leg], within: Block) -> List<Cell> {
+  claim every position: Cell {
+    result.has(position)
+      == (within.has(position) and any leg in all { tiles.touches(leg, position) })
+  }
+
+  legs_by_tile(all, within).positions()
 }
 
 pub fn Surveys.legs_by_tile(self, within: Block) -> LegsByTile {
