@@ -27,6 +27,7 @@ spec fn has_locked(position: Cell) -> Bool {
 }
 
 pub fn paint(path: Path, survey: Name, given: [Leg]) {
+  claim before Cave.read(_) { locks.acquire_tiles returned _ }
   claim before write_tile(_, tile, _) { has_locked(tile.position) }
   claim if succeeds { record returned _ }
 
@@ -101,7 +102,10 @@ pub fn paint(path: Path, survey: Name, given: [Leg]) {
 }
 
 pub fn erase(path: Path, survey: Name) {
+  claim before Cave.read(_) { locks.acquire_tiles returned _ }
   claim before write_tile(_, tile, _) { has_locked(tile.position) }
+  claim before cave.read_header(_) { locks.acquire_survey(_, survey, :exclusive) returned _ }
+
   claim before locks.acquire_tiles(_, _, _) {
     locks.acquire_survey(_, survey, :exclusive) returned _
   }
