@@ -4,6 +4,7 @@
 - **May painters share anything but tiles?** The spec has each painter lock only the tiles that it
   touches. Painting does, but every change ends with one entry in the file's ledger, and painters
   take turns for that last step. So one that's suspended just then holds up the others' last step.
+  So does any command that's suspended in the middle of reading the header.
 - **Do voxels that meet at an edge or a corner join?** The spec doesn't say. Nobody could crawl
   through, so only voxels that share a face do.
 
@@ -23,6 +24,8 @@
   it already has is ignored.
 - A paint is refused whole if a line is wrong, if it has no legs, if any leg reaches outside the
   cave, or if the disk has no room for its new tiles. Erased tiles count as new ones.
+- A leg may fill the cave's outermost voxels. It's outside once its painted width reaches as far as
+  the centres of the next layer.
 - Coordinates are within 100 km of 0. A cave's corners can't be changed, and `create` refuses a cave
   that's larger than the file system's largest file, or a name that's taken.
 - Erasing a survey that isn't there is refused.

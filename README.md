@@ -69,24 +69,47 @@ Linux is slow to take tens of thousands of locks.
 
 ## What's proved
 
-- In the list of surveys, a paint adds exactly its legs, and an erase removes only its own
-  survey's, even where another has the same leg. Saving that list and reading it back is only tested.
-- Painting a leg into a tile opens exactly that leg's voxels there, and closes none. A leg opens the
-  voxels at both of its ends. The rest of its shape, and finding its tiles, are only tested.
-- Each voxel is in one tile, and no tile shares a byte with another, the header or the ledger.
-- A paint or an erase takes its tile locks before it writes a tile, syncs its ledger entry before it
-  rewrites the header, and only succeeds once that's synced too. A tidy only swaps in its copy after
-  it has locked out the painters, written the copy and made a sync. These are about the order of
-  the steps. That the locks and syncs cover the right bytes is only tested.
+Each proof is about one command's own steps, and none says that a command finishes.
+
+- **A leg's shape.** It opens exactly the voxels that are described above, and open voxels join its
+  two ends, however narrow it is.
+- **Tiles.** Each voxel is in one tile, and no tile shares a byte with another, the header or the
+  ledger. The search for a leg's tiles finds every one where it opens a voxel, and no other. A tile
+  that's drawn from its legs has exactly their voxels.
+- **Connections.** Two points are found to be connected exactly when open voxels join them face to
+  face, wherever the tile edges fall. This supposes that each stored tile whose seal matches is what
+  its legs draw, and that no leg in the ledger reaches outside the cave. No command seals a wrong
+  tile unless it has read one, and a paint records no such leg. That a seal catches a stale or torn
+  tile is only tested, and so are reading the points and printing the answer.
+- **Paints and erases.** A paint records all of its legs that its survey lacks, and closes no
+  passage. An erase removes only its own survey's legs, and leaves exactly the passage that the
+  others measured. A paint is refused for leaving the cave only if a leg does.
+- **The ledger.** Its bytes read back as the same legs in the same surveys, after any paints and
+  erases. The ledger that a tidy writes has every survey's legs, and it only copies tiles that have
+  a passage. That the header and the tiles read back, and that the file holds what was written, are
+  only tested.
+- **Locks.** A paint or an erase locks a tile before it writes it. The only tiles that a paint locks
+  are those that its legs touch, and it shares its other locks until its tiles are written. The
+  header is only read and rewritten under its lock. A tidy locks out the painters before it reads
+  the surveys, and doesn't let them in before the swap. That these locks keep real commands apart,
+  and that a painter who waited for a tidy moves to the new file, are only tested.
+- **Syncs.** A paint or an erase syncs its ledger entry before it rewrites the header, and only
+  succeeds once that's synced too. A tidy only swaps in its copy after it has written it and made a
+  sync. These are about the order of the steps. What survives a crash is only tested.
 
 ## What's only tested
 
-- Slices and connections match a plain model of the cave, over random paints, erases and tidies,
-  and in random mazes that cross tile edges. A leg's two ends are connected.
+- Slices match a plain model of the cave, over random paints, erases and tidies, and with no window
+  in a cave that's six tiles high. Connections and the tiles of long legs are compared with it too.
 - On a simulated machine, each change is all or nothing under kills, power cuts and disk faults.
-  Commands that overlap act as if they took turns, and a painter who's suspended while writing tiles
-  doesn't hold up one on other tiles. This assumes that a disk writes a sector whole or not at all.
+  Commands that overlap act as if they took turns. A painter who's suspended while writing tiles
+  doesn't hold up one on any other tile, even of the same survey. This assumes that a disk writes a
+  sector whole or not at all.
+- A seal stops matching if a byte of its tile's rows, its position or one of its legs changes. It's
+  a 64-bit hash, so a wrong tile could still match by chance.
 - On a real disk, painters and tidies run at once and are killed, a tidy gives space back, and
   100,000 legs go through every command (test/).
+
+## What's checked as it runs
 
 The checksums of the header and the ledger, and each tile's seal, are checked on every read.
