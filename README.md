@@ -90,9 +90,10 @@ Each proof is about one command's own steps, and none says that a command finish
   only tested.
 - **Locks.** A paint or an erase locks a tile before it writes it. The only tiles that a paint locks
   are those that its legs touch, and it shares its other locks until its tiles are written. The
-  header is only read and rewritten under its lock. A tidy locks out the painters before it reads
-  the surveys, and doesn't let them in before the swap. That these locks keep real commands apart,
-  and that a painter who waited for a tidy moves to the new file, are only tested.
+  header is only read under its lock, and a commit holds that lock to rewrite it. A tidy locks out
+  the painters before it reads the surveys, and doesn't let them in before the swap. That these
+  locks keep real commands apart, and that a painter who waited for a tidy moves to the new file,
+  are only tested.
 - **Syncs.** A paint or an erase syncs its ledger entry before it rewrites the header, and only
   succeeds once that's synced too. A tidy only swaps in its copy after it has written it and made a
   sync. These are about the order of the steps. What survives a crash is only tested.
