@@ -536,3 +536,33 @@ test "a paint outlasts a power cut, even after the disk has been failing" with s
     expect run_command("connected c -2,1,1 2,2,2.5").stdout == "connected\n"
   })
 }
+
+// Runs the command while Ann's painters keep coming back to these tiles, one painter to each.
+// Returns whether it succeeded before they had stopped.
+fn gets_a_turn(command: Str, busy_tiles: [Int]) -> Bool {
+  set_disk_fault(:slow(100ms))
+  closing_time = Clock.monotonic() + 20s
+  (is_in_time, _) = tasks.all(
+    () => {
+      _ = tasks.sleep(1s)
+      run_command(command).exit_code == 0 and Clock.monotonic() < closing_time
+    },
+    () => tasks.map(busy_tiles, tile => {
+      while Clock.monotonic() < closing_time {
+        paint("ann", leg_in_tile(tile))
+        _ = tasks.sleep(50ms)
+      }
+    }),
+  )
+
+  is_in_time
+}
+
+test "painters who never all pause at once don't keep another command out" with scenarios {
+  run_as_written()
+  command = each("paint c bob across", "erase c ann", "check c")
+  with_cave(() => {
+    write_file("across", "-8,7,7 22,7,7 1")
+    expect gets_a_turn(command, [12, 13, 14])
+  })
+}
