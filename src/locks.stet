@@ -134,6 +134,8 @@ expect runs([20_480, 4096, 8192]) == [(4096, 8192), (20_480, 4096)]
 
 // `Disk.lock` never waits, so this keeps trying.
 fn wait_for(file: io.File, at: Int, count: Int, mode: system.Lock) {
+  // Painters who take turns may never leave two tiles free at the same moment.
+  proved require count <= block_size
   claim if succeeds { last Disk.lock(_, at, count, mode) returned :done }
 
   var pause = 1ms

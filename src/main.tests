@@ -566,3 +566,15 @@ test "painters who never all pause at once don't keep another command out" with 
     expect gets_a_turn(command, [12, 13, 14])
   })
 }
+
+type SmallCaveTile = Int where 0 <= it < 27
+
+test "that goes for every command, wherever they paint" (busy_tiles: [SmallCaveTile; 4])
+    with scenarios {
+  run_as_written()
+  command = each(Concurrent.all)
+  with_busy_cave(() => {
+    paint("eve", "2,1,1 16,3,1 0.5")
+    expect gets_a_turn(command.arguments, busy_tiles)
+  })
+}
