@@ -1,7 +1,8 @@
 // Locks on bytes of the cave's file. The system drops a process's locks when it ends, so a killed
 // painter never leaves one behind.
 //
-// They're always taken in this order: door, room, a survey, tiles, ledger, header.
+// They're always taken in this order: door, room, a survey's door, that survey, tiles, ledger,
+// header.
 import io
 import system
 import tasks
@@ -51,11 +52,20 @@ pub fn enter(path: Path, mode: system.Lock) -> io.File {
 // into tiles that the erase hasn't locked. The byte is far past the end of any file. If two names
 // get the same one, an erase only waits longer.
 pub fn acquire_survey(file: io.File, name: Str, mode: system.Lock) {
-  claim before Disk.lock(_, at, count, asked) { at >= 1 << 61 and count == 1 and asked == mode }
-  claim if succeeds { wait_for returned _ }
+  claim before Disk.lock(_, at, count, asked) {
+    at >= 1 << 61 and count == 1 and (asked == mode or (asked is :unlock and at != survey_at(name)))
+  }
 
-  wait_for(file, (1 << 61) + Int(xxh.xxh64(name) >> 4), 1, mode)
+  claim if succeeds { wait_for(_, survey_at(name), _, mode) returned _ }
+
+  // Like the room, it has a door, so that a stream of painters can't starve an erase.
+  door = survey_at(name) + (1 << 60)
+  wait_for(file, door, 1, mode)
+  wait_for(file, survey_at(name), 1, mode)
+  wait_for(file, door, 1, :unlock)
 }
+
+fn survey_at(name: Str) -> Int { (1 << 61) + Int(xxh.xxh64(name) >> 4) }
 
 // Locks these tiles and no others. Everyone goes from the start of the file to its end, so no two
 // can wait for each other.
@@ -66,23 +76,23 @@ pub fn acquire_tiles(file: io.File, header: Header, positions: [Cell]) {
     }
   }
 
-  claim before wait_for(_, at, _, _) {
-    every wait_for(_, earlier, _, _) returned _ { earlier <= at }
+  claim before acquire_run(_, at, _, _) {
+    every acquire_run(_, earlier, _, _) returned _ { earlier <= at }
   }
 
   claim if succeeds {
     every position in positions {
-      any wait_for(_, at, size, _) returned _ { has_block((at, size), header.tile_at(position)) }
+      any acquire_run(_, at, size, _) returned _ { has_block((at, size), header.tile_at(position)) }
     }
   }
 
   joined = runs(positions.map(position => header.tile_at(position)))
   for done, (at, size) in joined {
     invariant every run in joined[..done] {
-      any wait_for(_, start, count, _) returned _ { (start, count) == run }
+      any acquire_run(_, start, count, _) returned _ { (start, count) == run }
     }
 
-    wait_for(file, at, size, :exclusive)
+    acquire_run(file, at, size, :exclusive)
   }
 }
 
@@ -92,9 +102,52 @@ spec fn has_block(run: (Int, Int), block: Int) -> Bool {
   run.0 <= block and block + block_size <= run.0 + run.1
 }
 
-// Waits for a moment when nobody is painting or erasing, and keeps it that way.
+// Waits for each paint and erase that's under way, and keeps new ones out.
 pub fn share_all_tiles(file: io.File, header: Header) {
-  wait_for(file, block_size, header.ledger_at() - block_size, :shared)
+  acquire_run(file, block_size, header.ledger_at() - block_size, :shared)
+}
+
+// Locks a run of blocks. If some are busy it goes through them in order, and keeps those that it
+// has, since painters who take turns may never leave them all free at the same moment.
+fn acquire_run(file: io.File, at: Int, size: Int, mode: system.Lock) {
+  require size > 0
+  claim before Disk.lock(_, start, count, asked) {
+    at <= start and start + count <= at + size and asked == mode
+  }
+
+  claim before Disk.lock(_, start, _, _) {
+    every Disk.lock(_, earlier, count, _) returned answer {
+      answer is not :done or earlier + count <= start
+    }
+  }
+
+  claim if succeeds {
+    every byte in at..at + size {
+      any Disk.lock(_, start, count, _) returned :done { start <= byte < start + count }
+    }
+  }
+
+  var next = at, wanted = size
+  while wanted > 0 {
+    invariant at <= next and 0 <= wanted <= at + size - next and (wanted > 0 or next == at + size)
+    invariant every Disk.lock(_, start, count, _) returned answer {
+      answer is not :done or start + count <= next
+    }
+
+    invariant every byte in at..next {
+      any Disk.lock(_, start, count, _) returned :done { start <= byte < start + count }
+    }
+
+    if wanted <= block_size {
+      wait_for(file, next, wanted, mode)
+    } else if not try_lock(file, next, wanted, mode) {
+      wanted = (wanted / 2).round_up(block_size)
+      continue
+    }
+
+    next += wanted
+    wanted = at + size - next
+  }
 }
 
 // Sorts the blocks at these offsets, and joins neighbours. Returns each run's offset and size.
@@ -134,19 +187,21 @@ expect runs([20_480, 4096, 8192]) == [(4096, 8192), (20_480, 4096)]
 
 // `Disk.lock` never waits, so this keeps trying.
 fn wait_for(file: io.File, at: Int, count: Int, mode: system.Lock) {
-  // Painters who take turns may never leave two tiles free at the same moment.
-  proved require count <= block_size
+  proved require count <= block_size  // A wait for more than one tile might never end.
   claim if succeeds { last Disk.lock(_, at, count, mode) returned :done }
 
   var pause = 1ms
-  loop {
-    match Disk.lock(file.handle, at, count, mode) {
-      :done => return
-      :failed(:busy) => {}
-      :failed(reason) => fail file.error(reason)
-    }
-
+  while not try_lock(file, at, count, mode) {
     if tasks.sleep(pause) is not :woke { fail file.error(:canceled) }
     pause = min(pause * 2, 16ms)
+  }
+}
+
+// Returns false if someone else's lock is in the way.
+fn try_lock(file: io.File, at: Int, count: Int, mode: system.Lock) -> Bool {
+  match Disk.lock(file.handle, at, count, mode) {
+    :done => true
+    :failed(:busy) => false
+    :failed(reason) => fail file.error(reason)
   }
 }
