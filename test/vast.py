@@ -1,0 +1,40 @@
+#!/usr/bin/env python3
+"""A paint that's far too large for the disk is refused quickly, and in little memory."""
+import os
+import shutil
+import subprocess
+import sys
+import time
+
+PROGRAM = os.environ["PROGRAM"]
+SECONDS = 60
+MEGABYTES = 200
+
+
+def expect_refused(legs):
+    with open("legs", "w") as file:
+        file.write(legs)
+    process = subprocess.Popen([PROGRAM, "paint", "cave", "typo", "legs"], stderr=subprocess.PIPE)
+    deadline = time.monotonic() + SECONDS
+    while process.poll() is None:
+        with open(f"/proc/{process.pid}/statm") as sizes:
+            used = int(sizes.read().split()[1]) * os.sysconf("SC_PAGESIZE") / 1e6
+        if used > MEGABYTES or time.monotonic() > deadline:
+            process.kill()
+            sys.exit(f"it was still going, with {used:.0f} MB of memory, for {legs[:200]}")
+        time.sleep(0.01)
+    message = process.stderr.read()
+    assert process.returncode == 2 and b"no room" in message, (legs, message)
+    assert os.stat("cave").st_blocks * 512 <= 16384
+
+
+# Each of these paints needs over 1 TB, in about the largest cave that ext4 allows.
+if shutil.disk_usage(".").free > 1e12:
+    print("skipped, since this disk has room for them")
+    sys.exit()
+
+corners = ["--from", "-15000,-15000,-7000", "--to", "15000,15000,7000"]
+subprocess.run([PROGRAM, "create", "cave", *corners], check=True)
+
+# The width is in millimetres by mistake.
+expect_refused("0,0,0 10,0,0 12000\n")
