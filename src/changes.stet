@@ -49,6 +49,9 @@ pub fn paint(path: Path, survey: Name, given: [Leg]) {
 
   claim if fails Refusal.outside(leg, header) { given.has(leg) and not header.has_room_for(leg) }
 
+  // A list of tiles can be too large for memory, so the disk's room has to come first.
+  claim before surveys.legs_by_tile(_, _) { Disk.free_space called }
+
   // Until its last step, it only keeps other painters out of the tiles that its legs touch.
   claim before locks.enter(_, mode) { mode is :shared }
   claim before locks.acquire_survey(_, name, mode) { name == survey and mode is :shared }

@@ -1,6 +1,8 @@
 #!/usr/bin/env python3
 """A paint that's far too large for the disk is refused quickly, and in little memory."""
+import itertools
 import os
+import random
 import shutil
 import subprocess
 import sys
@@ -38,3 +40,20 @@ subprocess.run([PROGRAM, "create", "cave", *corners], check=True)
 
 # The width is in millimetres by mistake.
 expect_refused("0,0,0 10,0,0 12000\n")
+
+dice = random.Random(1)
+
+
+def point(across, down):
+    return ",".join(f"{dice.uniform(-far, far):.2f}" for far in (across, across, down))
+
+
+# So is a whole trip's, in any direction.
+for count in (1, 3, 40):
+    expect_refused("".join(f"{point(8000, 500)} {point(8000, 500)} 12000\n" for _ in range(count)))
+
+# Chambers that would each fit by themselves fill the cave.
+width = dice.randrange(3000, 3400)
+across, down = range(-13000, 13000, width), range(-5000, 5000, width)
+centres = [f"{x},{y},{z}" for x, y, z in itertools.product(across, across, down)]
+expect_refused("".join(f"{centre} {centre} {width}\n" for centre in centres))
