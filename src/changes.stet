@@ -16,6 +16,7 @@ pub type Refusal =
   | no_legs
   | outside(leg: Leg, header: Header)
   | no_room(tiles: Int)
+  | vast
   | no_survey(Name)
   | hard_linked
 
@@ -84,6 +85,7 @@ pub fn paint(path: Path, survey: Name, given: [Leg]) {
     fail Refusal.outside(leg, header)
   }
 
+  check_not_vast(file, header, given)
   positions = surveys.tiles_touched(given, header.tiles())
   region = Block.around(positions) else fail Refusal.no_legs
   locks.acquire_survey(file, survey, :shared)
@@ -153,9 +155,22 @@ fn open_to_change(path: Path) -> io.File {
 // A mistyped width can ask for more than the disk has. Filling the disk on the way to failing would
 // leave no room for the tidy that gets the space back.
 fn check_room(file: io.File, new_tiles: Int) {
+  if free_blocks(file) is some(free) and free < new_tiles { fail Refusal.no_room(new_tiles) }
+}
+
+// It can also ask for more tiles than memory can list. So this comes first, and refuses legs that
+// wouldn't fit even if every block that the file has were one of their tiles.
+fn check_not_vast(file: io.File, header: Header, given: [Leg]) {
+  free = free_blocks(file) else return
+  most = free + file_details.metadata_of(file).blocks * 512 / layout.block_size
+  if tiles.count_touched(given, header.tiles(), most + 1) > most { fail Refusal.vast }
+}
+
+// Returns none if the disk doesn't say.
+fn free_blocks(file: io.File) -> Int? {
   match Disk.free_space(file.handle) {
-    :ok(free) => if free / layout.block_size < new_tiles { fail Refusal.no_room(new_tiles) }
-    :failed(:unsupported) => {}
+    :ok(free) => free / layout.block_size
+    :failed(:unsupported) => none
     :failed(reason) => fail file.error(reason)
   }
 }

@@ -84,13 +84,11 @@ pub fn Header.tile_at(self, position: Cell) -> Int {
 
 fn slot(all: Block, position: Cell) -> Int {
   require all.has(position)
-  claim 0 <= result < slot_count(all)
+  claim 0 <= result < all.cell_count()
 
   row = (position.z - all.low.z) * all.length(:y) + position.y - all.low.y
   row * all.length(:x) + position.x - all.low.x
 }
-
-fn slot_count(all: Block) -> Int { all.length(:z) * all.length(:y) * all.length(:x) }
 
 pub proof fn tiles_never_share_bytes(header: Header, a: Cell, b: Cell) {
   require header.tiles().has(a), header.tiles().has(b), a != b
@@ -119,7 +117,7 @@ proof fn digits_differ(high_a: Int, low_a: Int, high_b: Int, low_b: Int, base: I
   claim if high_a * base + low_a == high_b * base + low_b { high_a == high_b and low_a == low_b }
 }
 
-pub fn Header.ledger_at(self) -> Int { (1 + slot_count(@tiles())) * block_size }
+pub fn Header.ledger_at(self) -> Int { (1 + @tiles().cell_count()) * block_size }
 
 pub fn Header.ledger_end(self) -> Int { @ledger_at() + @ledger_size }
 

@@ -136,6 +136,41 @@ pub fn Leg.may_open_any(self, block: Block) -> Bool {
     if block.has(voxel) and @opens(voxel) { result }
   }
 
+  (centre, across) = ball_around(block)
+  prove every voxel: Cell, at: Fraction {
+    if block.has(voxel) and is_in_ball(self, at, centre_of(voxel), @painted_width()) {
+      is_in_ball(self, at, centre, @painted_width() + across)
+    }
+  } by {
+    ball_in_ball(self, at, centre_of(voxel), @painted_width(), centre, across)
+  }
+
+  @is_near(centre, @painted_width() + across)
+}
+
+// Another quick test, which is only true if the leg opens every voxel of the block. It asks whether
+// that ball is inside the leg.
+pub fn Leg.surely_opens_all(self, block: Block) -> Bool {
+  claim every voxel: Cell {
+    if result and block.has(voxel) { @opens(voxel) }
+  }
+
+  (centre, across) = ball_around(block)
+  spare = @painted_width() - across
+  if spare < 0 { return false }
+  prove every voxel: Cell, at: Fraction {
+    if block.has(voxel) and is_in_ball(self, at, centre, spare) {
+      is_in_ball(self, at, centre_of(voxel), @painted_width())
+    }
+  } by {
+    ball_in_ball(self, at, centre, spare, centre_of(voxel), across)
+  }
+
+  @is_near(centre, spare)
+}
+
+// Returns the centre and diameter of a ball that has the centre of each of the block's voxels.
+inline fn ball_around(block: Block) -> (Vector, Int) {
   (low, high, half) = (block.low, block.high, voxel_size / 2)
   centre = Vector {
     x: (low.x + high.x) * half,
@@ -149,16 +184,7 @@ pub fn Leg.may_open_any(self, block: Block) -> Bool {
     z: (high.z - low.z) * voxel_size,
   }
 
-  across = diagonal.dot(diagonal).isqrt() + 1
-  prove every voxel: Cell, at: Fraction {
-    if block.has(voxel) and is_in_ball(self, at, centre_of(voxel), @painted_width()) {
-      is_in_ball(self, at, centre, @painted_width() + across)
-    }
-  } by {
-    ball_in_ball(self, at, centre_of(voxel), @painted_width(), centre, across)
-  }
-
-  @is_near(centre, @painted_width() + across)
+  (centre, diagonal.dot(diagonal).isqrt() + 1)
 }
 
 // Whether the leg opens any voxel of the block.

@@ -119,6 +119,7 @@ fn explain(refusal: Refusal) -> Text {
     :no_survey(name) => "there's no survey named {name}"
     :hard_linked => "the cave has another hard link, which a tidy would split off as a second cave"
     :no_room(count) => "the disk has no room for {count} new tiles"
+    :vast => "the disk has no room for so much passage, so check the widths"
   }
 }
 

@@ -108,6 +108,8 @@ pub fn Block.contains(self, other: Block) -> Bool { @has(other.low) and @has(oth
 
 pub fn Block.length(self, axis: Axis) -> Int { @high.on(axis) - @low.on(axis) + 1 }
 
+pub fn Block.cell_count(self) -> Int { @length(:z) * @length(:y) * @length(:x) }
+
 // Returns the cells that are in both blocks, or none if there aren't any.
 pub fn Block.overlap(self, other: Block) -> Block? {
   claim every cell: Cell {

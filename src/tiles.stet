@@ -59,6 +59,20 @@ fn find_touched(leg: Leg, positions: Block, edit found: List<Cell>) {
   }
 }
 
+// Counts the tiles at these positions that any of the legs touch, and stops at `limit`. It lists
+// none, and only visits those near a passage's walls, so it can size up a paint that's vast.
+pub fn count_touched(all: [Leg], positions: Block, limit: Size) -> Size {
+  claim result <= limit
+
+  voxels = voxels_of(positions)
+  near = all.filter(leg => leg.may_open_any(voxels))
+  if limit == 0 or near.is_empty() { return 0 }
+  if near.any(leg => leg.surely_opens_all(voxels)) { return min(positions.cell_count(), limit) }
+  (first, second) = positions.halves() else return Int(near.any(leg => leg.opens_any(voxels)))
+  counted = count_touched(near, first, limit)
+  counted + count_touched(near, second, limit - counted)
+}
+
 // A row runs along x, and has a bit for each voxel, which is set if it's open.
 pub data Tile { position: Cell, rows: [u32; row_count] = [0; row_count] }
 

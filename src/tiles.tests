@@ -35,6 +35,21 @@ test "a leg of several miles only touches the tiles along it" {
   expect 1000 < touched_by(leg, everywhere).size < 2000
 }
 
+// Wide enough to have whole blocks of tiles inside.
+type Wide = Int where 1 <= it <= 12_000
+
+test "a count of tiles agrees with their list, up to its limit" (
+  drawn: [(LongLeg, Wide); 3],
+  limit: u16,
+) {
+  all = drawn.map(((long, width)) => Leg { ..long.leg(), width })
+  within = Block.between(Cell { x: -20, y: -7, z: -12 }, Cell { x: 5, y: 20, z: 12 })
+  listed = Set.of(all.flat_map(leg => touched_by(leg, within))).size
+  for most in [Int(limit), max(listed - 1, 0), listed + 1] {
+    expect count_touched(all, within, most) == min(listed, most)
+  }
+}
+
 test "a tile has the model's voxels" (a: SmallLeg, b: SmallLeg) {
   open = model.open_voxels([a.leg(), b.leg()])
   for position in tiles_with(open) {
