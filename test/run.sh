@@ -39,3 +39,8 @@ code=0
 "$PROGRAM" tidy hill.cave || code=$?
 [ "$code" = 2 ]
 [ hill.cave -ef twin ]
+
+# An answer that can't be written is trouble with a file.
+code=0
+"$PROGRAM" connected hill.cave 0,0,0 500,0,0 >/dev/full || code=$?
+[ "$code" = 3 ]
