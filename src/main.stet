@@ -21,6 +21,9 @@ claim before layout.encode_tile(tile, touching) {
   if cave.seals_have_held() { tiles.is_drawn(tile, tile.position, touching) }
 }
 
+// A plain print can't fail, so an answer that's lost wouldn't be reported as trouble with a file.
+claim never uses Console except [io.with_stdout, cli.read, cli.report]
+
 // The exit codes. A wrong command line is also refused.
 const answer_is_no = 1
 const refused = 2
