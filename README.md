@@ -50,8 +50,9 @@ half a metre, centred on a multiple of that. A leg opens each voxel whose centre
 width of its centre line. One narrower than 0.87 m is painted that wide, so that it never breaks up.
 
 The exit code is 0 for success, 1 for "not connected" or stale tiles, 2 if the request is refused,
-and 3 for trouble with a file. A paint or an erase that's killed, or exits with 3, has happened
-completely or not at all, and it's safe to run it again.
+and 3 for trouble with a file, which includes an answer that couldn't be written. A paint or an
+erase that's killed, or exits with 3, has happened completely or not at all, and it's safe to run it
+again.
 
 ## How it works
 

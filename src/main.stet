@@ -61,6 +61,8 @@ fn change<E>(path: Path, work: fn() fails E | SyncFailed) {
   }
 }
 
+fn print_line(line: Str) { io.with_stdout(add => add("{line}\n")) }
+
 fn slice(path: Path, layer: Layer, window: Window) {
   plane = Plane { axis: layer.axis, index: voxel_index(layer.at) }
   corners = [window.from, window.to]
@@ -72,7 +74,7 @@ fn slice(path: Path, layer: Layer, window: Window) {
 
 fn connected(path: Path, from: Point, to: Point) -> u8 {
   connection = Cave.open(path).connection(from, to)
-  Console.print(match connection {
+  print_line(match connection {
     :joined => "connected"
     :apart => "not connected"
     :in_rock(point) => "not connected: {point} is in solid rock"
@@ -83,18 +85,18 @@ fn connected(path: Path, from: Point, to: Point) -> u8 {
 
 fn tidy_up(path: Path) {
   saving = tidy.tidy(path)
-  Console.print("the cave took {saving.before / 1024} KiB, and now takes {saving.after / 1024} KiB")
+  print_line("the cave took {saving.before / 1024} KiB, and now takes {saving.after / 1024} KiB")
 }
 
 fn check(path: Path) -> u8 {
   health = cave.check(path)
-  Console.print("{health.tiles.with_noun("tile", "tiles")}, {health.stale} stale")
+  print_line("{health.tiles.with_noun("tile", "tiles")}, {health.stale} stale")
   if health.stale == 0 { 0 } else { answer_is_no }
 }
 
 fn list(path: Path) {
   surveys = Cave.open(path).surveys.by_name.map((name, all) => "{name} {all.size}")
-  for line in surveys.sorted() { Console.print(line) }
+  for line in surveys.sorted() { print_line(line) }
 }
 
 fn run(command: Command) -> u8 {
