@@ -44,3 +44,13 @@ code=0
 code=0
 "$PROGRAM" connected hill.cave 0,0,0 500,0,0 >/dev/full || code=$?
 [ "$code" = 3 ]
+
+# A tidy reports the space that the file really took, and now takes.
+expect_true_report() {
+  before=$(kilobytes "$1")
+  report=$("$PROGRAM" tidy "$1")
+  [ "$report" = "the cave took $before KiB, and now takes $(kilobytes "$1") KiB" ]
+}
+
+rm twin
+expect_true_report hill.cave
