@@ -54,3 +54,14 @@ expect_true_report() {
 
 rm twin
 expect_true_report hill.cave
+
+# That goes for a cave of any size, as it grows by scattered tiles.
+"$PROGRAM" create growing.cave
+expect_true_report growing.cave
+for tiles in 1 5 50 2000; do
+  for n in $(seq "$tiles"); do
+    point="$((n % 50 * 30 + 7)),$((n / 50 * 15 + 7)),7"
+    echo "$point $point 1"
+  done | "$PROGRAM" paint growing.cave "trip$tiles"
+  expect_true_report growing.cave
+done
