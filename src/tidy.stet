@@ -47,6 +47,9 @@ pub fn tidy(path: Path) -> Saving {
   var after = 0
   drafts.save(real, :writable, draft => {
     write_copy(current, draft)
+
+    // Until it's synced, the copy's size leaves out the blocks that the file system maps it with.
+    draft.sync()
     after = file_details.metadata_of(draft).blocks
   })
 
