@@ -84,6 +84,14 @@ test "a paint with one bad leg paints none" with scenarios {
   })
 }
 
+test "lines that end with a lone CR are refused, and not lost in a comment" with scenarios {
+  with_cave(() => {
+    expect run_command("paint c ann", input: "0,0,0 1,0,0 1 # entrance\r1,0,0 9,0,0 1\r")
+      == refusal("line 1: a line must end with LF or CR LF, and not with CR alone")
+    expect run_command("list c") == CommandResult {}
+  })
+}
+
 test "a paint only needs room for its new tiles, and erased ones are new" with scenarios {
   with_cave(() => {
     paint("ann", "5,5,5 20,5,5 1")
