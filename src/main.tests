@@ -92,6 +92,33 @@ test "lines that end with a lone CR are refused, and not lost in a comment" with
   })
 }
 
+table Ending | text: Str {
+  lf         | "\n"
+  cr_lf      | "\r\n"
+  cr_cr_lf   | "\r\r\n"
+  cr         | "\r"
+}
+
+data Line { has_leg: Bool, has_comment: Bool, ending: Ending }
+
+test "however its lines end, a paint has every leg or is refused" (lines: [Line; 4])
+    with scenarios {
+  var input = ""
+  for n, line in lines {
+    if line.has_leg { input.add("0,0,0 {n},0,0 1") }
+    if line.has_comment { input.add(" # station {n}") }
+    input.add(line.ending.text)
+  }
+
+  count = lines.count(line => line.has_leg)
+  with_cave(() => {
+    painted = run_command("paint c ann", input: input)
+    if count > 0 and lines.all(line => line.ending is not :cr) { expect painted.exit_code == 0 }
+    expect (painted.exit_code, run_command("list c").stdout)
+      == if painted.exit_code == 0 { (0, "ann {count}\n") } else { (2, "") }
+  })
+}
+
 test "a paint only needs room for its new tiles, and erased ones are new" with scenarios {
   with_cave(() => {
     paint("ann", "5,5,5 20,5,5 1")
