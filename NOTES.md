@@ -24,6 +24,7 @@
   it already has is ignored.
 - A paint is refused whole if a line is wrong, if it has no legs, if any leg reaches outside the
   cave, or if the disk has no room for its new tiles. Erased tiles count as new ones.
+- Lines end with LF or CR LF. One with a lone CR in the middle is wrong, even in a comment.
 - A leg may fill the cave's outermost voxels. It's outside once its painted width reaches as far as
   the centres of the next layer.
 - Coordinates are within 100 km of 0. A cave's corners can't be changed, and `create` refuses a cave

@@ -14,6 +14,7 @@ const min_painted_width = 87
 
 pub table Mistake | message: Literal {
   not_utf8        | "the line isn't UTF-8"
+  lone_cr         | "a line must end with LF or CR LF, and not with CR alone"
   bad_shape       | "expected two points and a width, as in 0,0,0 12.5,3,-1 2"
   bad_point       | "a point must be X,Y,Z in metres, with at most two decimals and within 100 km of 0"
   bad_width       | "a width must be from 0.01 to 100000 metres, with at most two decimals"
@@ -21,6 +22,7 @@ pub table Mistake | message: Literal {
 
 // Reads one line of a survey. Returns none if it's blank or only has a comment.
 pub fn read_line(line: [u8]) -> Leg? {
+  if line.trim().has('\r') { fail Mistake.lone_cr }  // A comment would hide the legs after it.
   (content, _) = line.cut('#')
   text = content.utf8() else fail Mistake.not_utf8
   if text.is_blank() { return none }
