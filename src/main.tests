@@ -130,6 +130,9 @@ test "a paint only needs room for its new tiles, and erased ones are new" with s
       == refusal("the disk has no room for 2 new tiles")
     main_host().edit_disk(disk => { disk.free_bytes = 2 * 4096 })
     paint("bob", lines)
+    main_host().edit_disk(disk => { disk.free_bytes = 0 })
+    expect run_command("paint c bob", input: "20,20,20 20,20,20 1")
+      == refusal("the disk has no room for 1 new tile")
   })
 }
 
