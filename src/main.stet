@@ -123,7 +123,7 @@ fn explain(refusal: Refusal) -> Text {
     :outside(leg, header) => "the leg from {leg.from} to {leg.to} doesn't fit in the cave, which is from {header.from} to {header.to}"
     :no_survey(name) => "there's no survey named {name}"
     :hard_linked => "the cave has another hard link, which a tidy would split off as a second cave"
-    :no_room(count) => "the disk has no room for {count} new tiles"
+    :no_room(count) => "the disk has no room for {count.with_noun("new tile", "new tiles")}"
     :vast => "the disk has no room for so much passage, so check the widths"
   }
 }
