@@ -27,7 +27,13 @@ spec fn has_locked(position: Cell) -> Bool {
   any locks.acquire_tiles(_, _, positions) returned _ { positions.has(position) }
 }
 
+// Whether this is the file whose room it holds, which keeps a tidy from replacing it.
+spec fn has_entered(file: io.File) -> Bool {
+  any open_to_change(_) returned opened { identical(opened, file) }
+}
+
 pub fn paint(path: Path, survey: Name, given: [Leg]) {
+  claim before io.File.write_at(file, _, _) { has_entered(file) }
   claim before Cave.read(_) { locks.acquire_tiles returned _ }
   claim before write_tile(_, tile, _) { has_locked(tile.position) }
   claim if succeeds { record returned _ }
@@ -107,6 +113,7 @@ pub fn paint(path: Path, survey: Name, given: [Leg]) {
 }
 
 pub fn erase(path: Path, survey: Name) {
+  claim before io.File.write_at(file, _, _) { has_entered(file) }
   claim before Cave.read(_) { locks.acquire_tiles returned _ }
   claim before write_tile(_, tile, _) { has_locked(tile.position) }
   claim before cave.read_header(_) { locks.acquire_survey(_, survey, :exclusive) returned _ }
@@ -144,6 +151,12 @@ pub fn erase(path: Path, survey: Name) {
 }
 
 fn open_to_change(path: Path) -> io.File {
+  claim if succeeds {
+    any locks.enter(_, mode) returned entered { mode is :shared and identical(entered, result) }
+  }
+
+  claim after locks.enter(_, _) returned _ { fails or io.sync_parent returned _ }
+
   file = locks.enter(path, :shared)
 
   // A tidy may have been killed before it synced the new file's name. A power cut would then bring

@@ -18,6 +18,9 @@ pub table Named | at: Size {
   door          | 3  // held while waiting for the room, so that a stream of painters can't starve a tidy
 }
 
+// So letting go of one never lets go of another, or of a tile.
+claim every a: Named, b: Named { a.at < block_size and (a.at == b.at) == (a == b) }
+
 pub fn acquire(file: io.File, lock: Named, mode: system.Lock) {
   claim before Disk.lock(_, at, count, asked) { at == lock.at and count == 1 and asked == mode }
   claim if succeeds { wait_for returned _ }
@@ -37,6 +40,15 @@ pub fn enter(path: Path, mode: system.Lock) -> io.File {
   claim if succeeds { acquire(_, :room, mode) returned _ }
   claim before release(_, lock) { lock is :door }
 
+  // Once it has the room, it makes sure that the file is still the cave.
+  claim if succeeds {
+    last is_still_at(path, file) returned true and identical(file, result)
+  }
+
+  claim before is_still_at(_, file) {
+    any acquire(locked, lock, _) returned _ { lock is :room and identical(locked, file) }
+  }
+
   loop {
     file = io.open_to_write(path, create: false)
     acquire(file, :door, mode)
@@ -44,8 +56,12 @@ pub fn enter(path: Path, mode: system.Lock) -> io.File {
     release(file, :door)
 
     // If a tidy came first, the file that was opened is no longer the cave.
-    if io.stat(path) is some(named) and named.is_same_file(file.stat()) { return file }
+    if is_still_at(path, file) { return file }
   }
+}
+
+fn is_still_at(path: Path, file: io.File) -> Bool {
+  io.stat(path) is some(named) and named.is_same_file(file.stat())
 }
 
 // A survey's painters share its lock, and an erase takes it alone, so that the survey can't grow
