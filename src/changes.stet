@@ -189,6 +189,10 @@ fn free_blocks(file: io.File) -> Int? {
 }
 
 fn write_tile(current: Cave, tile: Tile, touching: [Leg]) {
+  claim before io.File.write_at(_, at, block) {
+    at == current.header.tile_at(tile.position) and block.size == layout.block_size
+  }
+
   current.file.write_at(current.header.tile_at(tile.position), layout.encode_tile(tile, touching))
 }
 
@@ -217,6 +221,10 @@ fn record(file: io.File, change: Change) {
 }
 
 fn append_entry(file: io.File, end: Int, entry: [u8]) {
+  // It leaves the entries that count alone.
+  claim before io.File.write_at(_, at, _) { at >= end }
+  claim before io.File.resize(_, size) { size >= end }
+
   claim after io.File.write_at(_, _, _) returned _ { io.File.sync called }
   claim if succeeds {
     io.File.write_at(_, end, entry) returned _ and io.File.sync never failed
@@ -234,6 +242,7 @@ fn write_header(file: io.File, header: Header) {
     locks.acquire(_, :header, :exclusive) returned _ and locks.release never called
   }
 
+  claim before io.File.write_at(_, at, sector) { at == 0 and Header.encode(header) returned sector }
   claim if succeeds {
     io.File.write_at(_, 0, _) returned _ and locks.release(_, :header) returned _
   }

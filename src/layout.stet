@@ -35,6 +35,8 @@ pub data Header { from: Point, to: Point, ledger_size: Size = 0, ledger_checksum
 Header is Bytes { is_saved = true }
 
 pub fn Header.encode(self) -> List<u8> {
+  claim result.size == header_size
+
   var body = bytes.encode(self)
   if body.size > header_size - checked_from { panic("eight numbers fit in a sector") }
   body.grow_to(header_size - checked_from, 0)
@@ -228,6 +230,8 @@ pub fn Header.replay(self, ledger: [u8]) -> Surveys {
 const seal_at = tiles.row_count * 4
 
 pub fn encode_tile(tile: Tile, touching: [Leg]) -> List<u8> {
+  claim result.size == block_size
+
   var block = List.filled(block_size, u8(0))
   for index, row in tile.rows { block.store_le32(index * 4, row) }
   block.store_le64(seal_at, seal(block[..seal_at], tile.position, touching))

@@ -16,6 +16,17 @@ import ./tiles
 // Nothing reads the header without its lock.
 claim never uses Header.decode except [cave.read_header]
 
+// A cave that's in use is only written by the functions whose claims say where.
+claim never uses Disk.write_at except [
+  create,
+  tidy.write_copy,
+  changes.write_tile,
+  changes.append_entry,
+  changes.write_header,
+]
+
+claim never uses Disk.resize except [create, tidy.write_copy, changes.append_entry]
+
 // No command seals a tile that isn't what its legs draw, unless it read one like that.
 claim before layout.encode_tile(tile, touching) {
   if cave.seals_have_held() { tiles.is_drawn(tile, tile.position, touching) }

@@ -18,6 +18,14 @@ pub fn tidy(path: Path) -> Saving {
     locks.enter(_, :exclusive) returned _ and write_copy returned _
   }
 
+  claim before Disk.publish(_, _, _) {
+    after io.File.write_at(_, _, _) returned _ { io.File.sync returned _ }
+  }
+
+  claim if succeeds {
+    after Disk.publish(_, _, _) returned _ { io.sync_parent returned _ }
+  }
+
   // It holds the room alone, from before it reads the cave until the copy has its name.
   claim before Cave.read(file) {
     any locks.enter(_, mode) returned entered { mode is :exclusive and identical(entered, file) }
