@@ -61,6 +61,12 @@ pub fn enter(path: Path, mode: system.Lock) -> io.File {
 }
 
 fn is_still_at(path: Path, file: io.File) -> Bool {
+  claim if succeeds and result {
+    last io.stat(path) returned some(named)
+      and last io.File.stat(file) returned held
+      and named.is_same_file(held)
+  }
+
   io.stat(path) is some(named) and named.is_same_file(file.stat())
 }
 
