@@ -57,6 +57,23 @@ test "a file that isn't a whole cave is refused" with scenarios {
   })
 }
 
+// The built program made this, with three paints and an erase. Never make it again: mappers have
+// files like it, so a change that stops it from reading would lose their legs.
+const saved_cave: [u8] = embed "samples/small.cave"
+
+test "a cave that an earlier build saved still reads, and can be changed" with scenarios {
+  with_machine(() => {
+    write_file("c", saved_cave)
+    expect run_command("list c") == CommandResult { stdout: "höhle 2\npot 1\n" }
+    expect run_command("check c") == CommandResult { stdout: "1 tile, 0 stale\n" }
+    expect run_command("slice c z=1 --from 0.5,1 --to 7,1").stdout.ends_with("\n#.....####...#\n")
+    paint("link", "3,1,1 6,1,1 1")
+    expect run_command("erase c pot") == CommandResult {}
+    expect run_command("tidy c").exit_code == 0
+    expect run_command("connected c 3,2,1 6,1,1") == CommandResult { stdout: "connected\n" }
+  })
+}
+
 test "paint adds legs to a survey, from a file or a pipe, and each only once" with scenarios {
   with_cave(() => {
     write_file("trip", "# The entrance\n0,0,0 5,0,0 1\n\n5,0,0 5,5,0 1\r\n")
