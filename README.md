@@ -65,8 +65,8 @@ that doesn't match the ledger is drawn again from its legs by whoever reads it. 
 recovery step, and a slice or a question doesn't wait for a paint or a tidy to finish.
 
 With 100,000 legs (900 km of passage, 350 MB of disk), painting a trip of 100 legs took 0.02 s, and
-`connected` and `tidy` about 2 s each. Painting all 100,000 in one command took 17 s, mostly because
-Linux is slow to take tens of thousands of locks.
+`connected` and `tidy` about 2 s each. Painting all 100,000 in one command took 17 s on one machine
+and 49 s on another, since Linux's time to take locks grows with the square of their number.
 
 ## What's proved
 
@@ -84,20 +84,24 @@ Each proof is about one command's own steps, and none says that a command finish
   tile is only tested, and so are reading the points and printing the answer.
 - **Paints and erases.** A paint records all of its legs that its survey lacks, and closes no
   passage. An erase removes only its own survey's legs, and leaves exactly the passage that the
-  others measured. A paint is refused for leaving the cave only if a leg does.
+  others measured. A paint is refused for leaving the cave only if a leg does. Reading the legs from
+  their text is only tested, and so is refusing a paint that the disk has no room for.
 - **The ledger.** Its bytes read back as the same legs in the same surveys, after any paints and
   erases. The ledger that a tidy writes has every survey's legs, and it only copies tiles that have
-  a passage. That the header and the tiles read back, and that the file holds what was written, are
-  only tested.
+  a passage. A paint or an erase only writes a tile to its own block, and never writes over or cuts
+  the ledger's saved entries. That the header and the tiles read back, and that the file holds what
+  was written, are only tested.
 - **Locks.** A paint or an erase locks a tile before it writes it. The only tiles that a paint locks
   are those that its legs touch, and it shares its other locks until its tiles are written. The
   header is only read under its lock, and a commit holds that lock to rewrite it. A tidy locks out
-  the painters before it reads the surveys, and doesn't let them in before the swap. That these
-  locks keep real commands apart, and that a painter who waited for a tidy moves to the new file,
-  are only tested.
+  the painters before it reads the surveys, and doesn't let them in before the swap. A paint or an
+  erase only writes to a file that it has locked against a tidy, and then found to be still the
+  cave. Nothing waits for more than one tile at a time. That these locks keep real commands apart,
+  and that every command gets a turn among steady painters, are only tested.
 - **Syncs.** A paint or an erase syncs its ledger entry before it rewrites the header, and only
-  succeeds once that's synced too. A tidy only swaps in its copy after it has written it and made a
-  sync. These are about the order of the steps. What survives a crash is only tested.
+  succeeds once that's synced too. A tidy only swaps in its copy after a sync that follows its
+  last write, and then syncs the folder. These are about the order of the steps. What survives a
+  crash is only tested.
 
 ## What's only tested
 
@@ -109,8 +113,10 @@ Each proof is about one command's own steps, and none says that a command finish
   sector whole or not at all.
 - A seal stops matching if a byte of its tile's rows, its position or one of its legs changes. It's
   a 64-bit hash, so a wrong tile could still match by chance.
-- On a real disk, painters and tidies run at once and are killed, a tidy gives space back, and
-  100,000 legs go through every command (test/).
+- On a real disk, painters and tidies run at once and are killed, a tidy gives space back and
+  reports how much, and 100,000 legs go through every command. A paint of over 1 TB is refused in
+  little memory, unless the disk has room for it, when that test is skipped (test/).
+- A cave that an earlier build saved still reads (src/samples/).
 
 ## What's checked as it runs
 
