@@ -51,8 +51,8 @@
 - A point halfway between two voxels is in the higher one.
 - A slice without `--from` and `--to` shows all that's open in its layer, with a border of rock.
 - Commands wait for locks for as long as it takes. New painters queue behind a tidy that's waiting,
-  and behind an erase of their own survey. A paint, an erase or a `check` keeps the tiles that it has
-  while it waits for the next, and a `check` needs them all.
+  and behind an erase of their own survey. A paint, an erase or a `check` keeps the tiles that it
+  has while it waits for the next, and a `check` needs them all.
 - A tidy follows a symbolic link, keeps the file's permissions, and is refused if the file has a
   second hard link. It removes the hidden copy that a killed tidy left.
 - After a failed sync, a paint or an erase tries a tidy before it reports the failure.

@@ -35,6 +35,7 @@ pub fn read_header(file: io.File) -> Header {
     locks.acquire(_, :header, :shared) returned _ and locks.release never called
   }
 
+  claim locks.acquire(_, :ledger, _) never called
   claim if succeeds { locks.release(_, :header) returned _ }
   claim never uses files except [locks.acquire, locks.release, io.File.read_exact]
 

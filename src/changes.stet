@@ -155,6 +155,7 @@ fn open_to_change(path: Path) -> io.File {
     any locks.enter(_, mode) returned entered { mode is :shared and identical(entered, result) }
   }
 
+  claim locks.acquire(_, :ledger, _) never called
   claim after locks.enter(_, _) returned _ { fails or io.sync_parent returned _ }
 
   file = locks.enter(path, :shared)
@@ -174,6 +175,8 @@ fn check_room(file: io.File, new_tiles: Int) {
 // It can also ask for more tiles than memory can list. So this comes first, and refuses legs that
 // wouldn't fit even if every block that the file has were one of their tiles.
 fn check_not_vast(file: io.File, header: Header, given: [Leg]) {
+  claim if succeeds { Disk.free_space called }
+
   free = free_blocks(file) else return
   most = free + file_details.metadata_of(file).blocks * 512 / layout.block_size
   if tiles.count_touched(given, header.tiles(), most + 1) > most { fail Refusal.vast }
