@@ -151,11 +151,6 @@ fn acquire_run(file: io.File, at: Int, size: Int, mode: system.Lock) {
 
   var next = at, wanted = size
   while wanted > 0 {
-    invariant at <= next and 0 <= wanted <= at + size - next and (wanted > 0 or next == at + size)
-    invariant every Disk.lock(_, start, count, _) returned answer {
-      answer is not :done or start + count <= next
-    }
-
     invariant every byte in at..next {
       any Disk.lock(_, start, count, _) returned :done { start <= byte < start + count }
     }

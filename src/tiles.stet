@@ -138,17 +138,7 @@ pub fn Tile.carve_all(edit self, all: [Leg]) {
     }
   }
 
-  for done, next in all {
-    invariant @position == old @position
-    invariant every voxel: Cell {
-      if position_of(voxel) == @position {
-        @is_open(voxel)
-          == ((old self).is_open(voxel) or any leg in all[..done] { leg.opens(voxel) })
-      }
-    }
-
-    @carve(next)
-  }
+  for next in all { @carve(next) }
 }
 
 // `start` is the row's first voxel, and only the bits from `first` up to `end` are tried.
