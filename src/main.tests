@@ -627,6 +627,7 @@ type SmallCaveTile = Int where 0 <= it < 27
 test "that goes for every command, wherever they paint" (busy_tiles: [SmallCaveTile; 4])
     with scenarios {
   run_as_written()
+  set_time_limit(300s)
   command = each(Concurrent.all)
   with_busy_cave(() => {
     paint("eve", "2,1,1 16,3,1 0.5")
