@@ -575,6 +575,13 @@ test "new painters queue behind a tidy that's waiting" with scenarios {
   })
 }
 
+test "a check that waits for a painter doesn't hold up one who's far below him" with scenarios {
+  with_busy_cave(() => while_bob_is_suspended(() => {
+    expect start_command("check c").wait_for_exit(1s) is none
+    expect not paint_waits("trip", "0,0,-10 6,0,-10 1")
+  }))
+}
+
 // The fresh copy fails too, so the next painter meets what the failed sync left. Those tiles are
 // lost for good, which the scene would object to, but that changes no answer.
 test "a paint outlasts a power cut, even after the disk has been failing" with scenarios {
