@@ -110,6 +110,9 @@ pub data Health { tiles: Int, stale: Int }
 
 // Draws every tile from its legs, and compares it with the stored one.
 pub fn check(path: Path) -> Health {
+  // It never asks for a lock while it has one, so nobody can be kept waiting by its waits.
+  claim before Disk.lock(_, _, _, mode) { mode is :unlock or locks.holds_none() }
+
   file = file_details.open_regular_file(path)
   locks.share_all_tiles(file, read_header(file))
   current = Cave.read(file)

@@ -21,6 +21,13 @@ pub table Named | at: Size {
 // So letting go of one never lets go of another, or of a tile.
 claim every a: Named, b: Named { a.at < block_size and (a.at == b.at) == (a == b) }
 
+// Whether it has let go of every lock that it took.
+pub spec fn holds_none() -> Bool {
+  after Disk.lock(_, at, count, mode) returned :done {
+    mode is :unlock or Disk.lock(_, at, count, :unlock) returned :done
+  }
+}
+
 pub fn acquire(file: io.File, lock: Named, mode: system.Lock) {
   claim before Disk.lock(_, at, count, asked) { at == lock.at and count == 1 and asked == mode }
   claim if succeeds { wait_for returned _ }

@@ -582,6 +582,28 @@ test "a check that waits for a painter doesn't hold up one who's far below him" 
   }))
 }
 
+type SmallCaveTile = Int where 0 <= it < 27
+
+test "wherever a check waits, all the other tiles can be painted and erased" (
+  busy_tiles: [SmallCaveTile; 3],
+) with scenarios {
+  run_as_written()
+  set_time_limit(300s)
+  command = each("paint c bob scattered", "erase c ann")
+  with_cave(() => {
+    write_file("scattered", busy_tiles.map(n => leg_in_tile(n)).join(""))
+    expect run_command("paint c ann scattered") == CommandResult {}
+    others = List.filled_by(27, n => n).filter(n => not busy_tiles.has(n)).map(n => leg_in_tile(n))
+    while_suspended(command, () => {
+      expect start_command("check c").wait_for_exit(1s) is none
+      started = Clock.monotonic()
+      paint("cy", others.join(""))
+      expect run_command("erase c cy") == CommandResult {}
+      expect Clock.monotonic() - started < 1s
+    })
+  })
+}
+
 // The fresh copy fails too, so the next painter meets what the failed sync left. Those tiles are
 // lost for good, which the scene would object to, but that changes no answer.
 test "a paint outlasts a power cut, even after the disk has been failing" with scenarios {
@@ -628,8 +650,6 @@ test "painters who never all pause at once don't keep another command out" with 
     expect gets_a_turn(command, [12, 13, 14])
   })
 }
-
-type SmallCaveTile = Int where 0 <= it < 27
 
 test "that goes for every command, wherever they paint" (busy_tiles: [SmallCaveTile; 4])
     with scenarios {
