@@ -30,6 +30,27 @@ pub fn read_surveys(file: io.File, header: Header) -> Surveys {
   header.replay(ledger)
 }
 
+// Reads just the changes that have been recorded since. Returns the legs that they added or
+// removed.
+fn Cave.catch_up(edit self) -> List<Leg> {
+  header = read_header(@file)
+  size = Size.of(header.ledger_size - @header.ledger_size) else fail Damage.bad_ledger
+  if header.ledger_end() > @file.size() { fail Damage.bad_ledger }
+  entries = @file.read_exact(@header.ledger_end(), size) else fail Damage.bad_ledger
+  var changed = List<Leg>()
+  for change in header.changes_since(@header, entries) {
+    match change {
+      :paint(_, added) => changed.extend(added)
+      :erase(survey) => changed.extend(@surveys.by_name.get(survey) else [])
+    }
+
+    @surveys.apply(change)
+  }
+
+  @header = header
+  changed
+}
+
 pub fn read_header(file: io.File) -> Header {
   claim before io.File.read_exact(_, _, _) {
     locks.acquire(_, :header, :shared) returned _ and locks.release never called

@@ -1,5 +1,7 @@
 import system { FakeDisk }
 import tasks
+import ./changes
+import ./model
 
 with Fs, Disk, FileInfo, FileControl = FakeDisk.new()
 
@@ -23,4 +25,28 @@ test "a reader waits for a header that's half rewritten" {
   )
 
   expect seen == after
+}
+
+test "a reader catches up with paints and erases, and learns which legs they changed" {
+  header = Header { from: Point { x: 0, y: 0, z: 0 }, to: Point { x: 1400, y: 1400, z: 1400 } }
+  file = io.open_to_write("c")
+  file.resize(header.ledger_at())
+  file.write_at(0, header.encode())
+  [a, b, c] = ["1,1,1 2,2,2 1", "3,3,3 4,4,4 1", "5,5,5 6,6,6 1"].map(line => model.leg(line))
+    else panic("there are three")
+  changes.paint("c", "ann", [a])
+
+  var reader = Cave.open("c")
+  expect reader.catch_up().is_empty()
+  changes.paint("c", "bob", [b])
+  changes.paint("c", "cy", [c])
+  changes.erase("c", "cy")
+  expect reader.catch_up() == [b, c, c]
+  changes.erase("c", "ann")
+  expect reader.catch_up() == [a]
+  expect reader.surveys.by_name == Cave.open("c").surveys.by_name
+
+  changes.paint("c", "ann", [a])
+  file.write_at(file.size() - 1, [99])
+  expect reader.catch_up() fails Damage.bad_ledger
 }

@@ -225,6 +225,17 @@ pub fn Header.replay(self, ledger: [u8]) -> Surveys {
   all
 }
 
+// Returns the changes that this header counts and an earlier one didn't, given their bytes.
+pub fn Header.changes_since(self, earlier: Header, added: [u8]) -> List<Change> {
+  if self != earlier.extended(added) { fail Damage.bad_ledger }
+  var changes = List<Change>(), at = 0
+  while at < added.size {
+    changes.push(bytes.try_decode_at<Change>(added, edit at) else fail Damage.bad_ledger)
+  }
+
+  changes
+}
+
 // A tile's block has its rows, and then a seal, which is a hash of the rows, the tile's position
 // and the legs that it was painted from.
 const seal_at = tiles.row_count * 4
