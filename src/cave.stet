@@ -32,7 +32,10 @@ pub fn read_surveys(file: io.File, header: Header) -> Surveys {
 
 // Reads just the changes that have been recorded since. Returns the legs that they added or
 // removed.
-fn Cave.catch_up(edit self) -> List<Leg> {
+pub fn Cave.catch_up(edit self) -> List<Leg> {
+  claim before Disk.lock(_, _, _, mode) { mode is :unlock or locks.holds_none() }
+  claim if succeeds { locks.holds_none() }
+
   header = read_header(@file)
   size = Size.of(header.ledger_size - @header.ledger_size) else fail Damage.bad_ledger
   if header.ledger_end() > @file.size() { fail Damage.bad_ledger }
@@ -124,26 +127,4 @@ fn Cave.is_open(self, index: LegsByTile, voxel: Cell) -> Bool {
 
   position = tiles.position_of(voxel)
   @tile(position, index.legs_in(position)).is_open(voxel)
-}
-
-// How many tiles have a passage, and how many of those aren't stored as the ledger says.
-pub data Health { tiles: Int, stale: Int }
-
-// Draws every tile from its legs, and compares it with the stored one.
-pub fn check(path: Path) -> Health {
-  // It never asks for a lock while it has one, so nobody can be kept waiting by its waits.
-  claim before Disk.lock(_, _, _, mode) { mode is :unlock or locks.holds_none() }
-
-  file = file_details.open_regular_file(path)
-  locks.share_all_tiles(file, read_header(file))
-  current = Cave.read(file)
-  index = current.surveys.legs_by_tile(current.header.tiles())
-  positions = index.positions()
-  var stale = 0
-  for position in positions {
-    touching = index.legs_in(position)
-    if current.stored_tile(position, touching) != tiles.draw(position, touching) { stale += 1 }
-  }
-
-  Health { tiles: positions.size, stale }
 }

@@ -105,23 +105,23 @@ pub fn acquire_tiles(file: io.File, header: Header, positions: [Cell]) {
     }
   }
 
-  claim before acquire_run(_, at, _, _) {
-    every acquire_run(_, earlier, _, _) returned _ { earlier <= at }
+  claim before acquire_run(_, at, _) {
+    every acquire_run(_, earlier, _) returned _ { earlier <= at }
   }
 
   claim if succeeds {
     every position in positions {
-      any acquire_run(_, at, size, _) returned _ { has_block((at, size), header.tile_at(position)) }
+      any acquire_run(_, at, size) returned _ { has_block((at, size), header.tile_at(position)) }
     }
   }
 
   joined = runs(positions.map(position => header.tile_at(position)))
   for done, (at, size) in joined {
     invariant every run in joined[..done] {
-      any acquire_run(_, start, count, _) returned _ { (start, count) == run }
+      any acquire_run(_, start, count) returned _ { (start, count) == run }
     }
 
-    acquire_run(file, at, size, :exclusive)
+    acquire_run(file, at, size)
   }
 }
 
@@ -131,17 +131,21 @@ spec fn has_block(run: (Int, Int), block: Int) -> Bool {
   run.0 <= block and block + block_size <= run.0 + run.1
 }
 
-// Waits for each paint and erase that's under way, and keeps new ones out.
-pub fn share_all_tiles(file: io.File, header: Header) {
-  acquire_run(file, block_size, header.ledger_at() - block_size, :shared)
+// Waits for any paint or erase that has this tile, and keeps them out until it's released.
+pub fn share_tile(file: io.File, header: Header, position: Cell) {
+  wait_for(file, header.tile_at(position), block_size, :shared)
+}
+
+pub fn release_tile(file: io.File, header: Header, position: Cell) {
+  wait_for(file, header.tile_at(position), block_size, :unlock)
 }
 
 // Locks a run of blocks. If some are busy it goes through them in order, and keeps those that it
 // has, since painters who take turns may never leave them all free at the same moment.
-fn acquire_run(file: io.File, at: Int, size: Int, mode: system.Lock) {
+fn acquire_run(file: io.File, at: Int, size: Int) {
   require size > 0
   claim before Disk.lock(_, start, count, asked) {
-    at <= start and start + count <= at + size and asked == mode
+    at <= start and start + count <= at + size and asked is :exclusive
   }
 
   claim before Disk.lock(_, start, _, _) {
@@ -163,8 +167,8 @@ fn acquire_run(file: io.File, at: Int, size: Int, mode: system.Lock) {
     }
 
     if wanted <= block_size {
-      wait_for(file, next, wanted, mode)
-    } else if not try_lock(file, next, wanted, mode) {
+      wait_for(file, next, wanted, :exclusive)
+    } else if not try_lock(file, next, wanted, :exclusive) {
       wanted = (wanted / 2).round_up(block_size)
       continue
     }

@@ -5,6 +5,7 @@ import system
 import ./cave { Cave }
 import ./changes { Refusal, SyncFailed }
 import ./drafts
+import ./health
 import ./layout { Damage, Header }
 import ./legs { Leg, Mistake }
 import ./options { Command, Corners, Layer, Options, Window }
@@ -100,9 +101,9 @@ fn tidy_up(path: Path) {
 }
 
 fn check(path: Path) -> u8 {
-  health = cave.check(path)
-  print_line("{health.tiles.with_noun("tile", "tiles")}, {health.stale} stale")
-  if health.stale == 0 { 0 } else { answer_is_no }
+  found = health.check(path)
+  print_line("{found.tiles.with_noun("tile", "tiles")}, {found.stale} stale")
+  if found.stale == 0 { 0 } else { answer_is_no }
 }
 
 fn list(path: Path) {

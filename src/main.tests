@@ -529,11 +529,13 @@ fn leg_in_tile(n: Int) -> Text {
   "{point} {point} 1\n"
 }
 
+fn legs_in_tiles(all: [Int]) -> Text { all.map(n => leg_in_tile(n)).join("") }
+
 test "that goes for every tile, and for those who add to the same survey" with scenarios {
   run_as_written()
   (survey, bobs) = (each("bob", "cy"), [1, 2, 4, 13, 25])
   with_cave(() => {
-    write_file("scattered", bobs.map(n => leg_in_tile(n)).join(""))
+    write_file("scattered", legs_in_tiles(bobs))
     needed = each(0..bobs.size)
     while_suspended("paint c bob scattered", () => {
       for n in 0..27 {
@@ -591,16 +593,80 @@ test "wherever a check waits, all the other tiles can be painted and erased" (
   set_time_limit(300s)
   command = each("paint c bob scattered", "erase c ann")
   with_cave(() => {
-    write_file("scattered", busy_tiles.map(n => leg_in_tile(n)).join(""))
+    write_file("scattered", legs_in_tiles(busy_tiles))
     expect run_command("paint c ann scattered") == CommandResult {}
-    others = List.filled_by(27, n => n).filter(n => not busy_tiles.has(n)).map(n => leg_in_tile(n))
+    others = List.filled_by(27, n => n).filter(n => not busy_tiles.has(n))
     while_suspended(command, () => {
       expect start_command("check c").wait_for_exit(1s) is none
       started = Clock.monotonic()
-      paint("cy", others.join(""))
+      paint("cy", legs_in_tiles(others))
       expect run_command("erase c cy") == CommandResult {}
       expect Clock.monotonic() - started < 1s
     })
+  })
+}
+
+// Leaves one of the small cave's tiles stale, as a crash might.
+fn damage_tile(n: Int) {
+  var file = read_file_bytes("c") else panic("the cave exists")
+  file[(1 + n) * 4096] ^= 0xff
+  write_file("c", file)
+}
+
+test "a check counts stale tiles as they were before or after a paint or an erase" with scenarios {
+  set_time_limit(300s)
+  change = each("paint c bob east", "paint c ann cross", "erase c ann", "tidy c")
+  (first, second) = each(("check c", change), (change, "check c"))
+  with_busy_cave(() => {
+    paint("eve", leg_in_tile(0))
+    for n in [0, 12, 13] { damage_tile(n) }
+    check_concurrent(first, second, reads: ["check c"])
+  })
+}
+
+// The painter goes through the file backward, so he may write tiles that the check has passed.
+test "a check finds all the stale tiles of a painter who's killed while it waits" with scenarios {
+  run_as_written()
+  set_time_limit(300s)
+  (command, goes_on) = (each("paint c bob backward", "erase c ann"), each(false, true))
+  with_cave(() => {
+    paint("eve", legs_in_tiles([0, 1, 2, 3]))
+    write_file("backward", legs_in_tiles([3, 2, 1, 0]))
+    expect run_command("paint c ann backward") == CommandResult {}
+    untouched = read_file_bytes("c") else panic("the cave exists")
+    var found = Set<Text>()
+    for operation in 1..=60 {
+      (_, checker) = sim.pause_at_file_operation(
+        operation,
+        1m,
+        () => {
+          painter = start_command(command)
+          if painter.wait_for_exit(5s) is none { painter.signal(:kill) }
+        },
+        painter => {
+          started = start_command("check c")
+          is_waiting = started.wait_for_exit(1s) is none
+          if not is_waiting { expect started.stdout() == "4 tiles, 0 stale\n" }
+
+          // If he goes on, it's only as far as his next sync.
+          if goes_on { set_disk_fault(:slow(10s), optional: true) } else { sim.kill(painter) }
+          (started, is_waiting)
+        },
+      )
+
+      (started, had_to_wait) = checker else break
+      exit_code = started.wait_for_exit(1m)
+      set_disk_fault(:ok, optional: true)
+      if had_to_wait {
+        later = run_command("check c")
+        expect (exit_code, started.stdout()) == (some(later.exit_code), later.stdout)
+        found.add(later.stdout)
+      }
+
+      write_file("c", untouched)
+    }
+
+    expect found.has("4 tiles, 4 stale\n") and found.has("4 tiles, 1 stale\n") != goes_on
   })
 }
 
@@ -659,5 +725,36 @@ test "that goes for every command, wherever they paint" (busy_tiles: [SmallCaveT
   with_busy_cave(() => {
     paint("eve", "2,1,1 16,3,1 0.5")
     expect gets_a_turn(command.arguments, busy_tiles)
+  })
+}
+
+// Unlike Ann's painters, these change their tiles' seals each time, and then change them back.
+test "a check among steady paints and erases counts just the tile that's damaged" (
+  busy_tiles: [(SmallCaveTile, SmallCaveTile); 4],
+  choice: u8,
+) with scenarios {
+  run_as_written()
+  set_time_limit(300s)
+  all = List.filled_by(27, n => n)
+  quiet = all.filter(n => busy_tiles.all(((a, b)) => a != n and b != n))
+  with_cave(() => {
+    paint("ann", legs_in_tiles(all))
+    damage_tile(quiet[choice % quiet.size])
+    set_disk_fault(:slow(100ms))
+    closing_time = Clock.monotonic() + 10s
+    _ = tasks.all(
+      () => for _ in 0..3 {
+        _ = tasks.sleep(470ms)
+        expect run_command("check c")
+          == CommandResult { exit_code: 1, stdout: "27 tiles, 1 stale\n" }
+        expect Clock.monotonic() < closing_time
+      },
+      () => tasks.map([0, 1, 2, 3], n => {
+        while Clock.monotonic() < closing_time {
+          paint("s{n}", legs_in_tiles([busy_tiles[n].0, busy_tiles[n].1]))
+          expect run_command("erase c s{n}") == CommandResult {}
+        }
+      }),
+    )
   })
 }
