@@ -28,6 +28,7 @@ pub fn check(path: Path) -> Health {
   positions = index.positions()
   var inspection = Inspection { current, index }
   for position in positions { inspection.examine(position) }
+  if inspection.stale.is_empty() and inspection.rewritten.is_empty() { return inspection.health() }
 
   // A painter who was killed meanwhile may have written tiles that had already been passed. Those
   // have the wrong seal, so finding them needs no drawing.
