@@ -179,6 +179,7 @@ fn check_not_vast(file: io.File, header: Header, given: [Leg]) {
 
   free = free_blocks(file) else return
   most = free + file_details.metadata_of(file).blocks * 512 / layout.block_size
+  if tiles.count_roughly(given, header.tiles(), most + 1) > most { fail Refusal.vast }
   if tiles.count_touched(given, header.tiles(), most + 1) > most { fail Refusal.vast }
 }
 

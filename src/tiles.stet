@@ -73,6 +73,48 @@ pub fn count_touched(all: [Leg], positions: Block, limit: Size) -> Size {
   counted + count_touched(near, second, limit - counted)
 }
 
+// Like `count_touched`, but it may miss any tile near a passage's walls, and is many times quicker.
+// It takes the tiles in cubes of eight, and counts a cube if a leg opens the voxels at its middle.
+pub fn count_roughly(all: [Leg], positions: Block, limit: Size) -> Size {
+  claim result <= limit
+
+  low = Cell {
+    x: positions.low.x.ceil_div(2),
+    y: positions.low.y.ceil_div(2),
+    z: positions.low.z.ceil_div(2),
+  }
+
+  high = Cell {
+    x: (positions.high.x - 1).floor_div(2),
+    y: (positions.high.y - 1).floor_div(2),
+    z: (positions.high.z - 1).floor_div(2),
+  }
+
+  if low.x > high.x or low.y > high.y or low.z > high.z { return 0 }
+  count_cubes(all, Block { low, high }, limit)
+}
+
+fn count_cubes(all: [Leg], cubes: Block, limit: Size) -> Size {
+  claim result <= limit
+
+  middles = Block { low: in_cube(cubes.low, side - 1), high: in_cube(cubes.high, side) }
+  (first, second) = cubes.halves()
+    else return if all.any(leg => leg.surely_opens_all(middles)) { min(8, limit) } else { 0 }
+  near = all.filter(leg => leg.may_open_any(middles))
+  if limit == 0 or near.is_empty() { return 0 }
+  counted = count_cubes(near, first, limit)
+  counted + count_cubes(near, second, limit - counted)
+}
+
+// Returns the voxel that's this far into a cube on each axis. Cube 0,0,0 begins at voxel 0,0,0.
+fn in_cube(cube: Cell, offset: Int) -> Cell {
+  Cell {
+    x: cube.x * 2 * side + offset,
+    y: cube.y * 2 * side + offset,
+    z: cube.z * 2 * side + offset,
+  }
+}
+
 // A row runs along x, and has a bit for each voxel, which is set if it's open.
 pub data Tile { position: Cell, rows: [u32; row_count] = [0; row_count] }
 

@@ -1,4 +1,5 @@
 import ./model { LongLeg, SmallLeg }
+import ./space { Point }
 
 const everywhere = Block {
   low: Cell { x: -20_000, y: -20_000, z: -20_000 },
@@ -48,6 +49,34 @@ test "a count of tiles agrees with their list, up to its limit" (
   for most in [Int(limit), max(listed - 1, 0), listed + 1] {
     expect count_touched(all, within, most) == min(listed, most)
   }
+}
+
+type Place = Int where -12 <= it <= 12
+type Corner = (Place, Place, Place)
+
+// One too many could refuse a paint that fits.
+test "a rough count is never too high" (drawn: [(LongLeg, Wide); 3], a: Corner, b: Corner) {
+  all = drawn.map(((long, width)) => Leg { ..long.leg(), width })
+  within = Block.between(Cell { x: a.0, y: a.1, z: a.2 }, Cell { x: b.0, y: b.1, z: b.2 })
+  expect count_roughly(all, within, 100_000) <= count_touched(all, within, 100_000)
+}
+
+test "that goes for a narrow leg that passes near a corner of eight tiles" (small: SmallLeg) {
+  shift = each(0, 1500, -1500)
+  [from, to] = [small.from, small.to].map(at => Point {
+    x: at.0 + shift,
+    y: at.1 + shift,
+    z: at.2 + shift,
+  }) else panic("there are two")
+
+  leg = Leg { from, to, width: small.width }
+  expect count_roughly([leg], everywhere, 100) <= tiles_with(model.open_voxels([leg])).size
+}
+
+test "a rough count has most of a wide leg's tiles" {
+  leg = model.leg("-900,-700,-100 800,600,300 100")
+  expect 2 * count_roughly([leg], everywhere, 100_000) > touched_by(leg, everywhere).size
+  expect count_roughly([leg], everywhere, 99) == 99
 }
 
 test "a tile has the model's voxels" (a: SmallLeg, b: SmallLeg) {

@@ -9,7 +9,8 @@ import sys
 import time
 
 PROGRAM = os.environ["PROGRAM"]
-SECONDS = 60
+FREE = shutil.disk_usage(".").free
+SECONDS = 10 + FREE / 20e9  # It has to count until the disk would be full.
 MEGABYTES = 200
 
 
@@ -31,7 +32,7 @@ def expect_refused(legs):
 
 
 # Each of these paints needs over 1 TB, in about the largest cave that ext4 allows.
-if shutil.disk_usage(".").free > 1e12:
+if FREE > 1e12:
     print("skipped, since this disk has room for them")
     sys.exit()
 
@@ -57,3 +58,11 @@ width = dice.randrange(3000, 3400)
 across, down = range(-13000, 13000, width), range(-5000, 5000, width)
 centres = [f"{x},{y},{z}" for x, y, z in itertools.product(across, across, down)]
 expect_refused("".join(f"{centre} {centre} {width}\n" for centre in centres))
+
+# Thousands of passages that are 100 m wide cross each other.
+expect_refused("".join(f"{point(14000, 6500)} {point(14000, 6500)} 100\n" for _ in range(10_000)))
+
+# They lie side by side, apart or overlapping, and each would fit by itself.
+for gap in (170, 70):
+    rows = itertools.product(range(-14000, 14000, gap), range(-1500, 3000, gap))
+    expect_refused("".join(f"-14000,{y},{z} 14000,{y},{z} 100\n" for y, z in rows))
