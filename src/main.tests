@@ -101,6 +101,23 @@ test "a paint with one bad leg paints none" with scenarios {
   })
 }
 
+const wrong_width = "a width must be from 0.01 to 100 metres, with at most two decimals"
+
+// Eleven tiles on a side, so a leg of 150 m would fit.
+const create_roomy = "create c --from -75,-75,-75 --to 89,89,89"
+
+test "a width in the wrong unit is refused, and doesn't join two passages" with scenarios {
+  run_as_written()
+  with_machine(() => {
+    expect run_command(create_roomy) == CommandResult {}
+    paint("pair", "0,0,0 6,0,0 1\n0,40,0 6,40,0 1")
+    expect run_command("paint c pair", input: "6,0,0 6,40,0 1\n6,0,0 9,0,0 150")
+      == refusal("line 2: {wrong_width}")
+    expect run_command("connected c 0,0,0 0,40,0")
+      == CommandResult { exit_code: 1, stdout: "not connected\n" }
+  })
+}
+
 test "lines that end with a lone CR are refused, and not lost in a comment" with scenarios {
   with_cave(() => {
     expect run_command("paint c ann", input: "0,0,0 1,0,0 1 # entrance\r1,0,0 9,0,0 1\r")
