@@ -10,6 +10,19 @@ test "a line is a leg, a comment or a mistake" {
   expect read_line([0xff]) fails :not_utf8
 }
 
+type Centimetres = Int where -100 <= it <= 20_000
+
+test "a line's width is from 0.01 to 100 metres" (drawn: Centimetres, far: space.Coordinate) {
+  for width in [drawn, far, 0, 1, 10_000, 10_001] {
+    line = "0,0,0 1,1,1 {space.metres(width)}"
+    if 1 <= width <= 10_000 {
+      expect read_line(line)?.width == width
+    } else {
+      expect read_line(line) fails :bad_width
+    }
+  }
+}
+
 test "a leg opens the model's voxels, and its extent has them all" (small: SmallLeg) {
   leg = small.leg()
   expected = model.open_voxels([leg])

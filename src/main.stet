@@ -33,6 +33,11 @@ claim before layout.encode_tile(tile, touching) {
   if cave.seals_have_held() { tiles.is_drawn(tile, tile.position, touching) }
 }
 
+// No paint adds a leg that's wider than 100 m.
+claim before changes.record(_, change) {
+  if change is :paint(_, added) { every leg in added { leg.width <= 10_000 } }
+}
+
 // A plain print can't fail, so an answer that's lost wouldn't be reported as trouble with a file.
 claim never uses Console except [io.with_stdout, cli.read, cli.report]
 
