@@ -166,8 +166,8 @@ fn open_to_change(path: Path) -> io.File {
   file
 }
 
-// A mistyped width can ask for more than the disk has. Filling the disk on the way to failing would
-// leave no room for the tidy that gets the space back.
+// A paint can ask for more than the disk has. Filling the disk on the way to failing would leave no
+// room for the tidy that gets the space back.
 fn check_room(file: io.File, new_tiles: Int) {
   if free_blocks(file) is some(free) and free < new_tiles { fail Refusal.no_room(new_tiles) }
 }

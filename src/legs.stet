@@ -3,7 +3,11 @@ part legs_proofs, legs_walk
 
 import ./space { Block, Cell, Point, max_distance, voxel_size }
 
+// A saved leg may be this wide, because caves from before `max_new_width` have to go on opening.
 pub type Width = Int where 1 <= it <= max_distance
+
+// 100 m. A line that's any wider most likely has its width in the wrong unit.
+pub const max_new_width = 10_000
 
 // A straight, round passage with rounded ends. The width is in centimetres.
 pub data Leg { from: Point, to: Point, width: Width }
@@ -17,17 +21,20 @@ pub table Mistake | message: Literal {
   lone_cr         | "a line must end with LF or CR LF, and not with CR alone"
   bad_shape       | "expected two points and a width, as in 0,0,0 12.5,3,-1 2"
   bad_point       | "a point must be X,Y,Z in metres, with at most two decimals and within 100 km of 0"
-  bad_width       | "a width must be from 0.01 to 100000 metres, with at most two decimals"
+  bad_width       | "a width must be from 0.01 to 100 metres, with at most two decimals"
 }
 
 // Reads one line of a survey. Returns none if it's blank or only has a comment.
 pub fn read_line(line: [u8]) -> Leg? {
+  claim if succeeds and result is some(leg) { leg.width <= max_new_width }
+
   if line.trim().has('\r') { fail Mistake.lone_cr }  // A comment would hide the legs after it.
   (content, _) = line.cut('#')
   text = content.utf8() else fail Mistake.not_utf8
   if text.is_blank() { return none }
   [from, to, width] = text.words().list() else fail Mistake.bad_shape
   centimetres = space.read_coordinate(width) else fail Mistake.bad_width
+  if centimetres > max_new_width { fail Mistake.bad_width }
   Leg {
     from: Point.read(from) else fail Mistake.bad_point,
     to: Point.read(to) else fail Mistake.bad_point,

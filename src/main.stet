@@ -35,7 +35,9 @@ claim before layout.encode_tile(tile, touching) {
 
 // No paint adds a leg that's wider than 100 m.
 claim before changes.record(_, change) {
-  if change is :paint(_, added) { every leg in added { leg.width <= 10_000 } }
+  if change is :paint(_, added) {
+    every leg in added { leg.width <= 10_000 }
+  }
 }
 
 // A plain print can't fail, so an answer that's lost wouldn't be reported as trouble with a file.
@@ -59,8 +61,14 @@ fn create(path: Path, corners: Corners) {
 // Reads standard input if there's no file. This finishes before anything is locked, so a slow pipe
 // holds up nobody.
 fn read_legs(file: Path?) -> List<Leg> {
+  claim if succeeds {
+    every leg in result { leg.width <= legs.max_new_width }
+  }
+
   var all = List<Leg>(), number = 0
   io.reader_or_stdin(file).each_line(line => {
+    invariant every leg in all { leg.width <= legs.max_new_width }
+
     number += 1
     leg = legs.read_line(line) catch mistake { fail BadLine { number, mistake } }
     if leg is some(found) { all.push(found) }

@@ -14,7 +14,7 @@ SECONDS = 10 + FREE / 20e9  # It has to count until the disk would be full.
 MEGABYTES = 200
 
 
-def expect_refused(legs):
+def expect_refused(legs, reason=b"no room"):
     with open("legs", "w") as file:
         file.write(legs)
     process = subprocess.Popen([PROGRAM, "paint", "cave", "typo", "legs"], stderr=subprocess.PIPE)
@@ -27,7 +27,7 @@ def expect_refused(legs):
             sys.exit(f"it was still going, with {used:.0f} MB of memory, for {legs[:200]}")
         time.sleep(0.01)
     message = process.stderr.read()
-    assert process.returncode == 2 and b"no room" in message, (legs, message)
+    assert process.returncode == 2 and reason in message, (legs, message)
     assert os.stat("cave").st_blocks * 512 <= 16384
 
 
@@ -40,7 +40,8 @@ corners = ["--from", "-15000,-15000,-7000", "--to", "15000,15000,7000"]
 subprocess.run([PROGRAM, "create", "cave", *corners], check=True)
 
 # The width is in millimetres by mistake.
-expect_refused("0,0,0 10,0,0 12000\n")
+TOO_WIDE = b"line 1: a width must be from 0.01 to 100 metres"
+expect_refused("0,0,0 10,0,0 12000\n", TOO_WIDE)
 
 dice = random.Random(1)
 
@@ -51,13 +52,14 @@ def point(across, down):
 
 # So is a whole trip's, in any direction.
 for count in (1, 3, 40):
-    expect_refused("".join(f"{point(8000, 500)} {point(8000, 500)} 12000\n" for _ in range(count)))
+    trip = "".join(f"{point(8000, 500)} {point(8000, 500)} 12000\n" for _ in range(count))
+    expect_refused(trip, TOO_WIDE)
 
 # Chambers that would each fit by themselves fill the cave.
 width = dice.randrange(3000, 3400)
 across, down = range(-13000, 13000, width), range(-5000, 5000, width)
 centres = [f"{x},{y},{z}" for x, y, z in itertools.product(across, across, down)]
-expect_refused("".join(f"{centre} {centre} {width}\n" for centre in centres))
+expect_refused("".join(f"{centre} {centre} {width}\n" for centre in centres), TOO_WIDE)
 
 # Thousands of passages that are 100 m wide cross each other.
 expect_refused("".join(f"{point(14000, 6500)} {point(14000, 6500)} 100\n" for _ in range(10_000)))
