@@ -49,10 +49,21 @@ Lengths are in metres, with at most two decimals: x is east, y is north and z is
 half a metre, centred on a multiple of that. A leg opens each voxel whose centre is within half its
 width of its centre line. One narrower than 0.87 m is painted that wide, so that it never breaks up.
 
+A width is from 0.01 to 100 metres, and a paint with any other is refused whole. Paint a larger
+chamber as several legs. A cave that already holds a wider leg keeps it.
+
 The exit code is 0 for success, 1 for "not connected" or stale tiles, 2 if the request is refused,
 and 3 for trouble with a file, which includes an answer that couldn't be written. A paint or an
 erase that's killed, or exits with 3, has happened completely or not at all, and it's safe to run it
 again.
+
+## Backups
+
+There's no repair for a damaged header or ledger. One wrong bit in either stops every command on
+that cave, so keep a backup. While nobody is painting or erasing, this makes one with its holes
+kept:
+
+    $ cp --sparse=always hill.cave backup.cave
 
 ## How it works
 
@@ -64,9 +75,15 @@ Each tile is sealed with a 64-bit hash of its voxels and the legs that it was pa
 that doesn't match the ledger is drawn again from its legs by whoever reads it. So a crash needs no
 recovery step, and a slice or a question doesn't wait for a paint or a tidy to finish.
 
+A `check` reads tiles without locking them. If one doesn't match, it waits for that tile's lock,
+with no other lock held, and looks again (src/health.stet). So painters work while it waits.
+
 With 100,000 legs (900 km of passage, 350 MB of disk), painting a trip of 100 legs took 0.02 s, and
 `connected` and `tidy` about 2 s each. Painting all 100,000 in one command took 17 s on one machine
 and 49 s on another, since Linux's time to take locks grows with the square of their number.
+
+With 80 GB free, a paint of 100 m legs that was far too large for the disk was refused in 1 s. If it
+only just doesn't fit, or its legs are narrow, each tile is counted, which took up to a minute.
 
 ## What's proved
 
@@ -84,8 +101,9 @@ Each proof is about one command's own steps, and none says that a command finish
   tile is only tested, and so are reading the points and printing the answer.
 - **Paints and erases.** A paint records all of its legs that its survey lacks, and closes no
   passage. An erase removes only its own survey's legs, and leaves exactly the passage that the
-  others measured. A paint is refused for leaving the cave only if a leg does. Reading the legs from
-  their text is only tested, and so is refusing a paint that the disk has no room for.
+  others measured. No paint records a leg wider than 100 m. A paint is refused for leaving the cave
+  only if a leg does. The rest of reading the legs from their text is only tested, and so is
+  refusing a paint that the disk has no room for.
 - **The ledger.** Its bytes read back as the same legs in the same surveys, after any paints and
   erases. The ledger that a tidy writes has every survey's legs, and it only copies tiles that have
   a passage. A paint or an erase only writes a tile to its own block, and never writes over or cuts
@@ -96,8 +114,9 @@ Each proof is about one command's own steps, and none says that a command finish
   header is only read under its lock, and a commit holds that lock to rewrite it. A tidy locks out
   the painters before it reads the surveys, and doesn't let them in before the swap. A paint or an
   erase only writes to a file that it has locked against a tidy, and then found to be still the
-  cave. Nothing waits for more than one tile at a time. That these locks keep real commands apart,
-  and that every command gets a turn among steady painters, are only tested.
+  cave. Nothing waits for more than one tile at a time, and a `check` never asks for a lock while it
+  has one. That these locks keep real commands apart, and that every command gets a turn among
+  steady painters, are only tested.
 - **Syncs.** A paint or an erase syncs its ledger entry before it rewrites the header, and only
   succeeds once that's synced too. A tidy only swaps in its copy after a sync that follows its
   last write, and then syncs the folder. These are about the order of the steps. What survives a
@@ -111,12 +130,15 @@ Each proof is about one command's own steps, and none says that a command finish
   Commands that overlap act as if they took turns. A painter who's suspended while writing tiles
   doesn't hold up one on any other tile, even of the same survey. This assumes that a disk writes a
   sector whole or not at all.
+- What a `check` counts: no tile of a paint or an erase that's under way, and all those of one
+  that's killed while it waits. Meanwhile every other tile can be painted and erased.
 - A seal stops matching if a byte of its tile's rows, its position or one of its legs changes. It's
   a 64-bit hash, so a wrong tile could still match by chance.
 - On a real disk, painters and tidies run at once and are killed, a tidy gives space back and
   reports how much, and 100,000 legs go through every command. A paint of over 1 TB is refused in
   little memory, unless the disk has room for it, when that test is skipped (test/).
-- A cave that an earlier build saved still reads (src/samples/).
+- A cave that an earlier build saved still reads (src/samples/), and one with a leg of 150 m goes
+  through every command (test/wide.py).
 
 ## What's checked as it runs
 

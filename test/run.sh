@@ -21,6 +21,11 @@ chmod 660 hill.cave
 [ "$(stat -c %a hill.cave)" = 660 ]
 "$PROGRAM" connected hill.cave 0,0,0 40,0,0
 
+# README.md's backup is the same cave, and keeps its holes.
+cp --sparse=always hill.cave backup.cave
+[ "$(kilobytes backup.cave)" -le 100 ]
+[ "$("$PROGRAM" check backup.cave)" = "$("$PROGRAM" check hill.cave)" ]
+
 # A long, narrow leg that only clips the corners of some tiles is still one passage.
 echo '-60,45,90 90,-75,-30 1' | "$PROGRAM" paint hill.cave shaft
 "$PROGRAM" connected hill.cave -60,45,90 90,-75,-30
