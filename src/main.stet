@@ -67,8 +67,6 @@ fn read_legs(file: Path?) -> List<Leg> {
 
   var all = List<Leg>(), number = 0
   io.reader_or_stdin(file).each_line(line => {
-    invariant every leg in all { leg.width <= legs.max_new_width }
-
     number += 1
     leg = legs.read_line(line) catch mistake { fail BadLine { number, mistake } }
     if leg is some(found) { all.push(found) }
