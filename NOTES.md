@@ -1,7 +1,10 @@
 # Notes
 
 ## Open questions
-None.
+- May a declination have more than two decimals? The ticket doesn't say. For now it has at most two,
+  like a compass reading, and so does `--allow`.
+- Is a station that's a few centimetres beyond a corner outside the cave? For now it's only outside
+  if its voxel is, since a leg may end in that voxel.
 
 ## What must always hold
 1. Once my paint has succeeded, my legs stay until their survey is erased, whoever else paints,
@@ -18,12 +21,20 @@ None.
    else never makes me wait.
 8. Painters who keep coming can't keep my paint, erase, check or tidy waiting for ever.
 9. No paint adds a leg wider than 100 m, and no leg that's already in a cave is lost to that limit.
+10. A station has one place, which never changes while any survey names it. Its legs end there,
+    whoever else traverses, erases or tidies meanwhile.
+11. A traverse keeps every rule of a paint, so "paint" on this page includes it. Its stations arrive
+    and go together with its legs. Its only new wait may be for a command that has one of its
+    stations.
+12. A station stays until every survey that named it is erased.
+13. Repeating a traverse adds nothing, and prints the same.
 
 ## Other rules
 - A survey's name is one word. Painting under a name that exists adds to that survey, and a leg that
   it already has is ignored.
 - A paint is refused whole if a line is wrong, if it has no legs, if any leg reaches outside the
-  cave, or if the disk has no room for its new tiles. Erased tiles count as new ones.
+  cave, or if the disk has no room for its new tiles. Erased tiles count as new ones. A traverse
+  needs no legs if it fixes a station.
 - A line that's wider than 100 m is wrong even if its survey already has that leg.
 - Lines end with LF or CR LF. One with a lone CR in the middle is wrong, even in a comment.
 - A leg may fill the cave's outermost voxels. It's outside once its painted width reaches as far as
@@ -31,7 +42,15 @@ None.
 - Coordinates are within 100 km of 0. A cave's corners can't be changed, and `create` refuses a cave
   that's larger than the file system's largest file, or a name that's taken. If it's given one
   corner, the other is the default.
-- Erasing a survey that isn't there is refused.
+- In notes, the `=` that fixes a station has a space on each side. Fixing another survey's station
+  counts as naming it.
+- Notes with several faults are refused for one of them. A miss of exactly the limit is allowed.
+- Two legs of a survey that have the same places and width count as one, whatever their stations.
+- A traverse that finds one of its stations placed or erased by another command, while it's running,
+  starts again from the cave as it is then. If that's another survey's station, it's refused, even
+  if the station has since come back somewhere else.
+- Erasing a survey that isn't there is refused. An erase removes all that was painted or traversed
+  under that name.
 - Voxels join through faces only, and not at an edge or a corner.
 - A point in rock, or outside the cave, is connected to nothing, not even itself.
 - A point halfway between two voxels is in the higher one.
