@@ -43,8 +43,8 @@ pub fn Cave.catch_up(edit self) -> List<Leg> {
   var changed = List<Leg>()
   for change in header.changes_since(@header, entries) {
     match change {
-      :paint(_, added) => changed.extend(added)
-      :erase(survey) => changed.extend(@surveys.by_name.get(survey) else [])
+      :paint(_, added) | :traverse(_, added, _) => changed.extend(added)
+      :erase(survey) => changed.extend(@surveys.legs_of(survey))
     }
 
     @surveys.apply(change)

@@ -129,8 +129,8 @@ pub fn erase(path: Path, survey: Name) {
   file = open_to_change(path)
   locks.acquire_survey(file, survey, :exclusive)
   header = cave.read_header(file)
-  doomed = cave.read_surveys(file, header).by_name.get(survey) else []
-  positions = surveys.tiles_touched(doomed, header.tiles())
+  earlier = cave.read_surveys(file, header)
+  positions = surveys.tiles_touched(earlier.legs_of(survey), header.tiles())
   locks.acquire_tiles(file, header, positions)
 
   // Other surveys may have changed in these tiles while this waited for them.
@@ -147,7 +147,7 @@ pub fn erase(path: Path, survey: Name) {
   // This is recorded even if there's no such survey. The erase that removed it may have stopped
   // before its last sync, and a power cut mustn't bring back a survey that's reported as gone.
   record(current.file, :erase(survey))
-  if doomed.is_empty() { fail Refusal.no_survey(survey) }
+  if not current.surveys.by_name.has(survey) { fail Refusal.no_survey(survey) }
 }
 
 fn open_to_change(path: Path) -> io.File {

@@ -2,7 +2,7 @@
 //
 //   one block      the header
 //   many blocks    a block for each tile, which is a hole until something is painted there
-//   the rest       the ledger, which lists every paint and erase
+//   the rest       the ledger, which lists every paint, traverse and erase
 //
 // The ledger is the truth, and the header says how much of it counts. So a change happens at the
 // moment when the header is rewritten.
@@ -13,7 +13,8 @@ import crc
 import xxh
 import ./legs { Leg }
 import ./space { Block, Cell, Point }
-import ./surveys { Change, Surveys, has_leg }
+import ./stations { Station }
+import ./surveys { Change, Surveys, has_leg, has_station }
 import ./tiles { Tile }
 
 pub const block_size = 4096
@@ -176,7 +177,7 @@ pub proof fn extending_saves(
   }
 }
 
-// Returns a header for the same cave, and a ledger that has just one paint for each survey.
+// Returns a header for the same cave, and a ledger that has just one change for each survey.
 pub fn Header.restarted(self, all: Surveys) -> (Header, List<u8>) {
   claim result.0.from == @from and result.0.to == @to and is_saved(result.0, result.1, all)
 
@@ -188,7 +189,18 @@ pub fn Header.restarted(self, all: Surveys) -> (Header, List<u8>) {
       is_recorded(history.changes, name, leg) == (not _rest.has(name) and has_leg(all, name, leg))
     }
 
-    change = Change.paint(survey, measured)
+    invariant every name: Text, station: Station {
+      is_named(history.changes, name, station)
+        == (not _rest.has(name) and has_station(all, name, station))
+    }
+
+    // A cave with no stations is saved as it always was, so earlier builds can still read it.
+    change: Change = if measured.stations.is_empty() {
+      :paint(survey, measured.legs)
+    } else {
+      :traverse(survey, measured.legs, measured.stations)
+    }
+
     bytes.encode_to(change, edit ledger)
     spec history = History { changes: history.changes + [change] }
   }
@@ -200,7 +212,10 @@ pub fn Header.replay(self, ledger: [u8]) -> Surveys {
   claim every saved: Surveys {
     if is_saved(self, ledger, saved) {
       succeeds
-        and every name: Text, leg: Leg { has_leg(result, name, leg) == has_leg(saved, name, leg) }
+        and (every name: Text, leg: Leg { has_leg(result, name, leg) == has_leg(saved, name, leg) })
+        and every name: Text, station: Station {
+          has_station(result, name, station) == has_station(saved, name, station)
+        }
     }
   }
 

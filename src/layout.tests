@@ -19,9 +19,19 @@ test "a ledger replays its changes, unless a byte is damaged" {
 
   expect header.ledger_size == ledger.size
   expect header.replay(ledger).by_name.keys() == ["bob"]
-  expect header.replay(ledger).by_name.get("bob") == [first]
+  expect header.replay(ledger).legs_of("bob") == [first]
   ledger[each(0..ledger.size)] ^= 1
   expect header.replay(ledger) fails :bad_ledger
+}
+
+test "a tidy's ledger has every survey's legs and stations" (
+  changes: List<Change>,
+  header: Header,
+) {
+  var all = Surveys.new()
+  for change in changes { all.apply(change) }
+  (restarted, ledger) = header.restarted(all)
+  expect restarted.replay(ledger).by_name == all.by_name
 }
 
 test "a tile's block is only believed if it's whole, in its place, and from the same legs" {

@@ -14,13 +14,28 @@ spec fn is_recorded(changes: [Change], name: Text, leg: Leg) -> Bool {
   last = changes.last() else return false
   was_recorded = is_recorded(changes[..changes.size - 1], name, leg)
   match last {
-    :paint(survey, added) => was_recorded or (name == survey and added.has(leg))
+    :paint(survey, added) | :traverse(survey, added, _) =>
+      was_recorded or (name == survey and added.has(leg))
     :erase(survey) => was_recorded and name != survey
   }
 }
 
+// Whether this survey's notes named the station, and the survey hasn't been erased since.
+spec fn is_named(changes: [Change], name: Text, station: Station) -> Bool {
+  last = changes.last() else return false
+  was_named = is_named(changes[..changes.size - 1], name, station)
+  match last {
+    :paint(_, _) => was_named
+    :traverse(survey, _, named) => was_named or (name == survey and named.has(station))
+    :erase(survey) => was_named and name != survey
+  }
+}
+
 spec fn leaves(changes: [Change], all: Surveys) -> Bool {
-  every name: Text, leg: Leg { has_leg(all, name, leg) == is_recorded(changes, name, leg) }
+  (every name: Text, leg: Leg { has_leg(all, name, leg) == is_recorded(changes, name, leg) })
+    and every name: Text, station: Station {
+      has_station(all, name, station) == is_named(changes, name, station)
+    }
 }
 
 // After `done` entries, the ledger either ends or goes on with the next change.

@@ -35,7 +35,7 @@ claim before layout.encode_tile(tile, touching) {
 
 // No paint adds a leg that's wider than 100 m.
 claim before changes.record(_, change) {
-  if change is :paint(_, added) {
+  if change is :paint(_, added) | :traverse(_, added, _) {
     every leg in added { leg.width <= 10_000 }
   }
 }
@@ -118,7 +118,7 @@ fn check(path: Path) -> u8 {
 }
 
 fn list(path: Path) {
-  surveys = Cave.open(path).surveys.by_name.map((name, all) => "{name} {all.size}")
+  surveys = Cave.open(path).surveys.by_name.map((name, survey) => "{name} {survey.legs.size}")
   for line in surveys.sorted() { print_line(line) }
 }
 

@@ -1,7 +1,8 @@
-// What has been measured: each survey's legs. The cave's voxels follow from this alone.
+// What has been measured: each survey's legs and stations. The cave's voxels follow from the legs.
 import bytes { Bytes }
 import ./legs { Leg }
 import ./space { Block, Cell }
+import ./stations { Station }
 import ./tiles { Tile }
 
 pub type Name = Text where is_name(it), "must be one word, with no control characters"
@@ -10,15 +11,32 @@ fn is_name(text: Str) -> Bool {
   not text.is_empty() and text.chars.all(c => not c.is_space() and not c.is_unsafe_to_print())
 }
 
-pub type Change = paint(survey: Name, legs: List<Leg>) | erase(survey: Name)
+pub type Change =
+  | paint(survey: Name, legs: List<Leg>)
+  | erase(survey: Name)
+  | traverse(survey: Name, legs: List<Leg>, stations: List<Station>)
+
 pub Change is Bytes { is_saved = true }
 
-pub type Surveys { pub readonly by_name: Map<Text, List<Leg>> }
+// A survey has its own copy of each station that its notes named, so a station stays until the last
+// of those surveys is erased.
+pub data Survey { legs: List<Leg> = [], stations: List<Station> = [] }
+
+pub type Surveys { pub readonly by_name: Map<Text, Survey> }
 
 pub fn Surveys.new() -> Surveys { Surveys { by_name: Map() } }
 
 pub spec fn has_leg(surveys: Surveys, name: Text, leg: Leg) -> Bool {
-  surveys.by_name.get(name) is some(all) and all.has(leg)
+  surveys.by_name.get(name) is some(survey) and survey.legs.has(leg)
+}
+
+pub spec fn has_station(surveys: Surveys, name: Text, station: Station) -> Bool {
+  surveys.by_name.get(name) is some(survey) and survey.stations.has(station)
+}
+
+pub fn Surveys.legs_of(self, name: Str) -> [Leg] {
+  survey = @by_name.get(name) else return []
+  survey.legs
 }
 
 // Whether any survey has this leg.
@@ -50,13 +68,29 @@ pub spec fn shows(surveys: Surveys, tile: Tile) -> Bool {
 
 // Whether the surveys are left as this change should leave them.
 pub spec fn is_change(before: Surveys, change: Change, after: Surveys) -> Bool {
+  changes_legs(before, change, after) and changes_stations(before, change, after)
+}
+
+spec fn changes_legs(before: Surveys, change: Change, after: Surveys) -> Bool {
   every name: Text, leg: Leg {
     has_leg(after, name, leg) == match change {
       // A paint adds its legs to its survey, and loses nobody's.
-      :paint(survey, added) => has_leg(before, name, leg) or (name == survey and added.has(leg))
+      :paint(survey, added) | :traverse(survey, added, _) =>
+        has_leg(before, name, leg) or (name == survey and added.has(leg))
 
       // An erase removes its own survey's legs, and leaves the same leg in any other survey.
       :erase(survey) => has_leg(before, name, leg) and name != survey
+    }
+  }
+}
+
+spec fn changes_stations(before: Surveys, change: Change, after: Surveys) -> Bool {
+  every name: Text, station: Station {
+    had = has_station(before, name, station)
+    has_station(after, name, station) == match change {
+      :paint(_, _) => had
+      :traverse(survey, _, named) => had or (name == survey and named.has(station))
+      :erase(survey) => had and name != survey
     }
   }
 }
@@ -67,7 +101,8 @@ pub fn Surveys.apply(edit self, change: Change) {
   // So a paint closes no passage, and an erase closes just those that no other survey measured.
   claim every voxel: Cell {
     is_passage(self, voxel) == match change {
-      :paint(_, added) => is_passage(old self, voxel) or any leg in added { leg.opens(voxel) }
+      :paint(_, added) | :traverse(_, added, _) => is_passage(old self, voxel)
+        or any leg in added { leg.opens(voxel) }
       :erase(survey) => any name: Text, leg: Leg {
         name != survey and has_leg(old self, name, leg) and leg.opens(voxel)
       }
@@ -75,8 +110,13 @@ pub fn Surveys.apply(edit self, change: Change) {
   }
 
   match change {
-    :paint(survey, added) => @by_name.get_or_insert(survey, []).extend(added)
+    :paint(survey, added) => @by_name.get_or_insert(survey, Survey {}).legs.extend(added)
     :erase(survey) => { _ = @by_name.swap_remove(survey) }
+    :traverse(survey, added, named) => {
+      edit grown = @by_name.get_or_insert(survey, Survey {})
+      grown.legs.extend(added)
+      grown.stations.extend(named)
+    }
   }
 }
 
@@ -87,7 +127,7 @@ pub fn Surveys.unrecorded(self, survey: Text, given: [Leg]) -> List<Leg> {
   }
 
   var fresh = Set.of(given)
-  if @by_name.get(survey) is some(recorded) { fresh = fresh.difference(Set.of(recorded)) }
+  if @by_name.get(survey) is some(recorded) { fresh = fresh.difference(Set.of(recorded.legs)) }
   fresh.keys()
 }
 
@@ -161,7 +201,7 @@ pub fn Surveys.legs_by_tile(self, within: Block) -> LegsByTile {
   claim if is_within(self, within) { is_index_of(result, self) }
 
   var index = LegsByTile {}
-  for _, all in @by_name {
+  for _, survey in @by_name {
     invariant every position: Cell, leg: Leg {
       index.legs_in(position).has(leg)
         == (within.has(position)
@@ -169,7 +209,7 @@ pub fn Surveys.legs_by_tile(self, within: Block) -> LegsByTile {
           and any name: Text { not _rest.has(name) and has_leg(self, name, leg) })
     }
 
-    index.add(all, within)
+    index.add(survey.legs, within)
   }
 
   index

@@ -23,4 +23,18 @@ test "a survey records each leg once" {
   expect surveys.unrecorded("bob", [a]) == [a]
 }
 
+test "a survey's stations come and go with its legs, and leave another survey's alone" {
+  (a, b) = (leg("0,0,0 1,0,0 1"), leg("1,0,0 2,0,0 1"))
+  (first, second) =
+    (Station { name: "ann:1", place: a.from }, Station { name: "ann:2", place: a.to })
+  var surveys = Surveys.new()
+  surveys.apply(:traverse("ann", [a], [first, second]))
+  surveys.apply(:paint("ann", [b]))
+  surveys.apply(:traverse("bob", [], [second]))
+  expect surveys.by_name.get("ann") == Survey { legs: [a, b], stations: [first, second] }
+
+  surveys.apply(:erase("ann"))
+  expect surveys.by_name == Map.of_pairs([("bob", Survey { stations: [second] })])
+}
+
 expect is_name("höhle-2") and ["", "a b", "a\n"].all(text => not is_name(text))
