@@ -9,6 +9,8 @@ pub type Width = Int where 1 <= it <= max_distance
 // 100 m. A line that's any wider most likely has its width in the wrong unit.
 pub const max_new_width = 10_000
 
+pub type NewWidth = Int where 1 <= it <= max_new_width
+
 // A straight, round passage with rounded ends. The width is in centimetres.
 pub data Leg { from: Point, to: Point, width: Width }
 
@@ -28,18 +30,28 @@ pub table Mistake | message: Literal {
 pub fn read_line(line: [u8]) -> Leg? {
   claim if succeeds and result is some(leg) { leg.width <= max_new_width }
 
-  if line.trim().has('\r') { fail Mistake.lone_cr }  // A comment would hide the legs after it.
-  (content, _) = line.cut('#')
-  text = content.utf8() else fail Mistake.not_utf8
-  if text.is_blank() { return none }
-  [from, to, width] = text.words().list() else fail Mistake.bad_shape
-  centimetres = space.read_coordinate(width) else fail Mistake.bad_width
-  if centimetres > max_new_width { fail Mistake.bad_width }
+  words = words_of(line)
+  if words.is_empty() { return none }
+  [from, to, width] = words else fail Mistake.bad_shape
+  centimetres = read_width(width)
   Leg {
     from: Point.read(from) else fail Mistake.bad_point,
     to: Point.read(to) else fail Mistake.bad_point,
-    width: Width.of(centimetres) else fail Mistake.bad_width,
+    width: centimetres,
   }
+}
+
+// Returns the words that come before any comment.
+pub fn words_of(line: [u8]) -> List<Str> {
+  if line.trim().has('\r') { fail Mistake.lone_cr }  // A comment would hide the legs after it.
+  (content, _) = line.cut('#')
+  text = content.utf8() else fail Mistake.not_utf8
+  if text.is_blank() { [] } else { text.words().list() }
+}
+
+pub fn read_width(text: Str) -> NewWidth {
+  centimetres = space.read_coordinate(text) else fail Mistake.bad_width
+  NewWidth.of(centimetres) else fail Mistake.bad_width
 }
 
 fn Leg.painted_width(self) -> Width { max(@width, min_painted_width) }

@@ -3,7 +3,7 @@ import ./model { SmallLeg }
 test "a line is a leg, a comment or a mistake" {
   expect read_line(" 0,0,0\t1.5,-2,3  0.4 # squeeze")
     == Leg { from: Point { x: 0, y: 0, z: 0 }, to: Point { x: 150, y: -200, z: 300 }, width: 40 }
-  expect read_line(each("", "  ", "# 0,0,0 1,1,1 1")) is none
+  expect read_line(each("", "  ", "\u{a0}", "# 0,0,0 1,1,1 1")) is none
   expect read_line("0,0,0 1,1,1") fails :bad_shape
   expect read_line("0,0 1,1,1 1") fails :bad_point
   expect read_line("0,0,0 1,1,1 {each("0", "-1", "wide", "100001")}") fails :bad_width

@@ -25,8 +25,10 @@ pub data Block { low: Cell, high: Cell }
 
 type Metres = Decimal(2)
 
-// Reads a number of metres, with at most two decimals.
-pub fn read_coordinate(text: Str) -> Coordinate? { Coordinate.of((try Metres.read(text)).units) }
+// Reads a number with at most two decimals.
+pub fn read_hundredths(text: Str) -> Int? { (try Metres.read(text)).units }
+
+pub fn read_coordinate(text: Str) -> Coordinate? { Coordinate.of(try read_hundredths(text)) }
 
 pub fn metres(centimetres: Int) -> Text {
   Metres.units(centimetres).text().without_trailing_zeros()

@@ -1,5 +1,23 @@
 // Stations: the named places that a trip's legs run between.
 import ./space { Point }
+import ./surveys
 
 // The name is a full one, such as entrance:4.
 pub data Station { name: Text, place: Point }
+
+// A station's own name, or the name of a survey that has stations.
+pub type Word = Text where is_word(it), "must be one word, with no , : = # or control characters"
+
+pub fn is_word(text: Str) -> Bool {
+  surveys.is_name(text) and not text.bytes.any(byte => byte is ',' | ':' | '=' | '#')
+}
+
+pub fn is_full_name(text: Str) -> Bool {
+  text.cut(':') is (survey, some(own)) and is_word(survey) and is_word(own)
+}
+
+expect is_full_name("höhle:4.1")
+
+expect ["4", ":4", "a:", "a:b:4", "a:1,2", "a=b:4", "a:#4", "a:\u{a0}"].all(
+  text => not is_full_name(text)
+)

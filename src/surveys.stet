@@ -7,7 +7,7 @@ import ./tiles { Tile }
 
 pub type Name = Text where is_name(it), "must be one word, with no control characters"
 
-fn is_name(text: Str) -> Bool {
+pub fn is_name(text: Str) -> Bool {
   not text.is_empty() and text.chars.all(c => not c.is_space() and not c.is_unsafe_to_print())
 }
 
