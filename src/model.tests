@@ -1,6 +1,7 @@
 // A slow and obvious cave, which is a set of open voxels. It's written from README.md, and calls
 // none of the program's geometry.
 import ./legs { Leg }
+import ./notes { Notes }
 import ./space { Cell, Point }
 
 // Small legs around a corner where eight tiles meet.
@@ -99,4 +100,42 @@ fn reachable_where(is_open: fn(Cell) -> Bool, start: Cell) -> Set<Cell> {
 // Makes a leg from a line of a survey.
 pub fn leg(line: Str) -> Leg {
   (legs.read_line(line) catch _ { none }) else panic("the test's leg is valid")
+}
+
+// Places a trip's stations as README.md says, by searching all of its unused legs again and again.
+// Returns the stations' places and each leg's miss, or none if the notes break a rule.
+pub fn placed(trip: Notes, in_cave: Map<Text, Point>) -> (Map<Text, Point>, List<Int>)? {
+  names =
+    trip.fixes.map(fix => fix.station.name) + trip.shots.flat_map(shot => [shot.from, shot.to])
+  if names.any(name => not name.starts_with("{trip.survey}:") and not in_cave.has(name)) {
+    return none
+  }
+
+  var places = copy in_cave
+  places.retain((name, _) => names.has(name))
+  for fix in trip.fixes {
+    if places.get_or_insert(fix.station.name, fix.station.place) != fix.station.place {
+      return none
+    }
+  }
+
+  var unused = List.filled_by(trip.shots.size, n => n), misses = List.filled(trip.shots.size, 0)
+  while not unused.is_empty() {
+    n = unused.remove(
+      try unused.find_where(n => places.has(trip.shots[n].from) or places.has(trip.shots[n].to))
+    )
+    (shot, step) = (trip.shots[n], trip.shots[n].offset)
+    if places.get(shot.from) is some(from) {
+      reached = Point { x: from.x + step.east, y: from.y + step.north, z: from.z + step.up }
+      to = places.get(shot.to) else reached
+      places[shot.to] = to
+      squared = [reached.x - to.x, reached.y - to.y, reached.z - to.z].sum(gap => gap * gap)
+      misses[n] = try F64(squared).sqrt().round().to_int()
+    } else {
+      to = try places.get(shot.to)
+      places[shot.from] = Point { x: to.x - step.east, y: to.y - step.north, z: to.z - step.up }
+    }
+  }
+
+  (places, misses)
 }

@@ -48,6 +48,18 @@ pub fn Notes.add_line(edit self, number: Int, line: [u8], declination: Declinati
   }
 }
 
+// Returns the full name of each station in the notes.
+pub fn Notes.names(self) -> Set<Text> {
+  var names = Set<Text>()
+  for fix in @fixes { names.add(fix.station.name) }
+  for shot in @shots {
+    names.add(shot.from)
+    names.add(shot.to)
+  }
+
+  names
+}
+
 fn full_name(survey: Str, word: Str) -> Text {
   if stations.is_word(word) { return "{survey}:{word}" }
   if not stations.is_full_name(word) { fail Mistake.bad_name }

@@ -5,6 +5,9 @@ import ./surveys
 // The name is a full one, such as entrance:4.
 pub data Station { name: Text, place: Point }
 
+// Where some stations are, by their full names.
+pub type Places = Map<Text, Point>
+
 // A station's own name, or the name of a survey that has stations.
 pub type Word = Text where is_word(it), "must be one word, with no , : = # or control characters"
 
@@ -15,6 +18,8 @@ pub fn is_word(text: Str) -> Bool {
 pub fn is_full_name(text: Str) -> Bool {
   text.cut(':') is (survey, some(own)) and is_word(survey) and is_word(own)
 }
+
+pub fn is_of_survey(full_name: Str, survey: Str) -> Bool { full_name.cut(':').0 == survey }
 
 expect is_full_name("höhle:4.1")
 
