@@ -8,8 +8,11 @@ import ./cave { Cave }
 import ./layout { Header }
 import ./legs { Leg }
 import ./locks
+import ./notes { Notes }
+import ./placing { Miss, Plan }
 import ./space { Block, Cell }
-import ./surveys { Change, Name }
+import ./stations { Places }
+import ./surveys { Change, Name, Surveys }
 import ./tiles { Tile }
 
 pub type Refusal =
@@ -93,23 +96,66 @@ pub fn paint(path: Path, survey: Name, given: [Leg]) {
 
   check_not_vast(file, header, given)
   positions = surveys.tiles_touched(given, header.tiles())
-  region = Block.around(positions) else fail Refusal.no_legs
+  if positions.is_empty() { fail Refusal.no_legs }
   locks.acquire_survey(file, survey, :shared)
   locks.acquire_tiles(file, header, positions)
 
   // Nobody else can change the legs in these tiles now.
   current = Cave.read(file)
   fresh = current.surveys.unrecorded(survey, given)
-  (before, added) = (current.surveys.legs_by_tile(region), surveys.legs_by_tile(fresh, region))
-  check_room(current.file, positions.count(position => before.legs_in(position).is_empty()))
-  for position in positions {
-    (old_legs, new_legs) = (before.legs_in(position), added.legs_in(position))
-    var tile = current.tile(position, old_legs)
-    tile.carve_all(new_legs)
-    write_tile(current, tile, old_legs + new_legs)
+  carve_tiles(current, positions, fresh)
+  record(current.file, :paint(survey, fresh))
+}
+
+// Stations have no locks, since a large trip would take far longer to lock them than to paint.
+// Instead, a traverse is only recorded if its stations are still as it found them, and otherwise it
+// starts again. Returns its misses.
+pub fn traverse(path: Path, trip: Notes, allowed: Int) -> List<Miss> {
+  if trip.fixes.is_empty() and trip.shots.is_empty() { fail Refusal.no_legs }
+  file = open_to_change(path)
+  locks.acquire_survey(file, trip.survey, :shared)
+  var current = Cave.read(file)
+  names = trip.names()
+  var known = current.surveys.places_of(names)
+  loop {
+    plan = placing.plan(trip, known, current.header, allowed)
+    if try_plan(edit current, trip.survey, plan, names, known) { return plan.misses }
+    locks.release_tiles(current.file, current.header)
+
+    // Others can't keep it starting again. Its survey can't be erased meanwhile, so each of that
+    // survey's stations can only go once and come once. Another survey's can only have moved by
+    // leaving the cave, and then it's taken to be gone, which refuses the traverse.
+    var latest = current.surveys.places_of(names)
+    latest.retain(
+      (name, place) => stations.is_of_survey(name, trip.survey) or known.get(name) == place
+    )
+    known = latest
+  }
+}
+
+// Returns false, with the cave as it was, if the stations with these names are no longer as
+// `known`.
+fn try_plan(edit current: Cave, survey: Name, plan: Plan, names: Set<Text>, known: Places) -> Bool {
+  check_not_vast(current.file, current.header, plan.legs)
+  positions = surveys.tiles_touched(plan.legs, current.header.tiles())
+  locks.acquire_tiles(current.file, current.header, positions)
+  _ = current.catch_up()
+  if current.surveys.places_of(names) != known { return false }
+
+  fresh = current.surveys.unrecorded(survey, plan.legs)
+  carve_tiles(current, positions, fresh)
+
+  // It keeps the ledger from this last look until it's recorded, so no station can change between.
+  locks.acquire(current.file, :ledger, :exclusive)
+  _ = current.catch_up()
+  if current.surveys.places_of(names) != known {
+    locks.release(current.file, :ledger)
+    redraw_tiles(current, positions, current.surveys)
+    return false
   }
 
-  record(current.file, :paint(survey, fresh))
+  record(current.file, :traverse(survey, fresh, current.surveys.unnamed(survey, plan.stations)))
+  true
 }
 
 pub fn erase(path: Path, survey: Name) {
@@ -135,14 +181,9 @@ pub fn erase(path: Path, survey: Name) {
 
   // Other surveys may have changed in these tiles while this waited for them.
   current = Cave.read(file)
-  if Block.around(positions) is some(region) {
-    var remaining = copy current.surveys
-    remaining.apply(:erase(survey))
-    after = remaining.legs_by_tile(region)
-    for position in positions {
-      write_tile(current, tiles.draw(position, after.legs_in(position)), after.legs_in(position))
-    }
-  }
+  var remaining = copy current.surveys
+  remaining.apply(:erase(survey))
+  redraw_tiles(current, positions, remaining)
 
   // This is recorded even if there's no such survey. The erase that removed it may have stopped
   // before its last sync, and a power cut mustn't bring back a survey that's reported as gone.
@@ -189,6 +230,28 @@ fn free_blocks(file: io.File) -> Int? {
     :ok(free) => free / layout.block_size
     :failed(:unsupported) => none
     :failed(reason) => fail file.error(reason)
+  }
+}
+
+// Writes these tiles with the fresh legs added to the ones that they have.
+fn carve_tiles(current: Cave, positions: [Cell], fresh: [Leg]) {
+  region = Block.around(positions) else return
+  (before, added) = (current.surveys.legs_by_tile(region), surveys.legs_by_tile(fresh, region))
+  check_room(current.file, positions.count(position => before.legs_in(position).is_empty()))
+  for position in positions {
+    (old_legs, new_legs) = (before.legs_in(position), added.legs_in(position))
+    var tile = current.tile(position, old_legs)
+    tile.carve_all(new_legs)
+    write_tile(current, tile, old_legs + new_legs)
+  }
+}
+
+// Writes these tiles as they are with just the remaining surveys in the cave.
+fn redraw_tiles(current: Cave, positions: [Cell], remaining: Surveys) {
+  region = Block.around(positions) else return
+  after = remaining.legs_by_tile(region)
+  for position in positions {
+    write_tile(current, tiles.draw(position, after.legs_in(position)), after.legs_in(position))
   }
 }
 

@@ -125,6 +125,13 @@ pub fn acquire_tiles(file: io.File, header: Header, positions: [Cell]) {
   }
 }
 
+// Lets go of all of its tiles, and keeps its other locks.
+pub fn release_tiles(file: io.File, header: Header) {
+  if not try_lock(file, block_size, header.ledger_at() - block_size, :unlock) {
+    fail file.error(:busy)
+  }
+}
+
 spec fn is_in_block(byte: Int, block: Int) -> Bool { block <= byte < block + block_size }
 
 spec fn has_block(run: (Int, Int), block: Int) -> Bool {

@@ -7,10 +7,13 @@ import ./changes { Refusal, SyncFailed }
 import ./drafts
 import ./health
 import ./layout { Damage, Header }
-import ./legs { Leg, Mistake }
-import ./options { Command, Corners, Layer, Options, Window }
+import ./legs { Leg }
+import ./notes { Declination, Notes }
+import ./options { Command, Corners, Layer, Options, Trip, Window }
+import ./placing { Fault, Miss, Problem }
 import ./slices { Plane }
 import ./space { Block, Point, voxel_index }
+import ./stations { Word }
 import ./tidy
 import ./tiles
 
@@ -48,7 +51,7 @@ const answer_is_no = 1
 const refused = 2
 const file_trouble = 3
 
-type BadLine { number: Int, mistake: Mistake }
+type BadLine { number: Int, message: Literal }
 
 fn create(path: Path, corners: Corners) {
   header = Header { from: corners.from.point, to: corners.to.point }
@@ -68,16 +71,32 @@ fn read_legs(file: Path?) -> List<Leg> {
   var all = List<Leg>(), number = 0
   io.reader_or_stdin(file).each_line(line => {
     number += 1
-    leg = legs.read_line(line) catch mistake { fail BadLine { number, mistake } }
+    leg = legs.read_line(line) catch mistake { fail BadLine { number, message: mistake.message } }
     if leg is some(found) { all.push(found) }
   })
 
   all
 }
 
+// The same goes for notes.
+fn read_notes(file: Path?, survey: Word, declination: Declination) -> Notes {
+  var trip = Notes { survey }, number = 0
+  io.reader_or_stdin(file).each_line(line => {
+    number += 1
+    trip.add_line(number, line, declination) catch e {
+      match e {
+        legs.Mistake(mistake) => fail BadLine { number, message: mistake.message }
+        notes.Mistake(mistake) => fail BadLine { number, message: mistake.message }
+      }
+    }
+  })
+
+  trip
+}
+
 // After a failed sync, tiles that still read back may be missing from the disk, and writing them
 // again doesn't help. Their seals keep the answers right, but only a fresh copy makes them last.
-fn change<E>(path: Path, work: fn() fails E | SyncFailed) {
+fn change<T, E>(path: Path, work: fn() -> T fails E | SyncFailed) -> T {
   work() catch SyncFailed { cause } {
     _ = tidy.tidy(path) catch _ { Log.line("cave: run a tidy once the disk is working") }
     fail cause
@@ -85,6 +104,20 @@ fn change<E>(path: Path, work: fn() fails E | SyncFailed) {
 }
 
 fn print_line(line: Str) { io.with_stdout(add => add("{line}\n")) }
+
+fn print_lines(lines: [Text]) {
+  io.with_stdout(add => for line in lines { add("{line}\n") })
+}
+
+fn traverse(path: Path, survey: Word, input: Path?, given: Trip) {
+  trip = read_notes(input, survey, given.declination.hundredths)
+  misses = change(path, () => changes.traverse(path, trip, given.allow.centimetres))
+  print_lines(misses.map(miss => "line {miss.line}: {describe(miss)}"))
+}
+
+fn describe(miss: Miss) -> Text {
+  "{miss.from} to {miss.to} misses by {space.metres(miss.centimetres)} m"
+}
 
 fn slice(path: Path, layer: Layer, window: Window) {
   plane = Plane { axis: layer.axis, index: voxel_index(layer.at) }
@@ -129,6 +162,7 @@ fn run(command: Command) -> u8 {
       all = read_legs(input?.path())
       change(file.path(), () => changes.paint(file.path(), survey, all))
     }
+    :traverse(file, survey, input, trip) => traverse(file.path(), survey, input?.path(), trip)
     :erase(file, survey) => change(file.path(), () => changes.erase(file.path(), survey))
     :slice(file, layer, window) => slice(file.path(), layer, window)
     :connected(file, from, to) => return connected(file.path(), from.point, to.point)
@@ -151,11 +185,27 @@ fn explain(refusal: Refusal) -> Text {
   }
 }
 
+fn explain_problem(problem: Problem) -> Text {
+  match problem {
+    :unknown(name) => "there's no station named {name}"
+    :placed_elsewhere(station) => "{station.name} is already placed at {station.place}"
+    :adrift(from, to) => "nothing leads to {from} or {to} from a placed station"
+    :station_outside(name, header) =>
+      "{name} is outside the cave, which is from {header.from} to {header.to}"
+    :leg_outside(leg, header) => explain(:outside(leg, header))
+    :too_far(miss, allowed) => "{describe(miss)}, and the limit is {space.metres(allowed)} m"
+  }
+}
+
 fn main() -> u8 {
   given = cli.read<Options>("cave") catch e { return cli.report(e) }
   run(given.command) catch e {
     match e {
-      BadLine(bad) => io.report(refused, "cave: line {bad.number}: {bad.mistake.message}")
+      BadLine(bad) => io.report(refused, "cave: line {bad.number}: {bad.message}")
+      Fault(fault) => io.report(
+        refused,
+        "cave: line {fault.line}: {system.unquoted_line(explain_problem(fault.problem))}",
+      )
       Refusal(refusal) => io.report(refused, "cave: {system.unquoted_line(explain(refusal))}")
       io.Error(failure) => io.report(file_trouble, "cave: {failure}")
       Damage(damage) => io.report(file_trouble, "cave: {damage.message}")

@@ -775,3 +775,108 @@ test "a check among steady paints and erases counts just the tile that's damaged
     )
   })
 }
+
+fn paint_notes(words: Str, lines: Str) {
+  expect run_command("traverse c {words}", input: lines) == CommandResult {}
+}
+
+const entrance_notes = "1 = 0,0,0\n3 2 10 000 +90 2  # the pitch, read from its foot\n1 2 20 090 0 1.5\n3 4 10 030 -10 1\n"
+const loop_notes = "entrance:4 1 24.92 267.5 0 1\n1 entrance:1 14.8 177.5 54 1\n"
+const blunder_notes = "entrance:1 1 5 0 0 1\n1 entrance:2 5 90 0 1\n"
+const loop_report = "line 2: loop:1 to entrance:1 misses by 0.29 m\n"
+
+// The cave has an entrance series, and a later trip that closes a loop in it.
+fn with_loop(scene: fn()) {
+  with_cave(() => {
+    paint_notes("entrance", entrance_notes)
+    write_file("loop", loop_notes)
+    expect run_command("traverse c loop loop --declination 2.5")
+      == CommandResult { stdout: loop_report }
+    scene()
+  })
+}
+
+test "a traverse paints each leg between its stations, and a repeat prints the same"
+    with scenarios {
+  with_loop(() => {
+    paint_notes("entrance", entrance_notes)
+    expect run_command("traverse c loop loop --declination 2.5")
+      == CommandResult { stdout: loop_report }
+
+    // Each survey has these very legs already.
+    paint("entrance", "20,0,-10 20,0,0 2\n0,0,0 20,0,0 1.5\n20,0,-10 24.92,8.53,-11.74 1")
+    paint("loop", "24.92,8.53,-11.74 0,8.53,-11.74 1\n0,8.53,-11.74 0,0,0 1")
+    expect run_command("list c").stdout == "entrance 3\nloop 2\n"
+
+    paint("loop", "0,0,0 0,0,5 1")
+    paint_notes("loop --declination -90", "1 2 3 90 0 1")
+    expect run_command("list c").stdout == "entrance 3\nloop 4\n"
+    expect run_command("check c").exit_code == 0
+    expect run_command("connected c 0,0,5 0,11.53,-11.74").stdout == "connected\n"
+  })
+}
+
+test "a miss that's over the limit is refused, and --allow sets another" with scenarios {
+  with_loop(() => {
+    miss = "line 2: blunder:1 to entrance:2 misses by 15.81 m"
+    before = read_file_bytes("c")
+    expect run_command("traverse c blunder", input: blunder_notes)
+      == refusal("{miss}, and the limit is 2 m")
+    expect run_command("traverse c blunder --allow 15.8", input: blunder_notes)
+      == refusal("{miss}, and the limit is 15.8 m")
+    expect read_file_bytes("c") == before
+    expect run_command("traverse c blunder --allow 15.81", input: blunder_notes)
+      == CommandResult { stdout: "{miss}\n" }
+  })
+}
+
+test "a traverse with one fault changes nothing" with scenarios {
+  with_loop(() => {
+    before = read_file_bytes("c")
+    corners = "which is from -15,-15,-15 to 29,29,29"
+    for (line, message) in [
+      ("1 2 3", "expected STATION = X,Y,Z or FROM TO TAPE COMPASS CLINO WIDTH"),
+      ("1 2 3 0 0 150", wrong_width),
+      ("1 loop:2 3 0 0 1", "there's no station named loop:2"),
+      ("entrance:2 = 20,0,0.01", "entrance:2 is already placed at 20,0,0"),
+      ("2 3 3 0 0 1", "nothing leads to side:2 or side:3 from a placed station"),
+      ("1 2 30 0 0 1", "side:2 is outside the cave, {corners}"),
+      ("1 2 26 0 0 2", "the leg from 0,3,0 to 0,29,0 doesn't fit in the cave, {corners}"),
+    ] {
+      expect run_command("traverse c side", input: "entrance:1 1 3 0 0 1\r\n# next\n{line}")
+        == refusal("line 3: {message}")
+    }
+
+    for words in [
+      "a:b",
+      "a,b",
+      "a=b",
+      "'a#b'",
+      "'a b'",
+      "a --declination 180.01",
+      "a --declination -180.01",
+      "a --allow -1",
+    ] {
+      expect run_command("traverse c {words}", input: "1 = 0,0,0").exit_code == 2
+    }
+
+    expect run_command("traverse c side", input: "# nothing")
+      == refusal("there are no legs to paint")
+    main_host().edit_disk(disk => { disk.free_bytes = 0 })
+    expect run_command("traverse c side", input: "1 = 20,20,20\n1 2 1 0 0 1")
+      == refusal("the disk has no room for 1 new tile")
+    expect read_file_bytes("c") == before
+  })
+}
+
+test "notes that only fix stations make a survey of no legs, until it's erased" with scenarios {
+  with_cave(() => {
+    paint_notes("chambers", "hall = 5,5,5")
+    expect run_command("tidy c").exit_code == 0
+    expect run_command("list c").stdout == "chambers 0\n" and used_tiles() == 0
+    expect run_command("traverse c chambers", input: "hall = 5,5,6").exit_code == 2
+    expect run_command("erase c chambers") == CommandResult {}
+    expect run_command("erase c chambers") == refusal("there's no survey named chambers")
+    paint_notes("chambers", "hall = 5,5,6")
+  })
+}

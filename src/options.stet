@@ -1,6 +1,8 @@
 // The command line. The comments on these types are the text of --help.
 import cli
-import ./space { Axis, Coordinate, Point, read_coordinate }
+import ./notes { Declination }
+import ./space { Axis, Coordinate, Point, read_coordinate, read_hundredths }
+import ./stations { Word }
 import ./surveys { Name }
 
 // Keeps a voxel cave survey in one sparse file. All lengths are in metres.
@@ -10,6 +12,8 @@ pub type Command =
   | create(cave: cli.File, Corners)  // make a cave of solid rock
   // add legs, each a line of X,Y,Z X,Y,Z WIDTH
   | paint(cave: cli.File, survey: Name, legs: cli.File?)
+  // add a trip's notes, each a line of STATION = X,Y,Z or FROM TO TAPE COMPASS CLINO WIDTH
+  | traverse(cave: cli.File, survey: Word, notes: cli.File?, Trip)
   | erase(cave: cli.File, survey: Name)          // remove a survey, and keep what others measured
   | slice(cave: cli.File, plane: Layer, Window)  // print a layer, with # for rock and . for passage
   // say whether passage joins two points, each X,Y,Z
@@ -22,6 +26,39 @@ pub type Command =
 pub data Corners {
   from: Place = Place { point: Point { x: -800_000, y: -800_000, z: -200_000 } },  // one corner
   to: Place = Place { point: Point { x: 800_000, y: 800_000, z: 200_000 } },  // the opposite corner
+}
+
+pub data Trip {
+  declination: Turn = Turn { hundredths: 0 },   // degrees to add to every compass reading
+  allow: Length = Length { centimetres: 200 },  // the largest miss that isn't refused
+}
+
+pub data Turn { hundredths: Declination }
+
+pub Turn is FromText {
+  misfit = "must be from -180 to 180 degrees, with at most two decimals"
+  fn read(text: Str) -> Turn? {
+    Turn { hundredths: try Declination.of(try read_hundredths(text)) }
+  }
+}
+
+pub Turn is Shown {
+  fn text(self) -> Text { space.metres(@hundredths) }
+}
+
+pub data Length { centimetres: Int }
+
+pub Length is FromText {
+  misfit = "must be 0 metres or more, with at most two decimals"
+
+  fn read(text: Str) -> Length? {
+    centimetres = try read_hundredths(text)
+    if centimetres >= 0 { Length { centimetres } } else { none }
+  }
+}
+
+pub Length is Shown {
+  fn text(self) -> Text { space.metres(@centimetres) }
 }
 
 // A point on the command line.
@@ -73,5 +110,6 @@ pub PagePlace is Shown {
 }
 
 pub Window is cli.Cli { from as "--from A,B", to as "--to A,B" }
+pub Trip is cli.Cli { declination as "--declination D", allow as "--allow METRES" }
 pub Options is cli.Cli { command as "COMMAND" }
 pub Corners is cli.Cli { from as "--from X,Y,Z", to as "--to X,Y,Z" }

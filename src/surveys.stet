@@ -1,8 +1,8 @@
 // What has been measured: each survey's legs and stations. The cave's voxels follow from the legs.
 import bytes { Bytes }
 import ./legs { Leg }
-import ./space { Block, Cell }
-import ./stations { Station }
+import ./space { Block, Cell, Point }
+import ./stations { Places, Station }
 import ./tiles { Tile }
 
 pub type Name = Text where is_name(it), "must be one word, with no control characters"
@@ -129,6 +129,25 @@ pub fn Surveys.unrecorded(self, survey: Text, given: [Leg]) -> List<Leg> {
   var fresh = Set.of(given)
   if @by_name.get(survey) is some(recorded) { fresh = fresh.difference(Set.of(recorded.legs)) }
   fresh.keys()
+}
+
+// The same, for its stations.
+pub fn Surveys.unnamed(self, survey: Text, given: [Station]) -> List<Station> {
+  var fresh = Set.of(given)
+  if @by_name.get(survey) is some(recorded) { fresh = fresh.difference(Set.of(recorded.stations)) }
+  fresh.keys()
+}
+
+// Returns the places of those of these stations that are in the cave.
+pub fn Surveys.places_of(self, names: Set<Text>) -> Places {
+  var places = Map<Text, Point>()
+  for _, survey in @by_name {
+    for station in survey.stations {
+      if names.has(station.name) { places[station.name] = station.place }
+    }
+  }
+
+  places
 }
 
 // The legs that open a voxel in each tile. A tile of solid rock has no entry.
