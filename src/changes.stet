@@ -21,6 +21,7 @@ pub type Refusal =
   | no_room(tiles: Int)
   | vast
   | no_survey(Name)
+  | no_station(Text)
   | hard_linked
 
 // The change may or may not have happened, and some of the file's blocks may never be saved again.

@@ -9,11 +9,11 @@ import ./health
 import ./layout { Damage, Header }
 import ./legs { Leg }
 import ./notes { Declination, Notes }
-import ./options { Command, Corners, Layer, Options, Trip, Window }
+import ./options { Command, Corners, End, Layer, Options, Trip, Window }
 import ./placing { Fault, Miss, Problem }
 import ./slices { Plane }
 import ./space { Block, Point, voxel_index }
-import ./stations { Word }
+import ./stations { Station, Word }
 import ./tidy
 import ./tiles
 
@@ -128,12 +128,22 @@ fn slice(path: Path, layer: Layer, window: Window) {
   io.with_stdout(add => slices.print(current, plane, Block.around(corners), add))
 }
 
-fn connected(path: Path, from: Point, to: Point) -> u8 {
-  connection = Cave.open(path).connection(from, to)
+fn locate(current: Cave, end: End) -> Point {
+  match end {
+    :point(point) => point
+    :station(name) =>
+      current.surveys.places_of(Set.of([name])).get(name) else fail Refusal.no_station(name)
+  }
+}
+
+fn connected(path: Path, from: End, to: End) -> u8 {
+  current = Cave.open(path)
+  start = locate(current, from)
+  connection = current.connection(start, locate(current, to))
   print_line(match connection {
     :joined => "connected"
     :apart => "not connected"
-    :in_rock(point) => "not connected: {point} is in solid rock"
+    :in_rock(point) => "not connected: {if point == start { from } else { to }} is in solid rock"
   })
 
   if connection is :joined { 0 } else { answer_is_no }
@@ -155,6 +165,17 @@ fn list(path: Path) {
   for line in surveys.sorted() { print_line(line) }
 }
 
+fn list_stations(path: Path) {
+  var named_by = Map<Station, List<Text>>()
+  for name, survey in Cave.open(path).surveys.by_name {
+    for station in survey.stations { named_by.get_or_insert(station, []).push(name) }
+  }
+
+  lines =
+    named_by.map((station, names) => "{station.name} {station.place} {names.sorted().join(" ")}")
+  print_lines(lines.sorted())
+}
+
 fn run(command: Command) -> u8 {
   match command {
     :create(file, corners) => create(file.path(), corners)
@@ -165,10 +186,11 @@ fn run(command: Command) -> u8 {
     :traverse(file, survey, input, trip) => traverse(file.path(), survey, input?.path(), trip)
     :erase(file, survey) => change(file.path(), () => changes.erase(file.path(), survey))
     :slice(file, layer, window) => slice(file.path(), layer, window)
-    :connected(file, from, to) => return connected(file.path(), from.point, to.point)
+    :connected(file, from, to) => return connected(file.path(), from, to)
     :tidy(file) => tidy_up(file.path())
     :check(file) => return check(file.path())
     :list(file) => list(file.path())
+    :stations(file) => list_stations(file.path())
   }
 
   0
@@ -179,6 +201,7 @@ fn explain(refusal: Refusal) -> Text {
     :no_legs => "there are no legs to paint"
     :outside(leg, header) => "the leg from {leg.from} to {leg.to} doesn't fit in the cave, which is from {header.from} to {header.to}"
     :no_survey(name) => "there's no survey named {name}"
+    :no_station(name) => "there's no station named {name}"
     :hard_linked => "the cave has another hard link, which a tidy would split off as a second cave"
     :no_room(count) => "the disk has no room for {count.with_noun("new tile", "new tiles")}"
     :vast => "the disk has no room for so much passage, so check the widths"
@@ -187,7 +210,7 @@ fn explain(refusal: Refusal) -> Text {
 
 fn explain_problem(problem: Problem) -> Text {
   match problem {
-    :unknown(name) => "there's no station named {name}"
+    :unknown(name) => explain(:no_station(name))
     :placed_elsewhere(station) => "{station.name} is already placed at {station.place}"
     :adrift(from, to) => "nothing leads to {from} or {to} from a placed station"
     :station_outside(name, header) =>

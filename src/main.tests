@@ -880,3 +880,68 @@ test "notes that only fix stations make a survey of no legs, until it's erased" 
     paint_notes("chambers", "hall = 5,5,6")
   })
 }
+
+test "a station stays until every survey that named it is erased" with scenarios {
+  with_loop(() => {
+    expect run_command("traverse c blunder", input: blunder_notes).exit_code == 2
+    paint_notes("entrance", entrance_notes)
+    if each(false, true) { expect run_command("tidy c").exit_code == 0 }
+    expect run_command("stations c").stdout == """
+      entrance:1 0,0,0 entrance loop
+      entrance:2 20,0,0 entrance
+      entrance:3 20,0,-10 entrance
+      entrance:4 24.92,8.53,-11.74 entrance loop
+      loop:1 0,8.53,-11.74 loop
+
+      """
+    expect run_command("erase c entrance") == CommandResult {}
+    expect run_command("stations c").stdout
+      == "entrance:1 0,0,0 loop\nentrance:4 24.92,8.53,-11.74 loop\nloop:1 0,8.53,-11.74 loop\n"
+    expect run_command("connected c entrance:1 entrance:4")
+      == CommandResult { stdout: "connected\n" }
+    expect run_command("traverse c entrance", input: "1 = 1,0,0")
+      == refusal("line 1: entrance:1 is already placed at 0,0,0")
+
+    expect run_command("erase c loop") == CommandResult {}
+    expect run_command("stations c") == CommandResult {}
+    paint_notes("entrance", "1 = 1,0,0")
+  })
+}
+
+test "stations and their surveys are sorted as in a list" with scenarios {
+  with_cave(() => {
+    paint_notes("b", "2 = 0,0,2\n10 = 0,0,10\n1 = 0,0,1")
+    paint_notes("b1", "1 = 1,1,1\nb:2 = 0,0,2")
+    paint_notes("Z", "b:2 = 0,0,2")
+    expect run_command("list c").stdout == "Z 0\nb 0\nb1 0\n"
+    expect run_command("stations c").stdout
+      == "b1:1 1,1,1 b1\nb:1 0,0,1 b\nb:10 0,0,10 b\nb:2 0,0,2 Z b b1\n"
+  })
+}
+
+test "either end of a question may be a station, which is named if it's in rock" with scenarios {
+  with_loop(() => {
+    paint_notes("chambers", "hall = 9,20,9")
+    for ends in ["entrance:3 0,0,0", "0,0,0 loop:1"] {
+      expect run_command("connected c {ends}") == CommandResult { stdout: "connected\n" }
+    }
+
+    for (ends, rock) in [
+      ("chambers:hall loop:1", "chambers:hall"),
+      ("loop:1 chambers:hall", "chambers:hall"),
+      ("9,20,9 chambers:hall", "9,20,9"),
+    ] {
+      expect run_command("connected c {ends}")
+        == CommandResult { exit_code: 1, stdout: "not connected: {rock} is in solid rock\n" }
+    }
+
+    for ends in ["loop:2 loop:1", "chambers:hall loop:2"] {
+      expect run_command("connected c {ends}") == refusal("there's no station named loop:2")
+    }
+
+    expect run_command("connected c hall loop:1").exit_code == 2
+    paint("hall", "9,20,9 9,20,9 3")
+    expect run_command("connected c chambers:hall loop:1")
+      == CommandResult { exit_code: 1, stdout: "not connected\n" }
+  })
+}

@@ -16,11 +16,12 @@ pub type Command =
   | traverse(cave: cli.File, survey: Word, notes: cli.File?, Trip)
   | erase(cave: cli.File, survey: Name)          // remove a survey, and keep what others measured
   | slice(cave: cli.File, plane: Layer, Window)  // print a layer, with # for rock and . for passage
-  // say whether passage joins two points, each X,Y,Z
-  | connected(cave: cli.File, from: Place, to: Place)
-  | tidy(cave: cli.File)   // give erased space back to the disk
-  | check(cave: cli.File)  // count the tiles that a crash left for a tidy to repaint
-  | list(cave: cli.File)   // print each survey's name and its number of legs
+  // say whether passage joins two points, each X,Y,Z or SURVEY:STATION
+  | connected(cave: cli.File, from: End, to: End)
+  | tidy(cave: cli.File)      // give erased space back to the disk
+  | check(cave: cli.File)     // count the tiles that a crash left for a tidy to repaint
+  | list(cave: cli.File)      // print each survey's name and its number of legs
+  | stations(cave: cli.File)  // print each station's name and place, and the surveys that named it
 
 // Unless they're given, the cave is ten miles square and two and a half deep.
 pub data Corners {
@@ -71,6 +72,27 @@ pub Place is FromText {
 
 pub Place is Shown {
   fn text(self) -> Text { "{@point}" }
+}
+
+// One end of a question.
+pub type End = point(Point) | station(name: Text)
+
+pub End is FromText {
+  misfit =
+    "must be X,Y,Z in metres, with at most two decimals and within 100 km of 0, or SURVEY:STATION"
+
+  fn read(text: Str) -> End? {
+    if stations.is_full_name(text) { :station(text) } else { :point(try Point.read(text)) }
+  }
+}
+
+pub End is Shown {
+  fn text(self) -> Text {
+    match self {
+      :point(point) => "{point}"
+      :station(name) => name
+    }
+  }
 }
 
 // A layer on the command line.
