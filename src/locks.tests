@@ -38,3 +38,14 @@ test "a painter locks all of its own tiles, and none around or between them" (
   expect not is_locked(other, 0, block_size) and not is_locked(other, large.ledger_at(), 1 << 61)
   expect painter.size() == 0  // The file, and so its locks, lasted until here.
 }
+
+test "a painter who lets go of its tiles keeps its other locks" {
+  (painter, other) = (io.open_to_write("c"), io.open_to_write("c"))
+  acquire(painter, :room, :exclusive)
+  acquire_survey(painter, "ann", :exclusive)
+  acquire_tiles(painter, large, [position_at(0, 0, 0), position_at(5, 5, 5)])
+  release_tiles(painter, large)
+  expect not is_locked(other, block_size, large.ledger_at())
+  expect is_locked(other, Named.room.at, 1) and is_locked(other, survey_at("ann"), 1)
+  expect painter.size() == 0
+}

@@ -424,6 +424,7 @@ fn with_busy_cave(scene: fn()) {
     write_file("east", "2,1,1 16,1,1 0.5\n16,1,1 16,3,1 0.5")
     write_file("cross", "-1,3,1 1,1,1 0.5\n1,1,1 1,-2,1 0.5")
     write_file("far", "20,20,20 22,20,20 0.5")
+    write_file("notes", "1 = 2,1,1\n1 2 14 90 0 0.5")
     scene()
   })
 }
@@ -443,6 +444,7 @@ table Concurrent | arguments: Str {
   extend_ann     | "paint c ann east"
   erase_ann      | "erase c ann"
   tidy           | "tidy c"
+  traverse_ann   | "traverse c ann notes"
   slice          | "slice c z=1"
   connected      | "connected c -2,1,1 16,3,1"
   check          | "check c"
@@ -943,5 +945,168 @@ test "either end of a question may be a station, which is named if it's in rock"
     paint("hall", "9,20,9 9,20,9 3")
     expect run_command("connected c chambers:hall loop:1")
       == CommandResult { exit_code: 1, stdout: "not connected\n" }
+  })
+}
+
+// Ann's survey has a leg from ann:1 to ann:2, and the fixed station ann:hall. Bob has named ann:1.
+// The files hold notes that are yet to come.
+fn with_stations(scene: fn()) {
+  with_cave(() => {
+    paint_notes("ann", "1 = -2,1,1\n1 2 4 90 0 0.5\nhall = 20,20,1")
+    paint_notes("bob", "ann:1 = -2,1,1")
+    write_file("onward", "ann:2 1 14 90 0 0.5\nann:hall 2 2 0 0 0.5")
+    write_file("north", "3 = 5,20,1\n3 4 2 0 0 0.5")
+    write_file("south", "3 = 5,-9,1\n3 5 2 0 0 0.5")
+    write_file("between", "1 3 7 90 0 0.5")
+    write_file("fix", "3 = 5,2,1")
+    scene()
+  })
+}
+
+const station_reads: List<Text> = ["list c", "stations c", "slice c z=1"]
+
+test "whatever fails, stations come and go together with their legs" with scenarios {
+  set_time_limit(300s)
+  command = each("traverse c cy onward", "traverse c ann fix", "erase c ann", "tidy c")
+  with_stations(() => check_all_or_nothing(command, reads: station_reads))
+}
+
+// Four of these place ann:3, each somewhere else, and most of them share no tile.
+table Rival | arguments: Str {
+  onward    | "traverse c cy onward"
+  north     | "traverse c ann north"
+  south     | "traverse c ann south"
+  between   | "traverse c ann between"
+  fix       | "traverse c ann fix"
+  erase_ann | "erase c ann"
+  erase_bob | "erase c bob"
+  tidy      | "tidy c"
+  stations  | "stations c"
+  check     | "check c"
+}
+
+test "two commands that have the same station act as if one ran after the other" with scenarios {
+  set_time_limit(300s)
+  (first, second) = (each(Rival.all), each(Rival.all))
+  with_stations(
+    () => check_concurrent(first.arguments, second.arguments, reads: station_reads + ["check c"])
+  )
+}
+
+// Returns the place of each station, and expects it to have only one.
+fn station_places() -> Map<Text, Text> {
+  var places = Map<Text, Text>()
+  listing = run_command("stations c").stdout
+  for line in listing.lines() {
+    [name, place, ..] = line.words().list() else panic("a station has a place")
+    expect not places.has(name)
+    places[name] = place
+  }
+
+  places
+}
+
+test "rivals for a station leave it one place, where its legs end, whatever fails" with scenarios {
+  set_time_limit(300s)
+  with_stations(() => {
+    commands = ["traverse c ann north", "traverse c ann south", "traverse c ann between", "tidy c"]
+    results = simulate(() => tasks.map(commands, command => run_command(command)))
+    power_loss()
+    places = station_places()
+    expect places.has("ann:4") or results[0].exit_code != 0
+    expect places.has("ann:5") or results[1].exit_code != 0
+    expect places.has("ann:3") or results[2].exit_code != 0
+    for (end, place) in [("ann:4", "5,22,1"), ("ann:5", "5,-7,1")] {
+      expect run_command("connected c {place} {place}").exit_code == Int(not places.has(end))
+      if places.has(end) { expect run_command("connected c ann:3 {end}").exit_code == 0 }
+    }
+
+    expect run_command("list c").stdout == "ann {1 + Int(places.has("ann:3"))}\nbob 0\n"
+  })
+}
+
+test "a trip never hangs from where a station was before it was corrected" with scenarios {
+  run_as_written()
+  with_stations(() => {
+    paint_notes("top", "1 = 5,5,5")
+    write_file("hanging", "top:1 1 2 0 0 0.5")
+    untouched = read_file_bytes("c") else panic("the cave exists")
+    var ends = Set<Text?>()
+    for operation in 1..=99 {
+      (hung, was_paused) = sim.pause_at_file_operation(
+        operation,
+        1m,
+        () => run_command("traverse c cy hanging"),
+        _ => {
+          expect run_command("erase c top") == CommandResult {}
+          _ = run_command("traverse c top", input: "1 = 20,5,5")
+        },
+      )
+
+      if was_paused is none { break }
+      places = station_places()
+      if hung.exit_code == 0 {
+        expect run_command("connected c top:1 cy:1").exit_code == 0
+        expect [("5,5,5", "5,7,5"), ("20,5,5", "20,7,5")].has((places["top:1"], places["cy:1"]))
+      } else {
+        expect hung == refusal("line 1: there's no station named top:1")
+        expect run_command("connected c 5,6,5 5,6,5").exit_code == 1
+      }
+
+      expect run_command("check c").exit_code == 0
+      ends.add(places.get("cy:1"))
+      write_file("c", untouched)
+    }
+
+    expect ends.size == 3
+  })
+}
+
+test "a traverse that stops only holds up those who need its tiles" with scenarios {
+  (survey, lines, waits) = each(
+    ("cy", "9 = 20,20,20\n9 8 1 0 0 1", false),
+    ("dee", "ann:1 1 1 0 0 1", false),
+    ("dee", "ann:hall = 20,20,1", false),
+    ("dee", "ann:2 1 1 0 0 1", true),
+  )
+  with_stations(() => while_suspended("traverse c cy onward", () => {
+    started = Clock.monotonic()
+    expect run_command("erase c bob") == CommandResult {}
+    paint_notes(survey, lines)
+    expect (Clock.monotonic() - started > 30s) == waits
+  }))
+}
+
+test "a traverse starts again if its station is placed meanwhile, and leaves no trace of before"
+    with scenarios {
+  with_stations(() => {
+    write_file("up", "1 3 2 0 90 0.5\n3 4 3 0 0 0.5")
+    while_suspended("traverse c ann up", () => paint_notes("ann", "3 = -2,1,3\n4 = -2,4,4"))
+    expect station_places().get("ann:4") == "-2,4,4"
+    expect run_command("connected c ann:1 ann:4").exit_code == 0
+    expect run_command("connected c -2,4,3 -2,4,3").stdout.ends_with("solid rock\n")
+    expect run_command("check c").exit_code == 0
+  })
+}
+
+// The trip has a large chamber, so the station is corrected several times while it's painted.
+test "a station that keeps being corrected doesn't keep a traverse starting again" with scenarios {
+  run_as_written()
+  with_cave(() => {
+    paint_notes("top", "1 = 1,0,5")
+    write_file("hanging", "top:1 1 2 0 0 0.5\n2 = 7,7,7\n2 3 0 0 0 40")
+    set_disk_fault(:slow(100ms))
+    closing_time = Clock.monotonic() + 30s
+    _ = tasks.all(
+      () => {
+        hung = run_command("traverse c cy hanging")
+        expect hung == refusal("line 1: there's no station named top:1")
+          and Clock.monotonic() < closing_time
+      },
+      () => for n in 2..=20 {
+        expect run_command("erase c top") == CommandResult {}
+        paint_notes("top", "1 = {n},0,5")
+      },
+    )
   })
 }
