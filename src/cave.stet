@@ -35,6 +35,7 @@ pub fn read_surveys(file: io.File, header: Header) -> Surveys {
 pub fn Cave.catch_up(edit self) -> List<Leg> {
   claim before Disk.lock(_, _, _, mode) { mode is :unlock or locks.holds_none() }
   claim if succeeds { locks.holds_none() }
+  claim locks.release(_, :ledger) never called
 
   header = read_header(@file)
   size = Size.of(header.ledger_size - @header.ledger_size) else fail Damage.bad_ledger
@@ -60,6 +61,7 @@ pub fn read_header(file: io.File) -> Header {
   }
 
   claim locks.acquire(_, :ledger, _) never called
+  claim locks.release(_, :ledger) never called
   claim if succeeds { locks.release(_, :header) returned _ }
   claim never uses files except [locks.acquire, locks.release, io.File.read_exact]
 

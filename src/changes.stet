@@ -11,7 +11,7 @@ import ./locks
 import ./notes { Notes }
 import ./placing { Miss, Plan }
 import ./space { Block, Cell }
-import ./stations { Places }
+import ./stations { Places, Station }
 import ./surveys { Change, Name, Surveys }
 import ./tiles { Tile }
 
@@ -112,6 +112,16 @@ pub fn paint(path: Path, survey: Name, given: [Leg]) {
 // Instead, a traverse is only recorded if its stations are still as it found them, and otherwise it
 // starts again. Returns its misses.
 pub fn traverse(path: Path, trip: Notes, allowed: Int) -> List<Miss> {
+  claim before io.File.write_at(file, _, _) { has_entered(file) }
+  claim before locks.enter(_, mode) { mode is :shared }
+  claim before locks.acquire_survey(_, name, mode) { name == trip.survey and mode is :shared }
+  claim before try_plan(_, survey, _, _) {
+    survey == trip.survey and locks.acquire_survey returned _
+  }
+
+  claim before locks.release(_, lock) { lock is not :room }
+  claim if succeeds { last try_plan returned true }
+
   if trip.fixes.is_empty() and trip.shots.is_empty() { fail Refusal.no_legs }
   file = open_to_change(path)
   locks.acquire_survey(file, trip.survey, :shared)
@@ -120,7 +130,7 @@ pub fn traverse(path: Path, trip: Notes, allowed: Int) -> List<Miss> {
   var known = current.surveys.places_of(names)
   loop {
     plan = placing.plan(trip, known, current.header, allowed)
-    if try_plan(edit current, trip.survey, plan, names, known) { return plan.misses }
+    if try_plan(edit current, trip.survey, plan, known) { return plan.misses }
     locks.release_tiles(current.file, current.header)
 
     // Others can't keep it starting again. Its survey can't be erased meanwhile, so each of that
@@ -134,9 +144,51 @@ pub fn traverse(path: Path, trip: Notes, allowed: Int) -> List<Miss> {
   }
 }
 
-// Returns false, with the cave as it was, if the stations with these names are no longer as
-// `known`.
-fn try_plan(edit current: Cave, survey: Name, plan: Plan, names: Set<Text>, known: Places) -> Bool {
+// Returns false, with the cave as it was, if the plan's stations are no longer as `known`.
+fn try_plan(edit current: Cave, survey: Name, plan: Plan, known: Places) -> Bool {
+  proved require placing.keeps(plan, known) and placing.fits(plan, current.header)
+  claim identical(current.file, old current.file)
+  claim before io.File.write_at(file, _, _) { identical(file, old current.file) }
+  claim before write_tile(_, tile, _) { has_locked(tile.position) }
+  claim before Cave.catch_up(_) { locks.acquire_tiles returned _ }
+  claim before surveys.legs_by_tile(_, _) { Disk.free_space called }
+  claim before locks.acquire_tiles(_, _, positions) {
+    every position in positions {
+      any leg in plan.legs { tiles.touches(leg, position) }
+    }
+  }
+
+  claim if succeeds {
+    if result { record returned _ } else { record never called }
+  }
+
+  // One change has all of the plan's legs and stations that the survey lacks, and moves no station.
+  claim before record(_, change) {
+    change is :traverse(name, added, named)
+      and name == survey
+      and (any Surveys.unrecorded(earlier, _, _) returned _ {
+        every leg: Leg {
+          added.has(leg) == (plan.legs.has(leg) and not surveys.has_leg(earlier, survey, leg))
+        }
+      })
+      and last Surveys.unnamed(latest, _, _) returned _
+      and (every station: Station {
+        named.has(station)
+          == (plan.stations.has(station) and not surveys.has_station(latest, survey, station))
+      })
+      and if surveys.has_one_place_each(latest) { surveys.moves_none(latest, plan.stations) }
+  }
+
+  // It has the ledger from before its second look at it until it's recorded.
+  claim before Cave.catch_up(_) {
+    Cave.catch_up.calls.size == 0 or locks.acquire(_, :ledger, :exclusive) returned _
+  }
+
+  claim before record(_, _) {
+    Cave.catch_up.calls.size == 2 and locks.release(_, :ledger) never called
+  }
+
+  names = Set.of(plan.stations.map(station => station.name))
   check_not_vast(current.file, current.header, plan.legs)
   positions = surveys.tiles_touched(plan.legs, current.header.tiles())
   locks.acquire_tiles(current.file, current.header, positions)

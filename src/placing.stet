@@ -21,8 +21,36 @@ pub type Problem =
   | leg_outside(leg: Leg, header: Header)
   | too_far(miss: Miss, allowed: Int)
 
+// Whether each of the plan's stations has one place, which is the known one if there is one.
+pub spec fn keeps(planned: Plan, known: Places) -> Bool {
+  stations.agree(planned.stations, planned.stations) and every station in planned.stations {
+    if known.get(station.name) is some(place) { place == station.place }
+  }
+}
+
+// Whether a paint would accept each of the plan's legs.
+pub spec fn fits(planned: Plan, header: Header) -> Bool {
+  every leg in planned.legs { leg.width <= 10_000 and header.has_room_for(leg) }
+}
+
 // `known` has those of the notes' stations that are in the cave already.
 pub fn plan(trip: Notes, known: Places, header: Header, allowed: Int) -> Plan {
+  claim if succeeds { keeps(result, known) and fits(result, header) }
+  claim if succeeds {
+    every fix in trip.fixes { result.stations.has(fix.station) }
+  }
+
+  // Each leg runs between its two stations, and none misses by more than is allowed.
+  claim if succeeds {
+    result.legs.size == trip.shots.size and every at, shot in trip.shots {
+      leg = result.legs[at]
+      result.stations.has(Station { name: shot.from, place: leg.from })
+        and result.stations.has(Station { name: shot.to, place: leg.to })
+        and leg.width == shot.width
+        and miss_of(leg.from, shot.offset, leg.to) <= allowed
+    }
+  }
+
   check_names(trip, known)
   var places = copy known
   place_fixed(trip.fixes, header, edit places)
@@ -30,7 +58,16 @@ pub fn plan(trip: Notes, known: Places, header: Header, allowed: Int) -> Plan {
 
   // A shot that placed a station misses by 0, so a repeat, which places none, reports the same.
   var all = List<Leg>(), misses = List<Miss>()
-  for shot in trip.shots {
+  for done, shot in trip.shots {
+    invariant all.size == done and every at in 0..done {
+      (leg, measured) = (all[at], trip.shots[at])
+      places.get(measured.from) == leg.from
+        and places.get(measured.to) == leg.to
+        and leg.width == measured.width
+        and header.has_room_for(leg)
+        and miss_of(leg.from, measured.offset, leg.to) <= allowed
+    }
+
     (some(from), some(to)) = (places.get(shot.from), places.get(shot.to))
       else fail Fault { line: shot.line, problem: :adrift(shot.from, shot.to) }
     miss = Miss {
@@ -72,6 +109,11 @@ fn check_name(survey: Str, known: Places, line: Int, name: Text) {
 }
 
 fn place_fixed(fixes: [Fix], header: Header, edit places: Places) {
+  claim every name, place in old places { places.get(name) == place }
+  claim if succeeds {
+    every fix in fixes { places.get(fix.station.name) == fix.station.place }
+  }
+
   for fix in fixes {
     station = fix.station
     if places.get(station.name) is some(place) {
@@ -86,6 +128,8 @@ fn place_fixed(fixes: [Fix], header: Header, edit places: Places) {
 
 // Again and again, takes the earliest unused shot that has a placed station.
 fn follow_shots(shots: [Shot], header: Header, edit places: Places) {
+  claim every name, place in old places { places.get(name) == place }
+
   var ready = Heap<Int>(), waiting = Map<Text, List<Int>>()
   for index, shot in shots {
     if places.has(shot.from) or places.has(shot.to) {
@@ -126,6 +170,19 @@ fn moved(point: Point, offset: Offset, sign: Int) -> Point? {
 
 // Returns the distance from `from` plus the offset to `to`, to the nearest centimetre.
 fn miss_of(from: Point, offset: Offset, to: Point) -> Int {
+  claim {
+    (east, north, up) =
+      (to.x - from.x - offset.east, to.y - from.y - offset.north, to.z - from.z - offset.up)
+    is_nearest_root(result, east * east + north * north + up * up)
+  }
+
   (x, y, z) = (from.x + offset.east - to.x, from.y + offset.north - to.y, from.z + offset.up - to.z)
   ((4 * (x * x + y * y + z * z)).isqrt() + 1) / 2
+}
+
+// Whether the square root is less than a half from `root`.
+spec fn is_nearest_root(root: Int, square: Int) -> Bool {
+  root >= 0
+    and 4 * square < (2 * root + 1) * (2 * root + 1)
+    and (root == 0 or (2 * root - 1) * (2 * root - 1) <= 4 * square)
 }

@@ -8,6 +8,11 @@ pub data Station { name: Text, place: Point }
 // Where some stations are, by their full names.
 pub type Places = Map<Text, Point>
 
+// Whether none of these stations is anywhere else among the others.
+pub spec fn agree(these: [Station], others: [Station]) -> Bool {
+  every a in these, b in others { a.name != b.name or a.place == b.place }
+}
+
 // A station's own name, or the name of a survey that has stations.
 pub type Word = Text where is_word(it), "must be one word, with no , : = # or control characters"
 

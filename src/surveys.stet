@@ -34,6 +34,24 @@ pub spec fn has_station(surveys: Surveys, name: Text, station: Station) -> Bool 
   surveys.by_name.get(name) is some(survey) and survey.stations.has(station)
 }
 
+// Whether all the surveys that name a station have it in the same place.
+pub spec fn has_one_place_each(surveys: Surveys) -> Bool {
+  every one: Text, a: Station, other: Text, b: Station {
+    if has_station(surveys, one, a) and has_station(surveys, other, b) and a.name == b.name {
+      a.place == b.place
+    }
+  }
+}
+
+// Whether these stations each have one place, which is the one that any survey has for them.
+pub spec fn moves_none(surveys: Surveys, named: [Station]) -> Bool {
+  stations.agree(named, named) and every name: Text, placed: Station {
+    if has_station(surveys, name, placed) {
+      every station in named { station.name != placed.name or station.place == placed.place }
+    }
+  }
+}
+
 pub fn Surveys.legs_of(self, name: Str) -> [Leg] {
   survey = @by_name.get(name) else return []
   survey.legs
@@ -95,6 +113,13 @@ spec fn changes_stations(before: Surveys, change: Change, after: Surveys) -> Boo
   }
 }
 
+// Only a traverse that moves a station could give it a second place.
+pub proof fn keeps_one_place_each(before: Surveys, change: Change, after: Surveys) {
+  require is_change(before, change, after), has_one_place_each(before)
+  require if change is :traverse(_, _, named) { moves_none(before, named) }
+  claim has_one_place_each(after)
+}
+
 pub fn Surveys.apply(edit self, change: Change) {
   claim is_change(old self, change, self)
 
@@ -133,6 +158,10 @@ pub fn Surveys.unrecorded(self, survey: Text, given: [Leg]) -> List<Leg> {
 
 // The same, for its stations.
 pub fn Surveys.unnamed(self, survey: Text, given: [Station]) -> List<Station> {
+  claim every station: Station {
+    result.has(station) == (given.has(station) and not has_station(self, survey, station))
+  }
+
   var fresh = Set.of(given)
   if @by_name.get(survey) is some(recorded) { fresh = fresh.difference(Set.of(recorded.stations)) }
   fresh.keys()
@@ -140,14 +169,42 @@ pub fn Surveys.unnamed(self, survey: Text, given: [Station]) -> List<Station> {
 
 // Returns the places of those of these stations that are in the cave.
 pub fn Surveys.places_of(self, names: Set<Text>) -> Places {
-  var places = Map<Text, Point>()
-  for _, survey in @by_name {
-    for station in survey.stations {
-      if names.has(station.name) { places[station.name] = station.place }
+  claim if has_one_place_each(self) {
+    every name: Text, station: Station {
+      if has_station(self, name, station) and names.has(station.name) {
+        result.get(station.name) == station.place
+      }
     }
   }
 
+  var places = Map<Text, Point>()
+  for _, survey in @by_name {
+    invariant if has_one_place_each(self) {
+      every name: Text, station: Station {
+        if not _rest.has(name) and has_station(self, name, station) and names.has(station.name) {
+          places.get(station.name) == station.place
+        }
+      }
+    }
+
+    add_places(survey.stations, names, edit places)
+  }
+
   places
+}
+
+fn add_places(all: [Station], names: Set<Text>, edit places: Places) {
+  claim every name: Text {
+    if names.has(name) and all.any(station => station.name == name) {
+      any station in all { station.name == name and places.get(name) == station.place }
+    } else {
+      places.get(name) == (old places).get(name)
+    }
+  }
+
+  for station in all {
+    if names.has(station.name) { places[station.name] = station.place }
+  }
 }
 
 // The legs that open a voxel in each tile. A tile of solid rock has no entry.
