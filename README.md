@@ -38,11 +38,13 @@ With `cave` on your PATH:
 |-|-|
 | `create CAVE [--from X,Y,Z --to X,Y,Z]` | Makes a cave of solid rock between two corners, by default 16 × 16 × 4 km around 0,0,0. That file's size is 1.2 TB, nearly all holes, so copy it with a tool that keeps them |
 | `paint CAVE SURVEY [LEGS]` | Adds legs to a survey, from a file or standard input. Each line is `X,Y,Z X,Y,Z WIDTH`, and `#` begins a comment |
+| `traverse CAVE SURVEY [NOTES]` | Adds a trip from its notes, as described below. It takes `--declination D` and `--allow METRES` |
 | `erase CAVE SURVEY` | Removes a survey, and leaves what the others measured |
 | `slice CAVE z=0 [--from A,B --to A,B]` | Prints a layer on x, y or z, with `#` for rock and `.` for passage |
-| `connected CAVE X,Y,Z X,Y,Z` | Says whether open voxels join two points, face to face |
+| `connected CAVE X,Y,Z X,Y,Z` | Says whether open voxels join two points, face to face. Either may be a station's full name |
 | `tidy CAVE` | Swaps in a fresh sparse copy while painters wait. It needs room for the copy |
 | `list CAVE` | Prints each survey's name and its number of legs |
+| `stations CAVE` | Prints each station's full name and place, and the surveys that named it |
 | `check CAVE` | Counts the stale tiles that a crash left, which change no answer. A tidy repaints them |
 
 Lengths are in metres, with at most two decimals: x is east, y is north and z is up. A voxel is
@@ -53,23 +55,86 @@ A width is from 0.01 to 100 metres, and a paint with any other is refused whole.
 chamber as several legs. A cave that already holds a wider leg keeps it.
 
 The exit code is 0 for success, 1 for "not connected" or stale tiles, 2 if the request is refused,
-and 3 for trouble with a file, which includes an answer that couldn't be written. A paint or an
-erase that's killed, or exits with 3, has happened completely or not at all, and it's safe to run it
-again.
+and 3 for trouble with a file, which includes an answer that couldn't be written. A paint, a
+traverse or an erase that's killed, or exits with 3, has happened completely or not at all, and it's
+safe to run it again.
+
+## Painting a trip from its notes
+
+Each line of notes either fixes a station, `STATION = X,Y,Z`, or is a leg between two stations,
+`FROM TO TAPE COMPASS CLINO WIDTH`. They may come in any order, and `#` begins a comment.
+
+    $ cat entrance.txt
+    1 = 0,0,0
+    3 2 10 000 +90 2  # the pitch, read from its foot
+    1 2 20 090 0 1.5
+    3 4 10 030 -10 1
+    $ cat loop.txt
+    entrance:4 1 24.92 267.5 0 1
+    1 entrance:1 14.8 177.5 54 1
+    $ cave create pot.cave
+    $ cave traverse pot.cave entrance entrance.txt
+    $ cave traverse pot.cave loop loop.txt --declination 2.5
+    line 2: loop:1 to entrance:1 misses by 0.29 m
+    $ cave stations pot.cave
+    entrance:1 0,0,0 entrance loop
+    entrance:2 20,0,0 entrance
+    entrance:3 20,0,-10 entrance
+    entrance:4 24.92,8.53,-11.74 entrance loop
+    loop:1 0,8.53,-11.74 loop
+    $ cave connected pot.cave entrance:1 loop:1
+    connected
+
+- TAPE is 0 to 1000 metres, COMPASS is 0 to 360 degrees clockwise from north, and CLINO is -90 to 90
+  degrees upward, each with at most two decimals. `--declination`, from -180 to 180, is added to
+  every compass reading.
+- The names of a station and its survey are each one word, with no `,`, `:`, `=` or `#`. Station `4`
+  of `entrance` has the full name `entrance:4`. Another survey's must already be in the cave.
+- The cave's stations and the fixed ones are placed first, and a placed station can only be fixed at
+  exactly its place. Then, again and again, the earliest unused leg that has a placed station places
+  its other one, to the nearest centimetre on each axis.
+- If both are placed, neither moves, and the leg is painted between them. Its miss, which is how far
+  its readings end from TO, is printed unless it's 0. Repeating a traverse prints the same.
+- Notes are refused whole for breaking any of these rules, a leg that never gets a placed station, a
+  station outside the cave, a miss over 2 m (or `--allow`), or whatever refuses a paint. But they
+  may have only fixed stations, to name chambers.
+
+`paint` and `traverse` may add to the same survey. A build from before `traverse` reports a cave
+that has had one as damaged, so everyone who shares it needs this build.
+
+### Correcting a trip that later ones hang from
+
+A station never moves while any survey names it. So it isn't enough to erase `entrance`, since
+`loop` would keep `entrance:4` where it is. `stations` shows which surveys name the trip's stations.
+Erase those too, and any that hang from them, and then traverse them all again in their first order:
+
+    $ sed -i 's/^1 2 20 /1 2 20.5 /' entrance.txt
+    $ cave erase pot.cave loop
+    $ cave erase pot.cave entrance
+    $ cave traverse pot.cave entrance entrance.txt
+    $ cave traverse pot.cave loop loop.txt --declination 2.5
+    line 2: loop:1 to entrance:1 misses by 0.58 m
+
+The cave doesn't keep your notes, so keep them yourself. An erase also removes any legs that `paint`
+added to that survey, so paint those again.
 
 ## Backups
 
 There's no repair for a damaged header or ledger. One wrong bit in either stops every command on
-that cave, so keep a backup. While nobody is painting or erasing, this makes one with its holes
-kept:
+that cave, so keep a backup. While nobody is painting, traversing or erasing, this makes one with
+its holes kept:
 
     $ cp --sparse=always hill.cave backup.cave
 
 ## How it works
 
 The file has a header, then a 4 KiB block for each tile of 30 × 30 × 30 voxels, and then a ledger
-of paints and erases (src/layout.stet). A painter locks the byte ranges of its tiles, writes them,
-adds its legs to the ledger, and commits by rewriting the header's one sector (src/changes.stet).
+of changes (src/layout.stet). A painter locks the byte ranges of its tiles, writes them, adds its
+legs to the ledger, and commits by rewriting the header's one sector (src/changes.stet).
+
+A traverse is a paint whose ledger entry also has its stations. It takes no locks on them. In its
+turn at the ledger it makes sure that they're still as it found them, and if they aren't, it puts
+its tiles back and starts again.
 
 Each tile is sealed with a 64-bit hash of its voxels and the legs that it was painted from. A tile
 that doesn't match the ledger is drawn again from its legs by whoever reads it. So a crash needs no
@@ -81,6 +146,7 @@ with no other lock held, and looks again (src/health.stet). So painters work whi
 With 100,000 legs (900 km of passage, 350 MB of disk), painting a trip of 100 legs took 0.02 s, and
 `connected` and `tidy` about 2 s each. Painting all 100,000 in one command took 17 s on one machine
 and 49 s on another, since Linux's time to take locks grows with the square of their number.
+As shuffled notes, 100,000 legs took 58 s where painting them took 53 to 59 s.
 
 With 80 GB free, a paint of 100 m legs that was far too large for the disk was refused in 1 s. If it
 only just doesn't fit, or its legs are narrow, each tile is counted, which took up to a minute.
@@ -104,22 +170,31 @@ Each proof is about one command's own steps, and none says that a command finish
   others measured. No paint records a leg wider than 100 m. A paint is refused for leaving the cave
   only if a leg does. The rest of reading the legs from their text is only tested, and so is
   refusing a paint that the disk has no room for.
-- **The ledger.** Its bytes read back as the same legs in the same surveys, after any paints and
-  erases. The ledger that a tidy writes has every survey's legs, and it only copies tiles that have
-  a passage. A paint or an erase only writes a tile to its own block, and never writes over or cuts
-  the ledger's saved entries. That the header and the tiles read back, and that the file holds what
-  was written, are only tested.
+- **Stations.** If each station has one place in the surveys that a traverse last read, it still has
+  after that traverse, and after any paint or erase. The traverse locks the ledger before that read,
+  and doesn't release it before it's recorded. Placing moves no station that's in the cave or fixed.
+  Each leg ends at its two stations, fits in the cave, is at most 100 m wide and misses by no more
+  than is allowed. One ledger entry has all of the legs and stations that the survey lacks, and an
+  erase removes just its own survey's. Only tested are: reading the notes and their angles, where a
+  new station goes, which misses are printed, that good notes are accepted, and reading just the
+  ledger's latest entries.
+- **The ledger.** Its bytes read back as the same legs and stations in the same surveys, after any
+  changes. The ledger that a tidy writes has every survey's legs and stations, and it only copies
+  tiles that have a passage. A change only writes a tile to its own block, and never writes over or
+  cuts the ledger's saved entries. That the header and the tiles read back, that a survey with no
+  legs stays listed, and that the file holds what was written, are only tested.
 - **Locks.** A paint or an erase locks a tile before it writes it. The only tiles that a paint locks
   are those that its legs touch, and it shares its other locks until its tiles are written. The
   header is only read under its lock, and a commit holds that lock to rewrite it. A tidy locks out
   the painters before it reads the surveys, and doesn't let them in before the swap. A paint or an
   erase only writes to a file that it has locked against a tidy, and then found to be still the
   cave. Nothing waits for more than one tile at a time, and a `check` never asks for a lock while it
-  has one. That these locks keep real commands apart, and that every command gets a turn among
-  steady painters, are only tested.
-- **Syncs.** A paint or an erase syncs its ledger entry before it rewrites the header, and only
-  succeeds once that's synced too. A tidy only swaps in its copy after a sync that follows its
-  last write, and then syncs the folder. These are about the order of the steps. What survives a
+  has one. A traverse too only locks the tiles of the legs that it has placed, and only writes to
+  tiles and a file that it has locked. That these locks keep real commands apart, and that every
+  command gets a turn among steady painters, are only tested.
+- **Syncs.** A paint, a traverse or an erase syncs its ledger entry before it rewrites the header,
+  and only succeeds once that's synced too. A tidy only swaps in its copy after a sync that follows
+  its last write, and then syncs the folder. These are about the order of the steps. What survives a
   crash is only tested.
 
 ## What's only tested
@@ -130,6 +205,10 @@ Each proof is about one command's own steps, and none says that a command finish
   Commands that overlap act as if they took turns. A painter who's suspended while writing tiles
   doesn't hold up one on any other tile, even of the same survey. This assumes that a disk writes a
   sector whole or not at all.
+- Stations and misses match a plain model, over random notes, and a repeat changes neither.
+  Traverses that race for a station, or with an erase or a tidy, leave it one place and no stale
+  tile, in simulation and with real processes. 100,000 legs of shuffled notes take less than twice
+  as long as a paint (test/notes.py).
 - What a `check` counts: no tile of a paint or an erase that's under way, and all those of one
   that's killed while it waits. Meanwhile every other tile can be painted and erased.
 - A seal stops matching if a byte of its tile's rows, its position or one of its legs changes. It's

@@ -70,3 +70,20 @@ for tiles in 1 5 50 2000; do
   done | "$PROGRAM" paint growing.cave "trip$tiles"
   expect_true_report growing.cave
 done
+
+# README.md's way to correct a trip moves the stations of one that hangs from it.
+printf '1 = 0,0,0\n3 2 10 000 +90 2\n1 2 20 090 0 1.5\n3 4 10 030 -10 1\n' >entrance.txt
+printf 'entrance:4 1 24.92 267.5 0 1\n1 entrance:1 14.8 177.5 54 1\n' >loop.txt
+expect_trips() {
+  "$PROGRAM" traverse pot.cave entrance entrance.txt
+  report=$("$PROGRAM" traverse pot.cave loop loop.txt --declination 2.5)
+  [ "$report" = "line 2: loop:1 to entrance:1 misses by $1 m" ]
+  [ "$("$PROGRAM" stations pot.cave | tail -n 1)" = "loop:1 $2 loop" ]
+}
+
+"$PROGRAM" create pot.cave
+expect_trips 0.29 0,8.53,-11.74
+sed -i 's/^1 2 20 /1 2 20.5 /' entrance.txt
+"$PROGRAM" erase pot.cave loop
+"$PROGRAM" erase pot.cave entrance
+expect_trips 0.58 0.5,8.53,-11.74
