@@ -104,8 +104,9 @@ proof fn slots_differ(all: Block, a: Cell, b: Cell) {
   require all.has(a), all.has(b), a != b
   claim slot(all, a) != slot(all, b)
 
-  // A slot is a number whose three digits are z, y and x.
   (low, deep, wide) = (all.low, all.length(:y), all.length(:x))
+
+  // A slot is a number whose three digits are z, y and x.
   digits_differ(a.z - low.z, a.y - low.y, b.z - low.z, b.y - low.y, deep)
   row_a = (a.z - low.z) * deep + a.y - low.y
   row_b = (b.z - low.z) * deep + b.y - low.y

@@ -79,13 +79,13 @@ pub proof fn goes_on(leg: Leg, voxel: Cell) {
     } else if is_first(y, x, z) {
       // It crosses a face in y, and stays in its layers of x and z.
       stays_in_layer(from.x, to.x, voxel.x, at, y)
-      stays_in_layer(from.z, to.z, voxel.z, at, y)
+      stays_in_layer(from.z, to.z, voxel.z, at, y)  // As for x.
       next = Cell { ..voxel, y: towards(voxel.y, to.y) }
       prove is_in_voxel(leg, next, y) and is_next(leg, voxel, next)
     } else {
       // It crosses a face in z, and stays in its layers of x and y.
       stays_in_layer(from.x, to.x, voxel.x, at, z)
-      stays_in_layer(from.y, to.y, voxel.y, at, z)
+      stays_in_layer(from.y, to.y, voxel.y, at, z)  // As for x.
       next = Cell { ..voxel, z: towards(voxel.z, to.z) }
       prove is_in_voxel(leg, next, z) and is_next(leg, voxel, next)
     }
