@@ -46,6 +46,7 @@ pub fn Cave.catch_up(edit self) -> List<Leg> {
     match change {
       :paint(_, added) | :traverse(_, added, _) => changed.extend(added)
       :erase(survey) => changed.extend(@surveys.legs_of(survey))
+      :rename(_, _) => {}
     }
 
     @surveys.apply(change)

@@ -2,7 +2,7 @@
 //
 //   one block      the header
 //   many blocks    a block for each tile, which is a hole until something is painted there
-//   the rest       the ledger, which lists every paint, traverse and erase
+//   the rest       the ledger, which lists every paint, traverse, erase and rename
 //
 // The ledger is the truth, and the header says how much of it counts. So a change happens at the
 // moment when the header is rewritten.

@@ -9,7 +9,7 @@ spec fn is_ledger_of(ledger: [u8], changes: [Change]) -> Bool {
   ledger == entries(changes) and every change in changes { bytes.fits(change) }
 }
 
-// Whether the leg was painted in this survey, and the survey hasn't been erased since.
+// Whether the leg was painted in the survey that now has this name, and hasn't been erased since.
 spec fn is_recorded(changes: [Change], name: Text, leg: Leg) -> Bool {
   last = changes.last() else return false
   was_recorded = is_recorded(changes[..changes.size - 1], name, leg)
@@ -17,10 +17,13 @@ spec fn is_recorded(changes: [Change], name: Text, leg: Leg) -> Bool {
     :paint(survey, added) | :traverse(survey, added, _) =>
       was_recorded or (name == survey and added.has(leg))
     :erase(survey) => was_recorded and name != survey
+    :rename(from, to) => (was_recorded and name != from)
+      or (name == to and is_recorded(changes[..changes.size - 1], from, leg))
   }
 }
 
-// Whether this survey's notes named the station, and the survey hasn't been erased since.
+// The same for a station that the survey's notes named, which also goes by the name that it has
+// now.
 spec fn is_named(changes: [Change], name: Text, station: Station) -> Bool {
   last = changes.last() else return false
   was_named = is_named(changes[..changes.size - 1], name, station)
@@ -28,6 +31,11 @@ spec fn is_named(changes: [Change], name: Text, station: Station) -> Bool {
     :paint(_, _) => was_named
     :traverse(survey, _, named) => was_named or (name == survey and named.has(station))
     :erase(survey) => was_named and name != survey
+    :rename(from, to) => any earlier: Station {
+      earlier.renamed(from, to) == station
+        and ((is_named(changes[..changes.size - 1], name, earlier) and name != from)
+          or (name == to and is_named(changes[..changes.size - 1], from, earlier)))
+    }
   }
 }
 

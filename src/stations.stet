@@ -26,6 +26,17 @@ pub fn is_full_name(text: Str) -> Bool {
 
 pub fn is_of_survey(full_name: Str, survey: Str) -> Bool { full_name.cut(':').0 == survey }
 
+// Returns the station as it is once the survey `from` is called `to`.
+pub fn Station.renamed(self, from: Str, to: Str) -> Station {
+  claim result.place == @place
+  claim is_of_survey(@name, from) or result == self
+
+  match @name.cut(':') {
+    (survey, some(own)) if survey == from => Station { name: "{to}:{own}", place: @place }
+    else => self
+  }
+}
+
 expect is_full_name("höhle:4.1")
 
 expect ["4", ":4", "a:", "a:b:4", "a:1,2", "a=b:4", "a:#4", "a:\u{a0}"].all(

@@ -15,6 +15,7 @@ pub type Change =
   | paint(survey: Name, legs: List<Leg>)
   | erase(survey: Name)
   | traverse(survey: Name, legs: List<Leg>, stations: List<Station>)
+  | rename(from: Name, to: Name)
 
 pub Change is Bytes { is_saved = true }
 
@@ -98,6 +99,10 @@ spec fn changes_legs(before: Surveys, change: Change, after: Surveys) -> Bool {
 
       // An erase removes its own survey's legs, and leaves the same leg in any other survey.
       :erase(survey) => has_leg(before, name, leg) and name != survey
+
+      // A rename moves all of its survey's legs to the new name, and nobody else's.
+      :rename(from, to) =>
+        (has_leg(before, name, leg) and name != from) or (name == to and has_leg(before, from, leg))
     }
   }
 }
@@ -109,6 +114,11 @@ spec fn changes_stations(before: Surveys, change: Change, after: Surveys) -> Boo
       :paint(_, _) => had
       :traverse(survey, _, named) => had or (name == survey and named.has(station))
       :erase(survey) => had and name != survey
+      :rename(from, to) => any earlier: Station {
+        earlier.renamed(from, to) == station
+          and ((has_station(before, name, earlier) and name != from)
+            or (name == to and has_station(before, from, earlier)))
+      }
     }
   }
 }
@@ -123,7 +133,8 @@ pub proof fn keeps_one_place_each(before: Surveys, change: Change, after: Survey
 pub fn Surveys.apply(edit self, change: Change) {
   claim is_change(old self, change, self)
 
-  // So a paint closes no passage, and an erase closes just those that no other survey measured.
+  // So a paint closes no passage, an erase closes just those that no other survey measured, and a
+  // rename changes no voxel.
   claim every voxel: Cell {
     is_passage(self, voxel) == match change {
       :paint(_, added) | :traverse(_, added, _) => is_passage(old self, voxel)
@@ -131,6 +142,7 @@ pub fn Surveys.apply(edit self, change: Change) {
       :erase(survey) => any name: Text, leg: Leg {
         name != survey and has_leg(old self, name, leg) and leg.opens(voxel)
       }
+      :rename(_, _) => is_passage(old self, voxel)
     }
   }
 
@@ -142,7 +154,36 @@ pub fn Surveys.apply(edit self, change: Change) {
       grown.legs.extend(added)
       grown.stations.extend(named)
     }
+    :rename(from, to) => {
+      @move_survey(from, to)
+      @rename_stations(from, to)
+    }
   }
+}
+
+fn Surveys.move_survey(edit self, from: Text, to: Text) {
+  Survey { legs: measured, stations: named } = @by_name.swap_remove(from) else return
+  edit moved = @by_name.get_or_insert(to, Survey {})
+  moved.legs.append(measured)
+  moved.stations.append(named)
+}
+
+fn Surveys.rename_stations(edit self, from: Str, to: Str) {
+  for _, edit survey in @by_name { survey.rename_stations(from, to) }
+}
+
+// Every command does this for each rename in the ledger, so it skips the work that it can.
+fn Survey.rename_stations(edit self, from: Str, to: Str) {
+  if not @names_any_of(from) { return }
+
+  // An erased survey may have left stations under the new name, and then two can become one.
+  may_merge = @names_any_of(to)
+  for edit station in @stations { station = station.renamed(from, to) }
+  if may_merge { @stations = Set.of(@stations).keys() }
+}
+
+fn Survey.names_any_of(self, survey: Str) -> Bool {
+  @stations.any(station => stations.is_of_survey(station.name, survey))
 }
 
 // Returns the legs that the survey doesn't have yet, each once. So it's harmless to repeat a paint.

@@ -37,4 +37,30 @@ test "a survey's stations come and go with its legs, and leave another survey's 
   expect surveys.by_name == Map.of_pairs([("bob", Survey { stations: [second] })])
 }
 
+fn at_origin(names: [Str]) -> List<Station> {
+  names.map(name => Station { name, place: Point { x: 0, y: 0, z: 0 } })
+}
+
+test "a rename moves a survey, and renames just its stations, whoever named them" {
+  (a, b) = (leg("0,0,0 1,0,0 1"), leg("1,0,0 2,0,0 1"))
+  var surveys = Surveys.new()
+  surveys.apply(:traverse("ann", [a], at_origin(["ann:1", "ann:ann", "anne:ann"])))
+  surveys.apply(:traverse("anne", [b], at_origin(["anne:ann", "ann:1"])))
+  surveys.apply(:rename("ann", "cy"))
+  expect surveys.by_name == Map.of_pairs([
+    ("cy", Survey { legs: [a], stations: at_origin(["cy:1", "cy:ann", "anne:ann"]) }),
+    ("anne", Survey { legs: [b], stations: at_origin(["anne:ann", "cy:1"]) }),
+  ])
+}
+
+test "a survey that named a station under both names has it once after a rename" {
+  var surveys = Surveys.new()
+  for name in ["ann", "bob"] {
+    surveys.apply(:traverse(name, [], at_origin(["ann:1", "cy:1"])))
+  }
+
+  surveys.apply(:rename("ann", "cy"))
+  for name in ["cy", "bob"] { expect surveys.by_name[name].stations == at_origin(["cy:1"]) }
+}
+
 expect is_name("höhle-2") and ["", "a b", "a\n"].all(text => not is_name(text))
