@@ -44,6 +44,8 @@ test "a reader catches up with paints and erases, and learns which legs they cha
   expect reader.catch_up() == [b, c, c]
   changes.erase("c", "ann")
   expect reader.catch_up() == [a]
+  changes.rename("c", "bob", "dee")
+  expect reader.catch_up().is_empty()
   expect reader.surveys.by_name == Cave.open("c").surveys.by_name
 
   changes.paint("c", "ann", [a])

@@ -11,7 +11,7 @@ import ./locks
 import ./notes { Notes }
 import ./placing { Miss, Plan }
 import ./space { Block, Cell }
-import ./stations { Places, Station }
+import ./stations { Places, Station, Word }
 import ./surveys { Change, Name, Surveys }
 import ./tiles { Tile }
 
@@ -21,7 +21,9 @@ pub type Refusal =
   | no_room(tiles: Int)
   | vast
   | no_survey(Name)
+  | survey_exists(Name)
   | no_station(Text)
+  | station_exists(Text)
   | hard_linked
 
 // The change may or may not have happened, and some of the file's blocks may never be saved again.
@@ -242,6 +244,30 @@ pub fn erase(path: Path, survey: Name) {
   // before its last sync, and a power cut mustn't bring back a survey that's reported as gone.
   record(current.file, :erase(survey))
   if not current.surveys.by_name.has(survey) { fail Refusal.no_survey(survey) }
+}
+
+// A seal doesn't cover the names of its legs' surveys, so a rename needs no tiles.
+pub fn rename(path: Path, from: Name, to: Word) {
+  file = open_to_change(path)
+  locks.acquire_both_surveys(file, from, to)
+
+  // Now neither survey can come or go, and no new station can be placed under either name. So what
+  // this finds is still true in its turn at the ledger, and others needn't wait while it looks.
+  current = Cave.read(file)
+  check_rename(current.surveys, from, to) catch refusal {
+    // The reason may be this same rename, which stopped before its last sync. A power cut mustn't
+    // bring back a name that's reported as gone.
+    current.file.sync() catch cause { fail SyncFailed { cause } }
+    fail refusal
+  }
+
+  record(current.file, :rename(from, to))
+}
+
+fn check_rename(all: Surveys, from: Name, to: Name) {
+  if not all.by_name.has(from) { fail Refusal.no_survey(from) }
+  if all.by_name.has(to) { fail Refusal.survey_exists(to) }
+  if all.find_clash(from, to) is some(name) { fail Refusal.station_exists(name) }
 }
 
 fn open_to_change(path: Path) -> io.File {

@@ -2,7 +2,7 @@
 // painter never leaves one behind.
 //
 // They're always taken in this order: door, room, a survey's door, that survey, tiles, ledger,
-// header.
+// header. A rename takes two surveys, in the order of their bytes.
 import io
 import system
 import tasks
@@ -92,6 +92,14 @@ pub fn acquire_survey(file: io.File, name: Str, mode: system.Lock) {
   wait_for(file, door, 1, mode)
   wait_for(file, survey_at(name), 1, mode)
   wait_for(file, door, 1, :unlock)
+}
+
+// Takes both of a rename's names alone. The order keeps two renames from waiting for each other. If
+// they have one byte, it's only taken once, since a painter may be waiting for it in its door.
+pub fn acquire_both_surveys(file: io.File, one: Str, other: Str) {
+  (first, second) = if survey_at(one) <= survey_at(other) { (one, other) } else { (other, one) }
+  acquire_survey(file, first, :exclusive)
+  if survey_at(second) != survey_at(first) { acquire_survey(file, second, :exclusive) }
 }
 
 fn survey_at(name: Str) -> Int { (1 << 61) + Int(xxh.xxh64(name) >> 4) }

@@ -185,6 +185,7 @@ fn run(command: Command) -> u8 {
     }
     :traverse(file, survey, input, trip) => traverse(file.path(), survey, input?.path(), trip)
     :erase(file, survey) => change(file.path(), () => changes.erase(file.path(), survey))
+    :rename(file, from, to) => change(file.path(), () => changes.rename(file.path(), from, to))
     :slice(file, layer, window) => slice(file.path(), layer, window)
     :connected(file, from, to) => return connected(file.path(), from, to)
     :tidy(file) => tidy_up(file.path())
@@ -201,7 +202,9 @@ fn explain(refusal: Refusal) -> Text {
     :no_legs => "there are no legs to paint"
     :outside(leg, header) => "the leg from {leg.from} to {leg.to} doesn't fit in the cave, which is from {header.from} to {header.to}"
     :no_survey(name) => "there's no survey named {name}"
+    :survey_exists(name) => "there's already a survey named {name}"
     :no_station(name) => "there's no station named {name}"
+    :station_exists(name) => "there's already a station named {name}, in another place"
     :hard_linked => "the cave has another hard link, which a tidy would split off as a second cave"
     :no_room(count) => "the disk has no room for {count.with_noun("new tile", "new tiles")}"
     :vast => "the disk has no room for so much passage, so check the widths"

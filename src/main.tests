@@ -1110,3 +1110,126 @@ test "a station that keeps being corrected doesn't keep a traverse starting agai
     )
   })
 }
+
+fn rename(from: Str, to: Str) {
+  expect run_command("rename c {from} {to}") == CommandResult {}
+}
+
+test "a renamed survey keeps its legs and stations, and later notes carry on from them"
+    with scenarios {
+  with_machine(() => {
+    expect run_command("create c --from -15,-30,-15 --to 29,14,14") == CommandResult {}
+    paint_notes("ent", "1 = 0,0,0\n1 2 20 090 0 1.5\n")
+    paint_notes("ent2", "ent:2 1 5 000 0 1\n")
+    rename("ent", "upper")
+    if each(false, true) { expect run_command("tidy c").exit_code == 0 }
+    expect run_command("rename c upper ent2") == refusal("there's already a survey named ent2")
+    expect run_command("traverse c upper", input: "2 3 15 180 0 1\n3 1 25.3 306.87 0 1\n")
+      == CommandResult { stdout: "line 2: upper:3 to upper:1 misses by 0.3 m\n" }
+    expect run_command("stations c").stdout == """
+      ent2:1 20,5,0 ent2
+      upper:1 0,0,0 upper
+      upper:2 20,0,0 ent2 upper
+      upper:3 20,-15,0 upper
+
+      """
+    expect run_command("list c").stdout == "ent2 1\nupper 3\n"
+  })
+}
+
+test "after a rename, the old names are unknown, and free for another survey" with scenarios {
+  with_loop(() => {
+    paint("entrance", "0,0,0 0,0,5 1")
+    rename("entrance", "upper")
+    expect run_command("connected c upper:3 0,0,5").stdout == "connected\n"
+    expect run_command("connected c entrance:3 0,0,5")
+      == refusal("there's no station named entrance:3")
+    expect run_command("traverse c loop loop")
+      == refusal("line 1: there's no station named entrance:4")
+
+    // Repeats with the new names add nothing.
+    paint("upper", "0,0,0 0,0,5 1")
+    paint_notes("upper", entrance_notes)
+    write_file("loop", loop_notes.replace("entrance", "upper"))
+    expect run_command("traverse c loop loop --declination 2.5").stdout
+      == loop_report.replace("entrance", "upper")
+    paint_notes("entrance", "1 = 9,9,9")
+    expect run_command("list c").stdout == "entrance 0\nloop 2\nupper 4\n"
+
+    expect run_command("erase c upper") == CommandResult {}
+    expect run_command("connected c 0,0,5 0,0,5").stdout.ends_with("solid rock\n")
+    expect run_command("stations c").stdout == """
+      entrance:1 9,9,9 entrance
+      loop:1 0,8.53,-11.74 loop
+      upper:1 0,0,0 loop
+      upper:4 24.92,8.53,-11.74 loop
+
+      """
+  })
+}
+
+test "any survey can be renamed, with no legs, or with a name that a traverse refuses"
+    with scenarios {
+  with_stations(() => {
+    paint("ann:1", "0,0,0 1,0,0 1")
+    rename("ann:1", "höhle")
+    rename("bob", "al")
+    expect run_command("list c").stdout == "al 0\nann 1\nhöhle 1\n"
+    expect run_command("stations c").stdout
+      == "ann:1 -2,1,1 al ann\nann:2 2,1,1 ann\nann:hall 20,20,1 ann\n"
+  })
+}
+
+test "a rename in a cave that an earlier build saved leaves its tile as it was" with scenarios {
+  with_machine(() => {
+    write_file("c", saved_cave)
+    rename("höhle", "upper")
+    expect run_command("list c").stdout == "pot 1\nupper 2\n"
+    expect run_command("check c").stdout == "1 tile, 0 stale\n"
+    expect (read_file_bytes("c") else [])[4096..8192] == saved_cave[4096..8192]
+  })
+}
+
+test "a rename that's refused changes nothing" with scenarios {
+  with_stations(() => {
+    before = read_file_bytes("c")
+    for (names, message) in [
+      ("cy dee", "there's no survey named cy"),
+      ("cy ann", "there's no survey named cy"),
+      ("cy cy", "there's no survey named cy"),
+      ("ann bob", "there's already a survey named bob"),
+      ("ann ann", "there's already a survey named ann"),
+    ] {
+      expect run_command("rename c {names}") == refusal(message)
+    }
+
+    for name in ["a:b", "a,b", "a=b", "'a#b'", "'a b'", "''", ""] {
+      expect run_command("rename c ann {name}").exit_code == 2
+    }
+
+    expect read_file_bytes("c") == before
+  })
+}
+
+test "a rename gives no second place to a station that an erased survey left" with scenarios {
+  with_stations(() => {
+    paint_notes("wrong", "1 = -2,1,1.01")
+    paint_notes("again", "1 = -2,1,1\n2 = 3,3,3")
+    paint_notes("bob", "again:1 = -2,1,1\nann:hall = 20,20,1")
+    expect run_command("erase c ann") == CommandResult {}
+    before = read_file_bytes("c")
+    expect run_command("rename c ann cy") == refusal("there's no survey named ann")
+    expect run_command("rename c wrong ann")
+      == refusal("there's already a station named ann:1, in another place")
+    expect read_file_bytes("c") == before
+
+    rename("again", "ann")
+    expect run_command("stations c").stdout == """
+      ann:1 -2,1,1 ann bob
+      ann:2 3,3,3 ann
+      ann:hall 20,20,1 bob
+      wrong:1 -2,1,1.01 wrong
+
+      """
+  })
+}

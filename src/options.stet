@@ -14,7 +14,9 @@ pub type Command =
   | paint(cave: cli.File, survey: Name, legs: cli.File?)
   // add a trip's notes, each a line of STATION = X,Y,Z or FROM TO TAPE COMPASS CLINO WIDTH
   | traverse(cave: cli.File, survey: Word, notes: cli.File?, Trip)
-  | erase(cave: cli.File, survey: Name)          // remove a survey, and keep what others measured
+  | erase(cave: cli.File, survey: Name)  // remove a survey, and keep what others measured
+  // give a survey a new name, in its stations too
+  | rename(cave: cli.File, old: Name, new: Word)
   | slice(cave: cli.File, plane: Layer, Window)  // print a layer, with # for rock and . for passage
   // say whether passage joins two points, each X,Y,Z or SURVEY:STATION
   | connected(cave: cli.File, from: End, to: End)

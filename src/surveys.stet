@@ -248,6 +248,19 @@ fn add_places(all: [Station], names: Set<Text>, edit places: Places) {
   }
 }
 
+// Returns the new name of a station that this rename would give a second place, if there is one.
+pub fn Surveys.find_clash(self, from: Str, to: Str) -> Text? {
+  var places = Map<Text, Point>()
+  for _, survey in @by_name {
+    for station in survey.stations {
+      name = station.renamed(from, to).name
+      if places.get_or_insert(name, station.place) != station.place { return name }
+    }
+  }
+
+  none
+}
+
 // The legs that open a voxel in each tile. A tile of solid rock has no entry.
 pub type LegsByTile { entries: Map<Cell, List<Leg>> = Map() }
   claim every _, all in @entries { not all.is_empty() }
