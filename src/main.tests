@@ -300,7 +300,7 @@ test "a damaged tile changes no answer, and a paint or a tidy mends it" with sce
 }
 
 type Mapper = ann | bob | cy
-type Step = paint(Mapper, SmallLeg) | erase(Mapper) | tidy
+type Step = paint(Mapper, SmallLeg) | erase(Mapper) | rename(Mapper, Mapper) | tidy
 
 // The model's picture of a layer, from -5 to 5 metres on the other two axes.
 fn picture(open: Set<Cell>, voxel: fn(Int, Int) -> Cell) -> List<Text> {
@@ -319,7 +319,8 @@ fn printed(layer: Str) -> List<Text> {
   output.lines()[1..].map(line => "{line}")
 }
 
-test "any paints, erases and tidies leave the model's cave" (steps: [Step; 8]) with scenarios {
+test "any paints, erases, renames and tidies leave the model's cave" (steps: [Step; 8])
+    with scenarios {
   with_cave(() => {
     var live = List<(Mapper, Leg)>(), ends = List<Point>()
     for step in steps {
@@ -334,6 +335,13 @@ test "any paints, erases and tidies leave the model's cave" (steps: [Step; 8]) w
           expect run_command("erase c {mapper}").exit_code
             == if live.any(entry => entry.0 == mapper) { 0 } else { 2 }
           live.retain(entry => entry.0 != mapper)
+        }
+        :rename(from, to) => {
+          is_allowed = live.any(entry => entry.0 == from) and live.all(entry => entry.0 != to)
+          expect run_command("rename c {from} {to}").exit_code == if is_allowed { 0 } else { 2 }
+          for edit entry in live {
+            if is_allowed and entry.0 == from { entry.0 = to }
+          }
         }
         :tidy => expect run_command("tidy c").exit_code == 0
       }
@@ -1232,4 +1240,80 @@ test "a rename gives no second place to a station that an erased survey left" wi
 
       """
   })
+}
+
+// That a survey's notes named the station `owner:number`. There are so few numbers and places that
+// stations often meet.
+data Mention { survey: Mapper, owner: Mapper, number: Bit, x: Bit }
+type Bit = Int where 0 <= it <= 1
+
+fn Mention.station(self) -> Text { "{@owner}:{@number}" }
+
+fn has_two_places(all: [Mention]) -> Bool {
+  all.any(a => all.any(b => a.station() == b.station() and a.x != b.x))
+}
+
+type Naming = fix(Mention) | erase(Mapper) | rename(Mapper, Mapper) | tidy
+
+fn Naming.run(self) -> CommandResult {
+  match self {
+    :fix(new) => run_command("traverse c {new.survey}", input: "{new.station()} = {new.x},0,0")
+    :erase(survey) => run_command("erase c {survey}")
+    :rename(from, to) => run_command("rename c {from} {to}")
+    :tidy => run_command("tidy c")
+  }
+}
+
+// Returns the mentions that README.md says this step leaves, or none if it's refused.
+fn Naming.leaves(self, all: [Mention]) -> List<Mention>? {
+  var after = copy all
+  match self {
+    :fix(new) => {
+      if new.owner != new.survey and all.all(one => one.station() != new.station()) { return none }
+      after.push_unique(new)
+    }
+    :erase(survey) => {
+      if all.all(one => one.survey != survey) { return none }
+      after.retain(one => one.survey != survey)
+    }
+    :rename(from, to) => {
+      if all.all(one => one.survey != from) or all.any(one => one.survey == to) { return none }
+      for edit one in after {
+        if one.survey == from { one.survey = to }
+        if one.owner == from { one.owner = to }
+      }
+    }
+    :tidy => {}
+  }
+
+  if has_two_places(after) { none } else { Set.of(after).keys() }
+}
+
+// Takes the steps, and compares each one's exit code and stations with the model's.
+fn expect_stations(steps: [Naming]) {
+  var mentions = List<Mention>()
+  for step in steps {
+    after = step.leaves(mentions)
+    expect step.run().exit_code == if after is none { 2 } else { 0 }
+    if after is some(left) { mentions = left }
+    lines = mentions
+      .group_by(one => "{one.station()} {one.x},0,0")
+      .map((station, all) => "{station} {all.map(one => "{one.survey}").sorted().join(" ")}\n")
+    expect run_command("stations c").stdout == lines.sorted().join("")
+  }
+}
+
+// It starts with the rare case: Ann's survey is erased, and Bob's still names one of her stations.
+test "any fixes, erases, renames and tidies leave the model's stations" (
+  x: Bit,
+  steps: [Naming; 16],
+) with scenarios {
+  first = Mention { survey: :ann, owner: :ann, number: 0, x: 0 }
+  start: List<Naming> = [
+    :fix(first),
+    :fix(Mention { ..first, survey: :bob }),
+    :fix(Mention { survey: :bob, owner: :bob, number: 0, x }),
+    :erase(:ann),
+  ]
+  with_cave(() => expect_stations(start + steps))
 }
