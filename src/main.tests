@@ -451,6 +451,7 @@ table Concurrent | arguments: Str {
   paint_far      | "paint c dee far"
   extend_ann     | "paint c ann east"
   erase_ann      | "erase c ann"
+  rename_ann     | "rename c ann bob"
   tidy           | "tidy c"
   traverse_ann   | "traverse c ann notes"
   slice          | "slice c z=1"
@@ -496,7 +497,7 @@ test "painters who overlap each other and a tidy lose nothing, whatever fails" w
 
 test "a paint after a failed command outlasts a power cut" with scenarios {
   with_busy_cave(() => {
-    command = each("tidy c", "paint c cy cross", "erase c ann")
+    command = each("tidy c", "paint c cy cross", "erase c ann", "rename c ann dee")
     _ = simulate(() => run_command(command))
     painted = run_command("paint c bob east")
     expect painted.exit_code == 0
@@ -640,14 +641,15 @@ fn damage_tile(n: Int) {
   write_file("c", file)
 }
 
-test "a check counts stale tiles as they were before or after a paint or an erase" with scenarios {
+test "a check counts stale tiles as they were before or after a change" with scenarios {
   set_time_limit(300s)
-  change = each("paint c bob east", "paint c ann cross", "erase c ann", "tidy c")
+  change =
+    each("paint c bob east", "paint c ann cross", "erase c ann", "rename c ann dee", "tidy c")
   (first, second) = each(("check c", change), (change, "check c"))
   with_busy_cave(() => {
     paint("eve", leg_in_tile(0))
     for n in [0, 12, 13] { damage_tile(n) }
-    check_concurrent(first, second, reads: ["check c"])
+    check_concurrent(first, second, reads: ["check c", "list c"])
   })
 }
 
@@ -975,22 +977,25 @@ const station_reads: List<Text> = ["list c", "stations c", "slice c z=1"]
 
 test "whatever fails, stations come and go together with their legs" with scenarios {
   set_time_limit(300s)
-  command = each("traverse c cy onward", "traverse c ann fix", "erase c ann", "tidy c")
+  command =
+    each("traverse c cy onward", "traverse c ann fix", "erase c ann", "rename c ann dee", "tidy c")
   with_stations(() => check_all_or_nothing(command, reads: station_reads))
 }
 
 // Four of these place ann:3, each somewhere else, and most of them share no tile.
-table Rival | arguments: Str {
-  onward    | "traverse c cy onward"
-  north     | "traverse c ann north"
-  south     | "traverse c ann south"
-  between   | "traverse c ann between"
-  fix       | "traverse c ann fix"
-  erase_ann | "erase c ann"
-  erase_bob | "erase c bob"
-  tidy      | "tidy c"
-  stations  | "stations c"
-  check     | "check c"
+table Rival  | arguments: Str {
+  onward     | "traverse c cy onward"
+  north      | "traverse c ann north"
+  south      | "traverse c ann south"
+  between    | "traverse c ann between"
+  fix        | "traverse c ann fix"
+  erase_ann  | "erase c ann"
+  erase_bob  | "erase c bob"
+  rename_ann | "rename c ann dee"
+  rename_bob | "rename c bob dee"
+  tidy       | "tidy c"
+  stations   | "stations c"
+  check      | "check c"
 }
 
 test "two commands that have the same station act as if one ran after the other" with scenarios {
@@ -1316,4 +1321,98 @@ test "any fixes, erases, renames and tidies leave the model's stations" (
     :erase(:ann),
   ]
   with_cave(() => expect_stations(start + steps))
+}
+
+test "renames that share a name with each other or with a traverse take turns" with scenarios {
+  set_time_limit(300s)
+  other = each("rename c cy ann", "rename c cy dee", "rename c bob ann", "traverse c cy onward")
+  (first, second) = each(("rename c ann cy", other), (other, "rename c ann cy"))
+  with_stations(() => check_concurrent(first, second, reads: station_reads + ["check c"]))
+}
+
+test "a name that a second try reports as gone stays gone after a power cut" with scenarios {
+  with_stations(() => {
+    _ = simulate(() => run_command("rename c ann cy"))
+
+    // Until this try, a power cut may still undo a first one that was killed.
+    again = run_command("rename c ann cy")
+    expect again == CommandResult {} or again == refusal("there's no survey named ann")
+    power_loss()
+    expect run_command("list c").stdout == "bob 0\ncy 1\n"
+  })
+}
+
+// The painter waits in the survey's door, so the rename mustn't go through that a second time.
+test "a rename to its own name and a painter don't wait for each other" with scenarios {
+  with_busy_cave(() => check_concurrent("rename c ann ann", "paint c ann east", reads: reads))
+}
+
+test "a rename that waits for a painter only holds up its own two names" with scenarios {
+  (names, exit_code) = each(("ann cy", 0), ("ann dee", 0), ("cy ann", 2))
+  with_stations(() => {
+    write_file("far", leg_in_tile(26))
+    while_suspended("paint c ann far", () => {
+      renaming = start_command("rename c {names}")
+      expect renaming.wait_for_exit(1s) is none
+      expect start_command("traverse c ann fix").wait_for_exit(1s) is none
+
+      // These are in Ann's tiles, and have her stations.
+      started = Clock.monotonic()
+      paint("eve", "-2,1,1 2,1,1 1")
+      paint_notes("eve", "ann:2 1 1 0 0 1")
+      expect run_command("erase c bob") == CommandResult {}
+      expect Clock.monotonic() - started < 1s
+
+      expect renaming.wait_for_exit(2m) == exit_code
+      expect station_places().has("ann:2") == (exit_code != 0)
+    })
+  })
+}
+
+test "a rename doesn't wait for a trip that hangs from it, which finds its station gone"
+    with scenarios {
+  run_as_written()
+  with_stations(() => {
+    untouched = read_file_bytes("c") else panic("the cave exists")
+    for operation in 1..=99 {
+      (hung, was_midway) = sim.pause_at_file_operation(
+        operation,
+        1m,
+        () => run_command("traverse c cy onward"),
+        _ => read_file_bytes("c") != untouched
+          and start_command("rename c ann dee").wait_for_exit(1s) == 0,
+      )
+
+      if was_midway == true {
+        expect hung == refusal("line 1: there's no station named ann:2")
+        expect run_command("list c").stdout == "bob 0\ndee 1\n"
+        expect run_command("check c").stdout == "2 tiles, 0 stale\n"
+        return
+      }
+
+      write_file("c", untouched)
+    }
+
+    panic("the rename always waited")
+  })
+}
+
+test "a rename among painters and a tidy is whole, and loses no leg, whatever fails"
+    with scenarios {
+  set_time_limit(300s)
+  with_stations(() => {
+    commands = ["rename c ann dee", "traverse c ann north", "traverse c cy onward", "tidy c"]
+    results = simulate(() => tasks.map(commands, command => run_command(command)))
+    power_loss()
+    places = station_places()
+    (now, gone) = if places.has("dee:1") { ("dee", "ann") } else { ("ann", "dee") }
+    expect now == "dee" or results[0].exit_code != 0
+    for own in ["1", "2", "hall"] {
+      expect places.has("{now}:{own}") and not places.has("{gone}:{own}")
+    }
+
+    expect run_command("connected c {now}:1 {now}:2").exit_code == 0
+    expect run_command("connected c 5,20,1 5,22,1").exit_code == 0 or results[1].exit_code != 0
+    expect run_command("connected c {now}:1 cy:1").exit_code == 0 or results[2].exit_code != 0
+  })
 }
