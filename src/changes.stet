@@ -257,7 +257,7 @@ pub fn rename(path: Path, from: Name, to: Word) {
   check_rename(current.surveys, from, to) catch refusal {
     // The reason may be this same rename, which stopped before its last sync. A power cut mustn't
     // bring back a name that's reported as gone.
-    current.file.sync() catch cause { fail SyncFailed { cause } }
+    save_header_again(current.file)
     fail refusal
   }
 
@@ -363,6 +363,13 @@ fn record(file: io.File, change: Change) {
   entry = bytes.encode(change)
   append_entry(file, header.ledger_end(), entry)
   write_header(file, header.extended(entry))
+  file.sync() catch cause { fail SyncFailed { cause } }
+}
+
+// Makes the recorded changes last. A sync alone wouldn't save a header whose sync has once failed.
+fn save_header_again(file: io.File) {
+  locks.acquire(file, :ledger, :exclusive)
+  write_header(file, cave.read_header(file))
   file.sync() catch cause { fail SyncFailed { cause } }
 }
 

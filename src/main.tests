@@ -1342,6 +1342,20 @@ test "a name that a second try reports as gone stays gone after a power cut" wit
   })
 }
 
+test "that holds even if the disk failed both the first try's last sync and its tidy"
+    with scenarios {
+  with_stations(() => {
+    set_disk_fault(:error_after(2), checks_next_run: false)
+    failed = run_command("rename c ann cy")
+    expect failed.exit_code == 3 and failed.stderr.contains("run a tidy")
+    set_disk_fault(:ok, optional: true, checks_next_run: false)
+
+    expect run_command("rename c ann cy") == refusal("there's no survey named ann")
+    power_loss()
+    expect run_command("list c").stdout == "bob 0\ncy 1\n"
+  })
+}
+
 // The painter waits in the survey's door, so the rename mustn't go through that a second time.
 test "a rename to its own name and a painter don't wait for each other" with scenarios {
   with_busy_cave(() => check_concurrent("rename c ann ann", "paint c ann east", reads: reads))
