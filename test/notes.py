@@ -67,7 +67,14 @@ run("tidy", "cave")
 assert run("list", "cave") == f"long {LEGS}\n"
 assert run("stations", "cave") == listing
 assert run("connected", "cave", f"long:{names[0]}", f"long:{names[-1]}") == "connected\n"
-run("erase", "cave", "long")
+
+renaming = cpu_seconds("rename", "cave", "long", "main", lines=[])
+print(f"the rename took {renaming:.2f} s")
+assert renaming < painting / 10
+assert run("list", "cave") == f"main {LEGS}\n"
+assert run("stations", "cave") == listing.replace("long", "main")
+assert run("check", "cave") == run("check", "painted")
+run("erase", "cave", "main")
 assert run("stations", "cave") == ""
 os.remove("cave")
 os.remove("painted")
