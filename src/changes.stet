@@ -248,6 +248,28 @@ pub fn erase(path: Path, survey: Name) {
 
 // A seal doesn't cover the names of its legs' surveys, so a rename needs no tiles.
 pub fn rename(path: Path, from: Name, to: Word) {
+  claim before io.File.write_at(file, _, _) { has_entered(file) }
+  claim before Cave.read(_) { locks.acquire_both_surveys(_, from, to) returned _ }
+  claim before locks.release(_, lock) { lock is :door | :header }
+  claim write_tile never called
+
+  // It's one change, which is only refused for a reason.
+  claim record.calls.size <= 1 and if succeeds { record returned _ }
+  claim before record(_, change) {
+    change == :rename(from, to)
+      and any Cave.read returned current { may_rename(current.surveys, from, to) }
+  }
+
+  claim if fails Refusal(_) {
+    record never called
+      and any Cave.read returned current { not may_rename(current.surveys, from, to) }
+  }
+
+  // It only keeps others out of its two surveys, the ledger and the header.
+  claim before locks.acquire_survey(_, name, _) { name == from or name == to }
+  claim before locks.acquire(_, lock, mode) { mode is :shared or lock is :ledger | :header }
+  claim never uses Disk.lock except [locks.acquire, locks.release, locks.acquire_survey]
+
   file = open_to_change(path)
   locks.acquire_both_surveys(file, from, to)
 
@@ -264,7 +286,13 @@ pub fn rename(path: Path, from: Name, to: Word) {
   record(current.file, :rename(from, to))
 }
 
+spec fn may_rename(all: Surveys, from: Text, to: Text) -> Bool {
+  all.by_name.has(from) and not all.by_name.has(to) and surveys.has_no_clash(all, from, to)
+}
+
 fn check_rename(all: Surveys, from: Name, to: Name) {
+  claim succeeds == may_rename(all, from, to)
+
   if not all.by_name.has(from) { fail Refusal.no_survey(from) }
   if all.by_name.has(to) { fail Refusal.survey_exists(to) }
   if all.find_clash(from, to) is some(name) { fail Refusal.station_exists(name) }
@@ -368,6 +396,12 @@ fn record(file: io.File, change: Change) {
 
 // Makes the recorded changes last. A sync alone wouldn't save a header whose sync has once failed.
 fn save_header_again(file: io.File) {
+  // It can't undo anyone's change.
+  claim before cave.read_header(_) { locks.acquire(_, :ledger, :exclusive) returned _ }
+  claim before write_header(_, header) {
+    last cave.read_header returned header and locks.release(_, :ledger) never called
+  }
+
   locks.acquire(file, :ledger, :exclusive)
   write_header(file, cave.read_header(file))
   file.sync() catch cause { fail SyncFailed { cause } }

@@ -32,7 +32,7 @@ spec fn is_named(changes: [Change], name: Text, station: Station) -> Bool {
     :traverse(survey, _, named) => was_named or (name == survey and named.has(station))
     :erase(survey) => was_named and name != survey
     :rename(from, to) => any earlier: Station {
-      earlier.renamed(from, to) == station
+      stations.is_renamed(earlier, from, to, station)
         and ((is_named(changes[..changes.size - 1], name, earlier) and name != from)
           or (name == to and is_named(changes[..changes.size - 1], from, earlier)))
     }

@@ -97,6 +97,15 @@ pub fn acquire_survey(file: io.File, name: Str, mode: system.Lock) {
 // Takes both of a rename's names alone. The order keeps two renames from waiting for each other. If
 // they have one byte, it's only taken once, since a painter may be waiting for it in its door.
 pub fn acquire_both_surveys(file: io.File, one: Str, other: Str) {
+  claim if succeeds {
+    wait_for(_, survey_at(one), _, :exclusive) returned _
+      and wait_for(_, survey_at(other), _, :exclusive) returned _
+  }
+
+  claim before acquire_survey(_, name, _) {
+    every acquire_survey(_, earlier, _) returned _ { survey_at(earlier) < survey_at(name) }
+  }
+
   (first, second) = if survey_at(one) <= survey_at(other) { (one, other) } else { (other, one) }
   acquire_survey(file, first, :exclusive)
   if survey_at(second) != survey_at(first) { acquire_survey(file, second, :exclusive) }

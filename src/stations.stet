@@ -26,10 +26,19 @@ pub fn is_full_name(text: Str) -> Bool {
 
 pub fn is_of_survey(full_name: Str, survey: Str) -> Bool { full_name.cut(':').0 == survey }
 
+// `from:X` becomes `to:X`, and any other name stays. A survey with a colon has no stations.
+pub spec fn new_name(name: [u8], from: [u8], to: [u8]) -> [u8] {
+  opaque
+  if name.starts_with(from + [':']) and not from.has(':') { to + name[from.size..] } else { name }
+}
+
+pub spec fn is_renamed(before: Station, from: Str, to: Str, after: Station) -> Bool {
+  after.name.bytes == new_name(before.name, from, to) and after.place == before.place
+}
+
 // Returns the station as it is once the survey `from` is called `to`.
 pub fn Station.renamed(self, from: Str, to: Str) -> Station {
-  claim result.place == @place
-  claim is_of_survey(@name, from) or result == self
+  claim is_renamed(self, from, to, result)
 
   match @name.cut(':') {
     (survey, some(own)) if survey == from => Station { name: "{to}:{own}", place: @place }

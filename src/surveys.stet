@@ -2,7 +2,7 @@
 import bytes { Bytes }
 import ./legs { Leg }
 import ./space { Block, Cell, Point }
-import ./stations { Places, Station }
+import ./stations { Places, Station, new_name }
 import ./tiles { Tile }
 
 pub type Name = Text where is_name(it), "must be one word, with no control characters"
@@ -49,6 +49,15 @@ pub spec fn moves_none(surveys: Surveys, named: [Station]) -> Bool {
   stations.agree(named, named) and every name: Text, placed: Station {
     if has_station(surveys, name, placed) {
       every station in named { station.name != placed.name or station.place == placed.place }
+    }
+  }
+}
+
+// Whether any two stations that have the same name after this rename are in the same place.
+pub spec fn has_no_clash(surveys: Surveys, from: Str, to: Str) -> Bool {
+  every one: Text, a: Station, other: Text, b: Station {
+    if has_station(surveys, one, a) and has_station(surveys, other, b) {
+      new_name(a.name, from, to) != new_name(b.name, from, to) or a.place == b.place
     }
   }
 }
@@ -115,7 +124,7 @@ spec fn changes_stations(before: Surveys, change: Change, after: Surveys) -> Boo
       :traverse(survey, _, named) => had or (name == survey and named.has(station))
       :erase(survey) => had and name != survey
       :rename(from, to) => any earlier: Station {
-        earlier.renamed(from, to) == station
+        stations.is_renamed(earlier, from, to, station)
           and ((has_station(before, name, earlier) and name != from)
             or (name == to and has_station(before, from, earlier)))
       }
@@ -123,10 +132,11 @@ spec fn changes_stations(before: Surveys, change: Change, after: Surveys) -> Boo
   }
 }
 
-// Only a traverse that moves a station could give it a second place.
+// Only a traverse that moves a station, or a rename with a clash, could give it a second place.
 pub proof fn keeps_one_place_each(before: Surveys, change: Change, after: Surveys) {
   require is_change(before, change, after), has_one_place_each(before)
   require if change is :traverse(_, _, named) { moves_none(before, named) }
+  require if change is :rename(from, to) { has_no_clash(before, from, to) }
   claim has_one_place_each(after)
 }
 
@@ -162,6 +172,18 @@ pub fn Surveys.apply(edit self, change: Change) {
 }
 
 fn Surveys.move_survey(edit self, from: Text, to: Text) {
+  claim every name: Text, leg: Leg {
+    has_leg(self, name, leg)
+      == ((has_leg(old self, name, leg) and name != from)
+        or (name == to and has_leg(old self, from, leg)))
+  }
+
+  claim every name: Text, station: Station {
+    has_station(self, name, station)
+      == ((has_station(old self, name, station) and name != from)
+        or (name == to and has_station(old self, from, station)))
+  }
+
   Survey { legs: measured, stations: named } = @by_name.swap_remove(from) else return
   edit moved = @by_name.get_or_insert(to, Survey {})
   moved.legs.append(measured)
@@ -169,16 +191,41 @@ fn Surveys.move_survey(edit self, from: Text, to: Text) {
 }
 
 fn Surveys.rename_stations(edit self, from: Str, to: Str) {
+  claim every name: Text, leg: Leg { has_leg(self, name, leg) == has_leg(old self, name, leg) }
+  claim every name: Text, station: Station {
+    has_station(self, name, station) == any earlier: Station {
+      stations.is_renamed(earlier, from, to, station) and has_station(old self, name, earlier)
+    }
+  }
+
   for _, edit survey in @by_name { survey.rename_stations(from, to) }
 }
 
 // Every command does this for each rename in the ledger, so it skips the work that it can.
 fn Survey.rename_stations(edit self, from: Str, to: Str) {
+  claim @legs == old @legs
+  claim every station: Station {
+    @stations.has(station)
+      == any earlier in old @stations { stations.is_renamed(earlier, from, to, station) }
+  }
+
   if not @names_any_of(from) { return }
 
   // An erased survey may have left stations under the new name, and then two can become one.
   may_merge = @names_any_of(to)
-  for edit station in @stations { station = station.renamed(from, to) }
+  spec before = @stations
+  for done, edit station in @stations {
+    invariant @stations.size == before.size and @stations[done..] == before[done..]
+    invariant every at in 0..done { stations.is_renamed(before[at], from, to, @stations[at]) }
+
+    station = station.renamed(from, to)
+  }
+
+  prove every station: Station {
+    @stations.has(station)
+      == any earlier in before { stations.is_renamed(earlier, from, to, station) }
+  }
+
   if may_merge { @stations = Set.of(@stations).keys() }
 }
 
@@ -250,15 +297,48 @@ fn add_places(all: [Station], names: Set<Text>, edit places: Places) {
 
 // Returns the new name of a station that this rename would give a second place, if there is one.
 pub fn Surveys.find_clash(self, from: Str, to: Str) -> Text? {
+  claim (result is none) == has_no_clash(self, from, to)
+
   var places = Map<Text, Point>()
   for _, survey in @by_name {
-    for station in survey.stations {
+    invariant every name: Text, station: Station {
+      if not _rest.has(name) and has_station(self, name, station) {
+        is_listed(places, station, from, to)
+      }
+    }
+
+    invariant lists_no_other(places, self, from, to)
+
+    spec earlier = places
+    for done, station in survey.stations {
+      invariant lists_no_other(places, self, from, to)
+      invariant every name, place in earlier { places.get(name) == place }
+      invariant every seen in survey.stations[..done] { is_listed(places, seen, from, to) }
+
       name = station.renamed(from, to).name
       if places.get_or_insert(name, station.place) != station.place { return name }
     }
   }
 
   none
+}
+
+// Whether the station's place is there under its new name.
+spec fn is_listed(places: Places, station: Station, from: Str, to: Str) -> Bool {
+  any name, place in places {
+    name.bytes == new_name(station.name, from, to) and place == station.place
+  }
+}
+
+// Whether each place is that of one of the surveys' stations, under its new name.
+spec fn lists_no_other(places: Places, surveys: Surveys, from: Str, to: Str) -> Bool {
+  every name, place in places {
+    any survey: Text, station: Station {
+      has_station(surveys, survey, station)
+        and name.bytes == new_name(station.name, from, to)
+        and place == station.place
+    }
+  }
 }
 
 // The legs that open a voxel in each tile. A tile of solid rock has no entry.
