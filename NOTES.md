@@ -5,6 +5,9 @@
   survey NEW was erased, and another still names its station. The ticket doesn't list it as a reason
   to refuse, but two places would break rule 10. So for now it's refused if their places differ, and
   they become one station if they're the same.
+- Does it count as waiting for a rename if I queue behind a tidy that's waiting for one? For now
+  that's a wait for the tidy, which rule 7 allows. A tidy that went ahead could lose the rename, and
+  one that let painters pass could wait for ever.
 
 ## What must always hold
 1. Once my paint has succeeded, my legs stay until their survey is erased, whoever else paints,
@@ -63,7 +66,6 @@
 - Commands wait for locks for as long as it takes. New painters queue behind a tidy that's waiting,
   and behind an erase or a rename of their own survey. A paint or an erase keeps the tiles that it
   has while it waits for the next.
-- A rename waits for those who are changing OLD or NEW, and a tidy waits for a rename.
 - Painters take turns at the ledger, and wait for a command that's reading the header. So one that's
   suspended just then holds up the others.
 - A paint or an erase locks only its own tiles, however many there are, and however long that takes.

@@ -40,6 +40,7 @@ With `cave` on your PATH:
 | `paint CAVE SURVEY [LEGS]` | Adds legs to a survey, from a file or standard input. Each line is `X,Y,Z X,Y,Z WIDTH`, and `#` begins a comment |
 | `traverse CAVE SURVEY [NOTES]` | Adds a trip from its notes, as described below. It takes `--declination D` and `--allow METRES` |
 | `erase CAVE SURVEY` | Removes a survey, and leaves what the others measured |
+| `rename CAVE OLD NEW` | Gives a survey a new name, in its stations too, as described below |
 | `slice CAVE z=0 [--from A,B --to A,B]` | Prints a layer on x, y or z, with `#` for rock and `.` for passage |
 | `connected CAVE X,Y,Z X,Y,Z` | Says whether open voxels join two points, face to face. Either may be a station's full name |
 | `tidy CAVE` | Swaps in a fresh sparse copy while painters wait. It needs room for the copy |
@@ -56,8 +57,8 @@ chamber as several legs. A cave that already holds a wider leg keeps it.
 
 The exit code is 0 for success, 1 for "not connected" or stale tiles, 2 if the request is refused,
 and 3 for trouble with a file, which includes an answer that couldn't be written. A paint, a
-traverse or an erase that's killed, or exits with 3, has happened completely or not at all, and it's
-safe to run it again.
+traverse, an erase or a rename that's killed, or exits with 3, has happened completely or not at
+all, and it's safe to run it again.
 
 ## Painting a trip from its notes
 
@@ -118,11 +119,32 @@ Erase those too, and any that hang from them, and then traverse them all again i
 The cave doesn't keep your notes, so keep them yourself. An erase also removes any legs that `paint`
 added to that survey, so paint those again.
 
+## Renaming a survey
+
+    $ cave rename pot.cave entrance upper
+    $ cave list pot.cave
+    loop 2
+    upper 3
+    $ cave connected pot.cave upper:1 loop:1
+    connected
+
+The survey keeps its legs, and each station `OLD:X` becomes `NEW:X` in every survey that named it.
+OLD is then free for another survey. Change it in your notes too, before you traverse them again.
+
+- NEW must be a name that `traverse` accepts. A rename is refused if there's no survey OLD, or if
+  there's already a survey NEW.
+- An erased survey NEW may have left a station `NEW:X`, which another survey still names. If `OLD:X`
+  is in the same place, they become one station. If it's elsewhere, the rename is refused.
+- A rename waits for those who are changing OLD or NEW, and they wait for it. Other surveys only
+  wait for its turn at the ledger and the header, or behind a tidy that's waiting for it. If one of
+  their traverses names `OLD:X` and the rename finishes first, that traverse is refused.
+
+A build from before `rename` reports a cave that has had one as damaged, until this build tidies it.
+
 ## Backups
 
 There's no repair for a damaged header or ledger. One wrong bit in either stops every command on
-that cave, so keep a backup. While nobody is painting, traversing or erasing, this makes one with
-its holes kept:
+that cave, so keep a backup. While nobody is changing the cave, this makes one with its holes kept:
 
     $ cp --sparse=always hill.cave backup.cave
 
@@ -136,6 +158,8 @@ A traverse is a paint whose ledger entry also has its stations. It takes no lock
 turn at the ledger it makes sure that they're still as it found them, and if they aren't, it puts
 its tiles back and starts again.
 
+A rename is one small ledger entry, and touches no tile. It locks its two names as an erase does one.
+
 Each tile is sealed with a 64-bit hash of its voxels and the legs that it was painted from. A tile
 that doesn't match the ledger is drawn again from its legs by whoever reads it. So a crash needs no
 recovery step, and a slice or a question doesn't wait for a paint or a tidy to finish.
@@ -147,6 +171,9 @@ With 100,000 legs (900 km of passage, 350 MB of disk), painting a trip of 100 le
 `connected` and `tidy` about 2 s each. Painting all 100,000 in one command took 17 s on one machine
 and 49 s on another, since Linux's time to take locks grows with the square of their number.
 As shuffled notes, 100,000 legs took 58 s where painting them took 53 to 59 s.
+
+Renaming a survey of 100,000 legs and stations took 0.05 s. Until the next tidy, each such rename
+adds about 3 ms to reading the cave.
 
 With 80 GB free, a paint of 100 m legs that was far too large for the disk was refused in 1 s. If it
 only just doesn't fit, or its legs are narrow, each tile is counted, which took up to a minute.
@@ -178,6 +205,12 @@ Each proof is about one command's own steps, and none says that a command finish
   erase removes just its own survey's. Only tested are: reading the notes and their angles, where a
   new station goes, which misses are printed, that good notes are accepted, and reading just the
   ledger's latest entries.
+- **Renames.** A rename is one ledger entry, writes no tile and changes no voxel. All of OLD's legs
+  and stations go to NEW, each `OLD:X` becomes `NEW:X` at the same place in every survey, and no
+  other leg or station changes. In the surveys that it reads once it has locked both names, it goes
+  ahead only if OLD is there, NEW isn't and no station would have two places, and is refused only
+  otherwise. Only tested are: that those facts last until it's recorded, that `list` drops OLD and
+  keeps the count, reading the two names, and which reason a refusal gives.
 - **The ledger.** Its bytes read back as the same legs and stations in the same surveys, after any
   changes. The ledger that a tidy writes has every survey's legs and stations, and it only copies
   tiles that have a passage. A change only writes a tile to its own block, and never writes over or
@@ -190,17 +223,20 @@ Each proof is about one command's own steps, and none says that a command finish
   erase only writes to a file that it has locked against a tidy, and then found to be still the
   cave. Nothing waits for more than one tile at a time, and a `check` never asks for a lock while it
   has one. A traverse too only locks the tiles of the legs that it has placed, and only writes to
-  tiles and a file that it has locked. That these locks keep real commands apart, and that every
-  command gets a turn among steady painters, are only tested.
-- **Syncs.** A paint, a traverse or an erase syncs its ledger entry before it rewrites the header,
-  and only succeeds once that's synced too. A tidy only swaps in its copy after a sync that follows
-  its last write, and then syncs the folder. These are about the order of the steps. What survives a
-  crash is only tested.
+  tiles and a file that it has locked. A rename also only writes to a file that it has locked
+  against a tidy. It locks no tile, and no survey but its two, which all renames take in one order.
+  That these locks keep real commands apart, and that every command gets a turn among steady
+  painters, are only tested.
+- **Syncs.** A paint, a traverse, an erase or a rename syncs its ledger entry before it rewrites the
+  header, and only succeeds once that's synced too. A tidy only swaps in its copy after a sync that
+  follows its last write, and then syncs the folder. These are about the order of the steps. What
+  survives a crash is only tested.
 
 ## What's only tested
 
-- Slices match a plain model of the cave, over random paints, erases and tidies, and with no window
-  in a cave that's six tiles high. Connections and the tiles of long legs are compared with it too.
+- Slices match a plain model of the cave, over random paints, erases, renames and tidies, and with
+  no window in a cave that's six tiles high. Connections and the tiles of long legs are compared
+  with it too.
 - On a simulated machine, each change is all or nothing under kills, power cuts and disk faults.
   Commands that overlap act as if they took turns. A painter who's suspended while writing tiles
   doesn't hold up one on any other tile, even of the same survey. This assumes that a disk writes a
@@ -209,6 +245,9 @@ Each proof is about one command's own steps, and none says that a command finish
   Traverses that race for a station, or with an erase or a tidy, leave it one place and no stale
   tile, in simulation and with real processes. 100,000 legs of shuffled notes take less than twice
   as long as a paint (test/notes.py).
+- Stations and refusals match a plain model, over random fixes, erases, renames and tidies. A rename
+  that's waiting holds up no other survey. Real renames race with each other, traverses and tidies,
+  and are killed (test/renames.py). One of 100,000 legs takes under a tenth of a paint's CPU time.
 - What a `check` counts: no tile of a paint or an erase that's under way, and all those of one
   that's killed while it waits. Meanwhile every other tile can be painted and erased.
 - A seal stops matching if a byte of its tile's rows, its position or one of its legs changes. It's
