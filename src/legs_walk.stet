@@ -69,6 +69,8 @@ pub proof fn goes_on(leg: Leg, voxel: Cell) {
     leaves_layer(from.x, to.x, voxel.x, at)
     leaves_layer(from.y, to.y, voxel.y, at)
     leaves_layer(from.z, to.z, voxel.z, at)
+
+    // One of the three exits comes first, so the cases below cover every leg.
     one_is_first(x, y, z)
     if is_first(x, y, z) {
       // It crosses a face in x, and stays in its layers of y and z.

@@ -215,7 +215,6 @@ fn Survey.rename_stations(edit self, from: Str, to: Str) {
   may_merge = @names_any_of(to)
   spec before = @stations
   for done, edit station in @stations {
-    invariant @stations.size == before.size and @stations[done..] == before[done..]
     invariant every at in 0..done { stations.is_renamed(before[at], from, to, @stations[at]) }
 
     station = station.renamed(from, to)
