@@ -180,7 +180,16 @@ only just doesn't fit, or its legs are narrow, each tile is counted, which took 
 
 ## What's proved
 
-Each proof is about one command's own steps, and none says that a command finishes.
+Each proof is about one command's own steps, and none says that a command finishes. These are only
+tested, for all of the rules below:
+
+- Reading the arguments, legs and notes, handing them to the proved code, printing the answer and
+  choosing the exit code.
+- That the locks keep real commands apart, so that what a command has read is still true when it
+  records its change.
+- That the file holds what was written, and what survives a crash.
+
+The rules:
 
 - **A leg's shape.** It opens exactly the voxels that are described above, and open voxels join its
   two ends, however narrow it is.
@@ -188,49 +197,47 @@ Each proof is about one command's own steps, and none says that a command finish
   ledger. The search for a leg's tiles finds every one where it opens a voxel, and no other. A tile
   that's drawn from its legs has exactly their voxels.
 - **Connections.** Two points are found to be connected exactly when open voxels join them face to
-  face, wherever the tile edges fall. This supposes that each stored tile whose seal matches is what
-  its legs draw, and that no leg in the ledger reaches outside the cave. No command seals a wrong
-  tile unless it has read one, and a paint records no such leg. That a seal catches a stale or torn
-  tile is only tested, and so are reading the points and printing the answer.
-- **Paints and erases.** A paint records all of its legs that its survey lacks, and closes no
-  passage. An erase removes only its own survey's legs, and leaves exactly the passage that the
-  others measured. No paint records a leg wider than 100 m. A paint is refused for leaving the cave
-  only if a leg does. The rest of reading the legs from their text is only tested, and so is
-  refusing a paint that the disk has no room for.
-- **Stations.** If each station has one place in the surveys that a traverse last read, it still has
-  after that traverse, and after any paint or erase. The traverse locks the ledger before that read,
-  and doesn't release it before it's recorded. Placing moves no station that's in the cave or fixed.
-  Each leg ends at its two stations, fits in the cave, is at most 100 m wide and misses by no more
-  than is allowed. One ledger entry has all of the legs and stations that the survey lacks, and an
-  erase removes just its own survey's. Only tested are: reading the notes and their angles, where a
-  new station goes, which misses are printed, that good notes are accepted, and reading just the
-  ledger's latest entries.
+  face, wherever the tile edges fall. This supposes two things. One is that no leg in the ledger
+  reaches outside the cave, and it's proved that no paint or traverse records such a leg. The other
+  is that a stored tile is right if its seal matches. It's proved that no command seals a wrong tile
+  unless it has read one. That a seal catches a stale or torn tile is only tested.
+- **Paints and erases.** A paint records all of its legs that its survey lacks, closes no passage,
+  and records no leg wider than 100 m. It's refused for leaving the cave only if a leg does. An
+  erase removes only its own survey's legs and stations, and leaves exactly the passage that the
+  others measured. Refusing a paint that the disk has no room for is only tested.
+- **Stations.** No paint, erase or traverse gives a station a second place. A traverse makes sure of
+  that while it has the ledger locked, and keeps the lock until it's recorded. It puts each fixed
+  station where the notes say. Each of its legs ends at its two stations, fits in the cave, is at
+  most 100 m wide and misses by no more than is allowed. One ledger entry has all of its legs and
+  stations that the survey lacks. Only tested are: where the readings put a new station, which
+  misses are printed, that good notes are accepted, and that a traverse sees the changes that others
+  record while it runs.
 - **Renames.** A rename is one ledger entry, writes no tile and changes no voxel. All of OLD's legs
   and stations go to NEW, each `OLD:X` becomes `NEW:X` at the same place in every survey, and no
-  other leg or station changes. In the surveys that it reads once it has locked both names, it goes
-  ahead only if OLD is there, NEW isn't and no station would have two places, and is refused only
-  otherwise. Only tested are: that those facts last until it's recorded, that `list` drops OLD and
-  keeps the count, reading the two names, and which reason a refusal gives.
+  other leg or station changes. It locks both names and then reads the cave. It goes ahead only if
+  it finds that OLD is there, NEW isn't and no station would have two places, and then it's never
+  refused. Only tested are: which reason a refusal gives, and that `list` drops OLD and shows NEW
+  with the same count.
 - **The ledger.** Its bytes read back as the same legs and stations in the same surveys, after any
-  changes. The ledger that a tidy writes has every survey's legs and stations, and it only copies
-  tiles that have a passage. A change only writes a tile to its own block, and never writes over or
-  cuts the ledger's saved entries. That the header and the tiles read back, that a survey with no
-  legs stays listed, and that the file holds what was written, are only tested.
-- **Locks.** A paint or an erase locks a tile before it writes it. The only tiles that a paint locks
-  are those that its legs touch, and it shares its other locks until its tiles are written. The
-  header is only read under its lock, and a commit holds that lock to rewrite it. A tidy locks out
-  the painters before it reads the surveys, and doesn't let them in before the swap. A paint or an
-  erase only writes to a file that it has locked against a tidy, and then found to be still the
-  cave. Nothing waits for more than one tile at a time, and a `check` never asks for a lock while it
-  has one. A traverse too only locks the tiles of the legs that it has placed, and only writes to
-  tiles and a file that it has locked. A rename also only writes to a file that it has locked
-  against a tidy. It locks no tile, and no survey but its two, which all renames take in one order.
-  That these locks keep real commands apart, and that every command gets a turn among steady
-  painters, are only tested.
+  changes. A tidy's copy has all of the legs and stations that it read, and only tiles that have a
+  passage. A change only writes a tile to its own block, and never writes over or cuts the ledger's
+  saved entries. That the header and the tiles read back, and that a survey with no legs stays
+  listed, are only tested.
+- **Locks on tiles and surveys.** A paint, a traverse or an erase locks a tile before it writes it.
+  A paint or a traverse only locks the tiles that its legs touch, and a paint shares its other locks
+  until its tiles are written. A rename locks no tile, and no survey but its two, which all renames
+  take in one order. Nothing waits for more than one tile at a time, and a `check` never asks for a
+  lock while it has one. Only tested are: that an erase or a traverse keeps its tiles locked until
+  it's recorded, and that every command gets a turn among steady painters.
+- **Locks on the file.** The header is only read under its lock, and a change holds that lock to
+  rewrite it. A paint, a traverse, an erase or a rename only writes to a file that it has locked
+  against a tidy, and then found to be still the cave. A tidy locks them out before it reads the
+  surveys, and doesn't let them in before the swap. These locks don't stop other programs. If you
+  replace the cave's file during a tidy, as by restoring a backup, the tidy overwrites it, and
+  whatever was painted in it meanwhile is lost (REVIEWS.md).
 - **Syncs.** A paint, a traverse, an erase or a rename syncs its ledger entry before it rewrites the
   header, and only succeeds once that's synced too. A tidy only swaps in its copy after a sync that
-  follows its last write, and then syncs the folder. These are about the order of the steps. What
-  survives a crash is only tested.
+  follows its last write, and then syncs the folder.
 
 ## What's only tested
 
