@@ -1,13 +1,7 @@
 # Notes
 
 ## Open questions
-- What should a rename do if `NEW:X` is in the cave as well as `OLD:X`? That happens when an earlier
-  survey NEW was erased, and another still names its station. The ticket doesn't list it as a reason
-  to refuse, but two places would break rule 10. So for now it's refused if their places differ, and
-  they become one station if they're the same.
-- Does it count as waiting for a rename if I queue behind a tidy that's waiting for one? For now
-  that's a wait for the tidy, which rule 7 allows. A tidy that went ahead could lose the rename, and
-  one that let painters pass could wait for ever.
+None.
 
 ## What must always hold
 1. Once my paint has succeeded, my legs stay until their survey is erased, whoever else paints,
@@ -21,7 +15,8 @@
 7. My paint or erase only waits for a turn at the ledger or the header, a tidy, an erase of my own
    survey, a rename from or to its name, a paint or an erase that needs one of my tiles, or a `check`
    that's reading. An erase's tiles include those that are being painted into its survey. A `check`
-   that's waiting for someone else never makes me wait.
+   that's waiting for someone else never makes me wait. Queueing behind a tidy that waits for a
+   rename is a wait for the tidy.
 8. Painters who keep coming can't keep my paint, erase, rename, check or tidy waiting for ever.
 9. No paint adds a leg wider than 100 m, and no leg that's already in a cave is lost to that limit.
 10. A station has one place, which never changes while any survey names it. Its legs end there,
