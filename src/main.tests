@@ -1430,3 +1430,42 @@ test "a rename among painters and a tidy is whole, and loses no leg, whatever fa
     expect run_command("connected c {now}:1 cy:1").exit_code == 0 or results[2].exit_code != 0
   })
 }
+
+const replaced = CommandResult {
+  exit_code: 3,
+  stderr: "cave: the cave's file was replaced, moved or removed meanwhile\n",
+}
+
+fn bytes_of(name: Str) -> List<u8> { read_file_bytes(name) else panic("the file exists") }
+
+fn mv(from: Path, to: Path) {
+  main_host().edit_disk(disk => {
+    with Fs = edit disk { expect Fs.rename(:path(from), :path(to)) is :done }
+  })
+}
+
+// The names in the folder, including hidden ones.
+fn file_names() -> List<Text> { main_host().edit_disk(disk => disk.files.keys()).sorted() }
+
+test "a tidy doesn't undo a restore, or a paint that follows it" with scenarios {
+  run_as_written()
+  with_cave(() => {
+    paint("entrance", "0,0,0 6,0,0 1")
+    paint("main", "-10,9,0 20,9,0 1")
+    write_file("backup", bytes_of("c"))
+    expect run_command("erase c entrance") == CommandResult {}
+    (tidied, _) = sim.pause_at_file_operation(
+      25,
+      1m,
+      () => run_command("tidy c"),
+      _ => {
+        expect file_names().size == 3  // It has begun its copy.
+        mv("backup", "c")
+        paint("new", "0,20,0 6,20,0 1")
+      },
+    )
+
+    expect run_command("list c").stdout == "entrance 1\nmain 1\nnew 1\n"
+    expect tidied == replaced and file_names() == ["c"]
+  })
+}
