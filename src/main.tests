@@ -1,10 +1,11 @@
 // These tests run the real main on a simulated machine. Its disk keeps holes in memory, so the cave
 // is a small one: 27 tiles, with a corner of eight at the origin.
+import file_details
 import sim
 import tasks
 import server/scenarios {
   CommandResult, check_all_or_nothing, check_concurrent, power_loss, set_disk_fault, start_command,
-  wait, main_host, read_file_bytes, run_command, write_file,
+  wait, main_host, read_file_bytes, remove_file, run_command, write_file,
 }
 import ./model { SmallLeg }
 import ./space { Axis, Cell }
@@ -1467,5 +1468,83 @@ test "a tidy doesn't undo a restore, or a paint that follows it" with scenarios 
 
     expect run_command("list c").stdout == "entrance 1\nmain 1\nnew 1\n"
     expect tidied == replaced and file_names() == ["c"]
+  })
+}
+
+// What another program may do to the cave's file, with no regard for its locks.
+type Meddling = move_over | copy_over | begin_copy | move_away | remove | hard_link | leave_link
+
+fn Meddling.run(self) {
+  match self {
+    :move_over => mv("backup", "c")
+    :copy_over => write_file("c", bytes_of("backup"))
+    :begin_copy => write_file("c", bytes_of("c")[..4096])
+    :move_away => mv("c", "other")
+    :remove => remove_file("c")
+    :hard_link => main_host().edit_disk(disk => {
+      with Fs, Disk, FileInfo, FileControl = edit disk { file_details.make_hard_link("c", "other") }
+    })
+    :leave_link => {
+      mv("c", "other")
+      main_host().edit_disk(disk => {
+        with Fs, Disk, FileInfo, FileControl = edit disk { file_details.make_symlink("other", "c") }
+      })
+    }
+  }
+}
+
+fn all_files() -> Map<Text, List<u8>> { main_host().edit_disk(disk => copy disk.files) }
+
+fn put_back(files: Map<Text, List<u8>>) {
+  for name in ["other", "c"] { remove_file(name) }
+  for name, contents in files { write_file(name, contents) }
+}
+
+// A tidy's last look takes this many calls, with the swap. Nothing can make them one step.
+const last_look = 5
+
+test "whatever is done to the file while it's copied, a tidy leaves it so" with scenarios {
+  run_as_written()
+  meddling = each(Meddling.all)
+  expected = if meddling is :hard_link {
+    refusal("the cave has another hard link, which a tidy would split off as a second cave")
+  } else {
+    replaced
+  }
+
+  with_cave(() => {
+    paint("ann", "0,0,0 6,0,0 1")
+    write_file("backup", bytes_of("c"))
+    expect run_command("erase c ann") == CommandResult {}
+    paint("bob", "-10,9,0 20,9,0 1")
+    untouched = all_files()
+    var outcomes = List<(CommandResult, Bool)>()
+    for operation in 1..999 {
+      (tidied, paused) = sim.pause_at_file_operation(
+        operation,
+        1m,
+        () => run_command("tidy c"),
+        _ => {
+          is_copying = file_names().size > untouched.size
+          meddling.run()
+          var left = all_files()
+          left.retain((name, _) => ["c", "backup", "other"].has(name))
+          (is_copying, left)
+        },
+      )
+
+      (is_copying, left) = paused else break
+      if is_copying { outcomes.push((tidied, all_files() == left)) }
+
+      // Before the copying, it may take the backup for the cave.
+      if meddling is :move_over | :copy_over and outcomes.is_empty() {
+        expect run_command("list c").stdout == "ann 1\n"
+      }
+
+      put_back(untouched)
+    }
+
+    expect outcomes.size > 2 * last_look
+    for outcome in outcomes[..outcomes.size - last_look] { expect outcome == (expected, true) }
   })
 }
