@@ -27,6 +27,8 @@ None.
 12. A station stays until every survey that named it is erased.
 13. Repeating a traverse adds nothing, and prints the same. After a rename, that's with the new names.
 14. A rename changes no voxel and loses no leg. Commands that overlap it act as if they took turns.
+15. A backup that I restore while a command is still at work isn't undone, and never gets part of a
+    change. README.md has the one instant that no command can notice.
 
 ## Other rules
 - A survey's name is one word. Painting under a name that exists adds to that survey, and a leg that
@@ -70,7 +72,8 @@ None.
   end. One that's mended or left stale meanwhile may be counted either way.
 - A damaged header or ledger isn't repaired.
 - A tidy follows a symbolic link, keeps the file's permissions, and is refused if the file has a
-  second hard link. It removes the hidden copy that a killed tidy left.
+  second hard link, even one that's made while it copies. It removes the hidden copy that a killed
+  tidy left.
 - After a failed sync, a paint, an erase or a rename tries a tidy before it reports the failure.
 - A command whose reader closes the pipe ends quietly with 141. If `--help` can't be written, the
   exit code is 101.

@@ -148,6 +148,21 @@ that cave, so keep a backup. While nobody is changing the cave, this makes one w
 
     $ cp --sparse=always hill.cave backup.cave
 
+To restore it safely, wait until no command is running on the cave. Then copy the backup beside it,
+and swap that in, so that you still have the backup and nobody meets half a file:
+
+    $ cp --sparse=always backup.cave restored.cave
+    $ sync restored.cave && mv restored.cave hill.cave && sync .
+
+Locks don't stop `cp` or `mv`, so commands look out for them:
+
+- If the file is replaced, overwritten with a different cave, moved or removed while a tidy copies
+  it, the tidy exits with 3, and leaves that name alone and no copy behind. A hard link that's made
+  meanwhile refuses it with 2.
+
+Linux can't look at a file and change it in one step. So no command can notice in time what's done
+in the instant after its last look. A tidy's swap then undoes the restore.
+
 ## How it works
 
 The file has a header, then a 4 KiB block for each tile of 30 × 30 × 30 voxels, and then a ledger
@@ -232,9 +247,9 @@ The rules:
 - **Locks on the file.** The header is only read under its lock, and a change holds that lock to
   rewrite it. A paint, a traverse, an erase or a rename only writes to a file that it has locked
   against a tidy, and then found to be still the cave. A tidy locks them out before it reads the
-  surveys, and doesn't let them in before the swap. These locks don't stop other programs. If you
-  replace the cave's file during a tidy, as by restoring a backup, the tidy overwrites it, and
-  whatever was painted in it meanwhile is lost (REVIEWS.md).
+  surveys, and doesn't let them in before the swap. These locks don't stop other programs, so a
+  tidy looks at the file again between its last sync and the swap. What that look notices is only
+  tested.
 - **Syncs.** A paint, a traverse, an erase or a rename syncs its ledger entry before it rewrites the
   header, and only succeeds once that's synced too. A tidy only swaps in its copy after a sync that
   follows its last write, and then syncs the folder.

@@ -16,6 +16,9 @@ pub type Cave {
   pub readonly surveys: Surveys,
 }
 
+// Another program has changed the file, as by restoring a backup. Locks don't stop that.
+pub data Replaced {}
+
 pub fn Cave.open(path: Path) -> Cave { Cave.read(file_details.open_regular_file(path)) }
 
 pub fn Cave.read(take file: io.File) -> Cave {
@@ -70,6 +73,11 @@ pub fn read_header(file: io.File) -> Header {
   sector = file.read_exact(0, layout.header_size)
   locks.release(file, :header)
   Header.decode(sector else fail Damage.not_a_cave)
+}
+
+// Whether the file still has this header. That needs no lock, since half of a new one differs too.
+pub fn has_header(file: io.File, header: Header) -> Bool {
+  file.read_exact(0, layout.header_size) == header.encode()
 }
 
 // Returns the tile in the file, unless it wasn't painted from exactly these legs.

@@ -3,7 +3,13 @@
 import io
 import system
 
-pub fn save<E>(path: Path, overwrite: system.Overwrite, fill: fn(io.File) fails E | io.Error) {
+// `confirm` comes just before that step. If it fails, the name is left alone.
+pub fn save<E>(
+  path: Path,
+  overwrite: system.Overwrite,
+  fill: fn(io.File) fails E | io.Error,
+  confirm: fn() fails E | io.Error,
+) {
   claim before Disk.publish(_, _, _) { io.File.sync returned _ }
 
   name = path.name() else fail io.error(path, :invalid)
@@ -21,6 +27,7 @@ pub fn save<E>(path: Path, overwrite: system.Overwrite, fill: fn(io.File) fails 
   {
     fill(draft)
     draft.sync()
+    confirm()
     match Disk.publish(draft.handle, false, true) {
       :done => {}
       :failed(reason) => fail draft.error(reason)

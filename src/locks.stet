@@ -67,7 +67,7 @@ pub fn enter(path: Path, mode: system.Lock) -> io.File {
   }
 }
 
-fn is_still_at(path: Path, file: io.File) -> Bool {
+pub fn is_still_at(path: Path, file: io.File) -> Bool {
   claim if succeeds and result {
     last io.stat(path) returned some(named)
       and last io.File.stat(file) returned held

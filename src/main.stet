@@ -2,7 +2,7 @@
 import cli
 import io
 import system
-import ./cave { Cave }
+import ./cave { Cave, Replaced }
 import ./changes { Refusal, SyncFailed }
 import ./drafts
 import ./health
@@ -55,10 +55,15 @@ type BadLine { number: Int, message: Literal }
 
 fn create(path: Path, corners: Corners) {
   header = Header { from: corners.from.point, to: corners.to.point }
-  drafts.save(path, :nothing, file => {
-    file.resize(header.ledger_at())
-    file.write_at(0, header.encode())
-  })
+  drafts.save(
+    path,
+    :nothing,
+    file => {
+      file.resize(header.ledger_at())
+      file.write_at(0, header.encode())
+    },
+    () => {},
+  )
 }
 
 // Reads standard input if there's no file. This finishes before anything is locked, so a slow pipe
@@ -235,6 +240,8 @@ fn main() -> u8 {
       Refusal(refusal) => io.report(refused, "cave: {system.unquoted_line(explain(refusal))}")
       io.Error(failure) => io.report(file_trouble, "cave: {failure}")
       Damage(damage) => io.report(file_trouble, "cave: {damage.message}")
+      Replaced(_) =>
+        io.report(file_trouble, "cave: the cave's file was replaced, moved or removed meanwhile")
     }
   }
 }

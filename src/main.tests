@@ -1445,8 +1445,14 @@ fn mv(from: Path, to: Path) {
   })
 }
 
-// The names in the folder, including hidden ones.
-fn file_names() -> List<Text> { main_host().edit_disk(disk => disk.files.keys()).sorted() }
+// This includes hidden files. The fake disk also keeps those that have no name, under a NUL.
+fn all_files() -> Map<Text, List<u8>> {
+  var files = main_host().edit_disk(disk => copy disk.files)
+  files.retain((name, _) => not name.starts_with("\u{0}"))
+  files
+}
+
+fn file_names() -> List<Text> { all_files().keys().sorted() }
 
 test "a tidy doesn't undo a restore, or a paint that follows it" with scenarios {
   run_as_written()
@@ -1493,15 +1499,19 @@ fn Meddling.run(self) {
   }
 }
 
-fn all_files() -> Map<Text, List<u8>> { main_host().edit_disk(disk => copy disk.files) }
-
 fn put_back(files: Map<Text, List<u8>>) {
-  for name in ["other", "c"] { remove_file(name) }
+  // `remove_file` doesn't see a link, so each name is first given to a plain file.
+  for name in ["other", "c"] {
+    write_file("plain", [])
+    mv("plain", "./{name}")
+    remove_file(name)
+  }
+
   for name, contents in files { write_file(name, contents) }
 }
 
-// A tidy's last look takes this many calls, with the swap. Nothing can make them one step.
-const last_look = 5
+// How many calls a tidy makes after its last look has begun, with the swap. They can't be one step.
+const last_look = 4
 
 test "whatever is done to the file while it's copied, a tidy leaves it so" with scenarios {
   run_as_written()

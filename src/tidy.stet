@@ -1,7 +1,8 @@
 // Gives erased space back to the disk, by replacing the cave's file with a fresh sparse copy.
 import file_details
 import io
-import ./cave { Cave }
+import unix { Metadata }
+import ./cave { Cave, Replaced }
 import ./changes { Refusal }
 import ./drafts
 import ./layout { Header }
@@ -20,6 +21,11 @@ pub fn tidy(path: Path) -> Saving {
 
   claim before Disk.publish(_, _, _) {
     after io.File.write_at(_, _, _) returned _ { io.File.sync returned _ }
+  }
+
+  // Its last look at the file comes after all of its slow work.
+  claim before Disk.publish(_, _, _) {
+    after io.File.sync(_) returned _ { check_untouched returned _ }
   }
 
   claim if succeeds {
@@ -53,17 +59,34 @@ pub fn tidy(path: Path) -> Saving {
   if before.links > 1 { fail Refusal.hard_linked }
 
   var after = 0
-  drafts.save(real, :writable, draft => {
-    write_copy(current, draft)
+  drafts.save(
+    real,
+    :writable,
+    draft => {
+      write_copy(current, draft)
 
-    // Until it's synced, the copy's size leaves out the blocks that the file system maps it with.
-    draft.sync()
-    after = file_details.metadata_of(draft).blocks
-  })
+      // Until it's synced, the copy's size leaves out the blocks that the file system maps it with.
+      draft.sync()
+      after = file_details.metadata_of(draft).blocks
+    },
+    () => check_untouched(current, path, real, before),
+  )
 
   // The painters have to wait until now, or they'd paint the old file.
   locks.release(current.file, :room)
   Saving { before: before.blocks * 512, after: after * 512 }
+}
+
+// Fails unless swapping the copy in at `real` would replace just the cave that was copied.
+fn check_untouched(copied: Cave, path: Path, real: Path, before: Metadata) {
+  if not locks.is_still_at(path, copied.file) { fail Replaced {} }
+  if not cave.has_header(copied.file, copied.header) { fail Replaced {} }
+  named = file_details.metadata(real, false) else fail Replaced {}
+  if (named.device, named.inode) != (before.device, before.inode) { fail Replaced {} }
+
+  // `cp` empties the file first, so one that's still at work has left it short.
+  if named.size < copied.header.ledger_end() { fail Replaced {} }
+  if named.links > 1 { fail Refusal.hard_linked }
 }
 
 // Copies the tiles that have a passage in them, and the legs of the surveys that are left.
