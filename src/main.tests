@@ -1558,3 +1558,22 @@ test "whatever is done to the file while it's copied, a tidy leaves it so" with 
     for outcome in outcomes[..outcomes.size - last_look] { expect outcome == (expected, true) }
   })
 }
+
+const first_page = "\u{feff}1 = 0,0,0\n1 2 20 090 0 1\n2 3 20 000 0 1\n"
+
+test "a byte order mark in joined notes doesn't hide a miss" with scenarios {
+  run_as_written()
+  with_machine(() => {
+    expect run_command(create_roomy) == CommandResult {}
+    expect run_command("traverse c a", input: first_page + "\u{feff}3 1 28.28 045 0 1\n")
+      == refusal("line 4: a:3 to a:1 misses by 56.57 m, and the limit is 2 m")
+    expect run_command("traverse c a", input: first_page + "\u{feff}3 1 28.5 225 0 1\n")
+      == CommandResult { stdout: "line 4: a:3 to a:1 misses by 0.21 m\n" }
+    expect run_command("traverse c a", input: "3 4 5 000 0 1\n3\u{200b} 1 28.28 045 0 1\n")
+      == refusal(
+        "line 2: a station's name can't have a format character, such as a zero-width space"
+      )
+    expect run_command("rename c a up\u{ad}per").exit_code == 2
+    expect run_command("stations c").stdout == "a:1 0,0,0 a\na:2 20,0,0 a\na:3 20,20,0 a\n"
+  })
+}
