@@ -3,6 +3,7 @@
 import file_details
 import sim
 import tasks
+import unicode
 import server/scenarios {
   CommandResult, check_all_or_nothing, check_concurrent, power_loss, set_disk_fault, start_command,
   wait, main_host, read_file_bytes, remove_file, run_command, write_file,
@@ -1575,5 +1576,92 @@ test "a byte order mark in joined notes doesn't hide a miss" with scenarios {
       )
     expect run_command("rename c a up\u{ad}per").exit_code == 2
     expect run_command("stations c").stdout == "a:1 0,0,0 a\na:2 20,0,0 a\na:3 20,20,0 a\n"
+  })
+}
+
+// A page may be empty, begin with a heading, or lack its last line's ending.
+data Page { has_mark: Bool, heading: Heading, has_leg: Bool, ending: PageEnding }
+
+table Heading | text: Str {
+  no_heading  | ""
+  comment     | "# a page\n"
+  blank       | "\r\n"
+  indent      | "\t"
+}
+
+table PageEnding | text: Str {
+  lf             | "\n"
+  cr_lf          | "\r\n"
+  blanks         | "\n "
+  comment        | " # the end"
+  no_ending      | ""
+}
+
+test "joined pages give the same cave with and without byte order marks" (pages: [Page; 3])
+    with scenarios {
+  (command, first) = each(("paint", "0,0,0 1,0,0 1\n"), ("traverse", "0 = 0,0,0\n"))
+  with_cave(() => {
+    untouched = bytes_of("c")
+    [plain, marked] = ["", "\u{feff}"].map(mark => {
+      var input = "{mark}{first}"
+      for n, page in pages {
+        if page.has_mark { input.add(mark) }
+        input.add(page.heading.text)
+        leg = if command == "paint" { "0,0,0 0,{n},0 1" } else { "0 {n + 1} {n} 0 0 1" }
+        if page.has_leg { input.add("{leg}{page.ending.text}") }
+      }
+
+      write_file("c", untouched)
+      (run_command("{command} c ann", input: input).exit_code, bytes_of("c"))
+    }) else panic("there are two")
+
+    expect marked.0 == plain.0
+    expect marked.1 == plain.1
+  })
+}
+
+test "no format character gets into a station's name" with scenarios {
+  run_as_written()
+  ranges = unicode.category_ranges("Cf") else panic("it's a category")
+  with_stations(() => {
+    before = bytes_of("c")
+    for range in ranges.chunks(2) {
+      for code in range[0]..=range[1] {
+        hidden = Char.of(u32(code)) else panic("it's a character")
+        for line in ["a{hidden} = 0,0,0", "1 {hidden}2 1 0 0 1", "1 cy{hidden}:2 1 0 0 1"] {
+          refused = run_command("traverse c cy", input: "1 = 0,0,0\n{line}")
+          expect refused.exit_code == 2 and refused.stderr.starts_with("cave: line 2: a station")
+        }
+
+        expect run_command("traverse c {hidden}cy", input: "1 = 0,0,0").exit_code == 2
+        expect run_command("rename c ann c{hidden}y").exit_code == 2
+      }
+    }
+
+    expect bytes_of("c") == before
+  })
+}
+
+// A build that let format characters into names made this. Never make it again.
+const hidden_names_cave: [u8] = embed "samples/hidden_names.cave"
+
+test "a cave that already has such names keeps them, until they're renamed or erased"
+    with scenarios {
+  survey = "up\u{ad}per"
+  with_machine(() => {
+    write_file("c", hidden_names_cave)
+    if each(false, true) { expect run_command("tidy c").exit_code == 0 }
+    expect run_command("stations c").stdout
+      == "{survey}:1 1,1,1 {survey}\n{survey}:\u{feff}1 6,1,1 {survey}\n"
+    expect run_command("connected c {survey}:1 {survey}:\u{feff}1").stdout == "connected\n"
+    paint(survey, "6,1,1 6,6,1 1")
+    if each(false, true) {
+      rename(survey, "upper")
+      expect run_command("stations c").stdout
+        == "upper:1 1,1,1 upper\nupper:\u{feff}1 6,1,1 upper\n"
+    } else {
+      expect run_command("erase c {survey}") == CommandResult {}
+      expect run_command("stations c") == CommandResult {}
+    }
   })
 }
