@@ -29,6 +29,7 @@ None.
 14. A rename changes no voxel and loses no leg. Commands that overlap it act as if they took turns.
 15. A backup that I restore while a command is still at work isn't undone, and never gets part of a
     change. README.md has the one instant that no command can notice.
+16. Joining pages of notes gives the same cave whether or not they begin with byte order marks.
 
 ## Other rules
 - A survey's name is one word. Painting under a name that exists adds to that survey, and a leg that
@@ -38,6 +39,10 @@ None.
   needs no legs if it fixes a station.
 - A line that's wider than 100 m is wrong even if its survey already has that leg.
 - Lines end with LF or CR LF. One with a lone CR in the middle is wrong, even in a comment.
+- A byte order mark is ignored anywhere before a line's first word or after its last, which is where
+  it lands if the page before has no final line ending.
+- `paint`'s survey, and a station in `connected`, may still have a format character. A rename leaves
+  any that's in a station's own name.
 - A leg may fill the cave's outermost voxels. It's outside once its painted width reaches as far as
   the centres of the next layer.
 - Coordinates are within 100 km of 0. A cave's corners can't be changed, and `create` refuses a cave

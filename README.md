@@ -55,6 +55,8 @@ width of its centre line. One narrower than 0.87 m is painted that wide, so that
 A width is from 0.01 to 100 metres, and a paint with any other is refused whole. Paint a larger
 chamber as several legs. A cave that already holds a wider leg keeps it.
 
+A byte order mark at the start of any line of legs or notes is ignored, so pages can be joined.
+
 The exit code is 0 for success, 1 for "not connected" or stale tiles, 2 if the request is refused,
 and 3 for trouble with a file, which includes an answer that couldn't be written. A paint, a
 traverse, an erase or a rename that's killed, or exits with 3, has happened completely or not at
@@ -91,6 +93,10 @@ Each line of notes either fixes a station, `STATION = X,Y,Z`, or is a leg betwee
   every compass reading.
 - The names of a station and its survey are each one word, with no `,`, `:`, `=` or `#`. Station `4`
   of `entrance` has the full name `entrance:4`. Another survey's must already be in the cave.
+- Nor may they have a Unicode format character (category Cf), such as a zero-width space or a soft
+  hyphen. A cave that already has such names keeps them, and those surveys can be erased or renamed.
+  Names that merely look alike still differ, as do a Latin and a Cyrillic `a`, or an `é` that's one
+  character and one that's two.
 - The cave's stations and the fixed ones are placed first, and a placed station can only be fixed at
   exactly its place. Then, again and again, the earliest unused leg that has a placed station places
   its other one, to the nearest centimetre on each axis.

@@ -24,6 +24,7 @@ pub data Notes { survey: Word, fixes: List<Fix> = [], shots: List<Shot> = [] }
 pub table Mistake | message: Literal {
   bad_shape       | "expected STATION = X,Y,Z or FROM TO TAPE COMPASS CLINO WIDTH"
   bad_name        | "a station must be NAME or SURVEY:NAME, with no other , : = or control characters"
+  hidden_in_name  | "a station's name can't have a format character, such as a zero-width space"
   same_station    | "a leg must be between two different stations"
   bad_tape        | "a tape must be from 0 to 1000 metres, with at most two decimals"
   bad_compass     | "a compass must be from 0 to 360 degrees, with at most two decimals"
@@ -61,6 +62,7 @@ pub fn Notes.names(self) -> Set<Text> {
 }
 
 fn full_name(survey: Str, word: Str) -> Text {
+  if stations.has_format_character(word) { fail Mistake.hidden_in_name }
   if stations.is_word(word) { return "{survey}:{word}" }
   if not stations.is_full_name(word) { fail Mistake.bad_name }
   word

@@ -1,4 +1,5 @@
 // Stations: the named places that a trip's legs run between.
+import unicode
 import ./space { Point }
 import ./surveys
 
@@ -13,9 +14,17 @@ pub spec fn agree(these: [Station], others: [Station]) -> Bool {
   every a in these, b in others { a.name != b.name or a.place == b.place }
 }
 
-// A station's own name, or the name of a survey that has stations.
-pub type Word = Text where is_word(it), "must be one word, with no , : = # or control characters"
+// A name to give a survey that has stations.
+pub type Word = Text
+  where is_word(it) and not has_format_character(it),
+    "must be one word, with no , : = # or control characters, or format ones such as a soft hyphen"
 
+// These don't show, so they'd make two names of what seems to be one. A cave may already have them.
+pub fn has_format_character(text: Str) -> Bool {
+  text.chars.any(c => unicode.category(c) is :format)
+}
+
+// Whether it can be either part of a station's full name.
 pub fn is_word(text: Str) -> Bool {
   surveys.is_name(text) and not text.bytes.any(byte => byte is ',' | ':' | '=' | '#')
 }
