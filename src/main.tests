@@ -1665,3 +1665,37 @@ test "a cave that already has such names keeps them, until they're renamed or er
     }
   })
 }
+
+test "a paint doesn't leave half of its legs in a backup that's copied over the cave"
+    with scenarios {
+  run_as_written()
+  (command, legs) = each(
+    ("paint", "0,9,0 6,9,0 1\n-10,0,0 20,0,0 1"),
+    ("traverse", "1 = 0,9,0\n1 2 6 90 0 1\n3 = -10,0,0\n3 4 30 90 0 1"),
+  )
+  with_cave(() => {
+    backup = bytes_of("c")
+    paint("main", "0,9,0 6,9,0 1")
+    write_file("legs", legs)
+    untouched = bytes_of("c")
+    for operation in 1..999 {
+      (painted, was_midway) = sim.pause_at_file_operation(
+        operation,
+        1m,
+        () => run_command("{command} c main legs"),
+        _ => {
+          is_midway = bytes_of("c") != untouched
+          if is_midway { write_file("c", backup) }
+          is_midway
+        },
+      )
+
+      if was_midway else panic("it writes a tile") {
+        expect (painted, run_command("list c").stdout) == (replaced, "")
+        return
+      }
+
+      write_file("c", untouched)
+    }
+  })
+}
