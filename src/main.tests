@@ -1699,3 +1699,140 @@ test "a paint doesn't leave half of its legs in a backup that's copied over the 
     }
   })
 }
+
+// How a backup compares with the cave. A newer one is left when an earlier restore is regretted.
+type Backup = empty | same | diverged | newer_erased | newer_overlapping | other_corners
+
+// Makes it from the cave, and leaves the cave as it was.
+fn Backup.make(self) -> List<u8> {
+  untouched = bytes_of("c")
+  if self is :empty | :diverged | :other_corners {
+    remove_file("c")
+    corners = if self is :other_corners {
+      "--from -15,-15,0 --to 29,29,14"
+    } else {
+      "--from -15,-15,-15 --to 29,29,29"
+    }
+
+    expect run_command("create c {corners}") == CommandResult {}
+  }
+
+  match self {
+    :empty | :same => {}
+    :newer_erased => expect run_command("erase c ann") == CommandResult {}
+    :newer_overlapping => paint("eve", "-2,2,1 16,2,1 1")
+    :diverged | :other_corners => {
+      paint_notes("ann", "1 = -3,1,1\n1 2 5 90 0 0.5")
+      paint("eve", List.filled_by(300, n => "1,5,1 2,5,{space.metres(100 + n)} 1").join("\n"))
+    }
+  }
+
+  backup = bytes_of("c")
+  write_file("c", untouched)
+  backup
+}
+
+type Restore = cp | mv | mv_aside_first
+
+fn Restore.run(self, backup: [u8]) {
+  _ = tasks.sleep(10ms)
+  if self is :mv_aside_first { mv("c", "other") }
+  main_host().edit_disk(disk => disk.write_file(if self is :cp { "c" } else { "backup" }, backup))
+  if self is not :cp { mv("backup", "c") }
+}
+
+// Returns how many writes the command has made before each of its file operations.
+fn writes_before_each_operation(command: Str) -> List<Int> {
+  untouched = all_files()
+  var counts = List<Int>()
+  loop {
+    // Syncs count as changes too, so this has the disk count them down.
+    start = main_host().edit_disk(disk => {
+      disk.syncs_before_failure = 1000
+      disk.changes_tried + 1000
+    })
+
+    (_, count) = sim.pause_at_file_operation(
+      counts.size + 1,
+      1m,
+      () => run_command(command),
+      _ => main_host()
+        .edit_disk(disk => disk.changes_tried + (disk.syncs_before_failure else 0) - start),
+    )
+
+    main_host().edit_disk(disk => { disk.syncs_before_failure = none })
+    put_back(untouched)
+    counts.push(count else return counts)
+  }
+}
+
+fn answers() -> List<CommandResult> { (station_reads + ["check c"]).map(read => run_command(read)) }
+
+test "whenever a backup is restored, it gets all of a change or none" with scenarios {
+  run_as_written()
+  set_time_limit(300s)
+  command = each(
+    "paint c ann more",
+    "traverse c ann more_notes",
+    "traverse c ann fix",
+    "erase c ann",
+    "rename c ann dee",
+    "rename c ann bob",
+  )
+  (kind, restore) = (each(Backup.all), each(Restore.all))
+  with_stations(() => {
+    // Ann has the first leg of each, and the second leaves one of its tiles as it is.
+    write_file("more", "-2,1,1 2,1,1 0.5\n2,1,1 16,1,1 0.5")
+    write_file("more_notes", "1 2 4 90 0 0.5\n2 3 14 90 0 0.5")
+    (untouched, backup) = (all_files(), kind.make())
+    writes = writes_before_each_operation(command)
+    write_file("c", backup)
+    wholly = (run_command(command), answers())
+    put_back(untouched)
+    usual = run_command(command)
+    for done, written in writes {
+      put_back(untouched)
+      (ran, _) = sim.pause_at_file_operation(
+        done + 1,
+        1m,
+        () => run_command(command),
+        _ => restore.run(backup),
+      )
+
+      is_as_restored = bytes_of("c") == backup
+      if ran == replaced {
+        // No look can stop the one write that it was about to make.
+        is_writing = (writes.get(done + 1) else written) > written
+        expect is_as_restored or (restore is :cp and is_writing)
+      } else if written == writes.last() {
+        expect ran == usual and is_as_restored  // It had recorded its change already.
+      } else {
+        expect (ran, answers()) == wholly
+      }
+    }
+  })
+}
+
+test "no command calls a cave damaged for a restore that it met" with scenarios {
+  run_as_written()
+  (command, kind) = (each(Concurrent.all), each(Backup.empty, Backup.diverged))
+  with_busy_cave(() => {
+    damage_tile(13)  // So a check reads the ledger twice.
+    (untouched, backup) = (all_files(), kind.make())
+
+    // `cp` may still be at work when the command ends.
+    copied = backup[..each(0, 4096, backup.size)]
+    for operation in 2..999 {
+      (ran, restored) = sim.pause_at_file_operation(
+        operation,
+        1m,
+        () => run_command(command.arguments),
+        _ => Restore.cp.run(copied),
+      )
+
+      if restored is none { break }
+      expect ran.exit_code < 3 or ran == replaced
+      put_back(untouched)
+    }
+  })
+}
