@@ -28,7 +28,7 @@ None.
 13. Repeating a traverse adds nothing, and prints the same. After a rename, that's with the new names.
 14. A rename changes no voxel and loses no leg. Commands that overlap it act as if they took turns.
 15. A backup that I restore while a command is still at work isn't undone, and never gets part of a
-    change. README.md has the one instant that no command can notice.
+    change. README.md says what no command can notice.
 16. Joining pages of notes gives the same cave whether or not they begin with byte order marks.
 
 ## Other rules
@@ -75,7 +75,8 @@ None.
 - A `check` only waits for a tile that doesn't match the ledger, and counts no tile as stale merely
   because a paint or an erase is under way. It finds each tile that's stale from its start to its
   end. One that's mended or left stale meanwhile may be counted either way.
-- A damaged header or ledger isn't repaired.
+- A damaged header or ledger isn't repaired. If the file changed while the command ran, any command
+  says that it was replaced, and not that it's damaged.
 - A tidy follows a symbolic link, keeps the file's permissions, and is refused if the file has a
   second hard link, even one that's made while it copies. It removes the hidden copy that a killed
   tidy left.

@@ -165,9 +165,18 @@ Locks don't stop `cp` or `mv`, so commands look out for them:
 - If the file is replaced, overwritten with a different cave, moved or removed while a tidy copies
   it, the tidy exits with 3, and leaves that name alone and no copy behind. A hard link that's made
   meanwhile refuses it with 2.
+- If a restore finishes before a paint, a traverse, an erase or a rename records its change, that
+  command either acts wholly on the restored cave, or records nothing, says that the file was
+  replaced and exits with 3. It carries on in a cave that's only been moved.
 
-Linux can't look at a file and change it in one step. So no command can notice in time what's done
-in the instant after its last look. A tidy's swap then undoes the restore.
+There are things that no command can notice:
+
+- A restore that comes after it has ended, which undoes its change like any other since the backup.
+- A restore in the instant between a look at the file and the write or swap that follows, since
+  Linux can't make those one step. A tidy's swap then undoes the restore. Another command's one write
+  does no harm after `mv`. After `cp` it can spoil a tile or the ledger, though the command then
+  exits with 3. So if you've used `cp` while a command was at work, restore again once it has ended.
+- That a file is only half copied, and not damaged, unless it changes while the command runs.
 
 ## How it works
 
@@ -178,6 +187,9 @@ legs to the ledger, and commits by rewriting the header's one sector (src/change
 A traverse is a paint whose ledger entry also has its stations. It takes no locks on them. In its
 turn at the ledger it makes sure that they're still as it found them, and if they aren't, it puts
 its tiles back and starts again.
+
+Just before each write, a command makes sure that the ledger continues the one that it read, with no
+change that its locks rule out, and that what it wrote first is still there (src/editor.stet).
 
 A rename is one small ledger entry, and touches no tile. It locks its two names as an erase does one.
 
@@ -250,12 +262,12 @@ The rules:
   take in one order. Nothing waits for more than one tile at a time, and a `check` never asks for a
   lock while it has one. Only tested are: that an erase or a traverse keeps its tiles locked until
   it's recorded, and that every command gets a turn among steady painters.
-- **Locks on the file.** The header is only read under its lock, and a change holds that lock to
-  rewrite it. A paint, a traverse, an erase or a rename only writes to a file that it has locked
+- **Locks on the file.** The header is only decoded from a read under its lock, and a change holds
+  that lock to rewrite it. A paint, a traverse, an erase or a rename only writes to a file that it has locked
   against a tidy, and then found to be still the cave. A tidy locks them out before it reads the
   surveys, and doesn't let them in before the swap. These locks don't stop other programs, so a
-  tidy looks at the file again between its last sync and the swap. What that look notices is only
-  tested.
+  tidy looks at the file again between its last sync and the swap. The others look before each write,
+  and for the header that's after their last wait. What those looks notice is only tested.
 - **Syncs.** A paint, a traverse, an erase or a rename syncs its ledger entry before it rewrites the
   header, and only succeeds once that's synced too. A tidy only swaps in its copy after a sync that
   follows its last write, and then syncs the folder.
@@ -276,6 +288,9 @@ The rules:
 - Stations and refusals match a plain model, over random fixes, erases, renames and tidies. A rename
   that's waiting holds up no other survey. Real renames race with each other, traverses and tidies,
   and are killed (test/renames.py). One of 100,000 legs takes under a tenth of a paint's CPU time.
+- A backup is restored before each file operation of each change, by `cp` and by `mv`. It's older,
+  newer, the same or another cave, and gets all of the change or none, but for the instant above. A
+  tidy's file is also moved, removed and linked. Real restores are in test/restores.py.
 - What a `check` counts: no tile of a paint or an erase that's under way, and all those of one
   that's killed while it waits. Meanwhile every other tile can be painted and erased.
 - A seal stops matching if a byte of its tile's rows, its position or one of its legs changes. It's

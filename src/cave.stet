@@ -7,7 +7,7 @@ import ./layout { Damage, Header }
 import ./legs { Leg }
 import ./locks
 import ./space { Cell, Point }
-import ./surveys { LegsByTile, Surveys, is_index_of, is_passage, is_within }
+import ./surveys { Change, LegsByTile, Surveys, is_index_of, is_passage, is_within }
 import ./tiles { Tile }
 
 pub type Cave {
@@ -33,9 +33,11 @@ pub fn read_surveys(file: io.File, header: Header) -> Surveys {
   header.replay(ledger)
 }
 
-// Reads just the changes that have been recorded since. Returns the legs that they added or
-// removed.
-pub fn Cave.catch_up(edit self) -> List<Leg> {
+// Some changes, and the legs that they added or removed.
+pub data News { changes: List<Change>, legs: List<Leg> }
+
+// Reads just the changes that have been recorded since.
+pub fn Cave.catch_up(edit self) -> News {
   claim before Disk.lock(_, _, _, mode) { mode is :unlock or locks.holds_none() }
   claim if succeeds { locks.holds_none() }
   claim locks.release(_, :ledger) never called
@@ -44,8 +46,9 @@ pub fn Cave.catch_up(edit self) -> List<Leg> {
   size = Size.of(header.ledger_size - @header.ledger_size) else fail Damage.bad_ledger
   if header.ledger_end() > @file.size() { fail Damage.bad_ledger }
   entries = @file.read_exact(@header.ledger_end(), size) else fail Damage.bad_ledger
+  changes = header.changes_since(@header, entries)
   var changed = List<Leg>()
-  for change in header.changes_since(@header, entries) {
+  for change in changes {
     match change {
       :paint(_, added) | :traverse(_, added, _) => changed.extend(added)
       :erase(survey) => changed.extend(@surveys.legs_of(survey))
@@ -56,7 +59,7 @@ pub fn Cave.catch_up(edit self) -> List<Leg> {
   }
 
   @header = header
-  changed
+  News { changes, legs: changed }
 }
 
 pub fn read_header(file: io.File) -> Header {

@@ -37,15 +37,15 @@ test "a reader catches up with paints and erases, and learns which legs they cha
   changes.paint("c", "ann", [a])
 
   var reader = Cave.open("c")
-  expect reader.catch_up().is_empty()
+  expect reader.catch_up().legs.is_empty()
   changes.paint("c", "bob", [b])
   changes.paint("c", "cy", [c])
   changes.erase("c", "cy")
-  expect reader.catch_up() == [b, c, c]
+  expect reader.catch_up().legs == [b, c, c]
   changes.erase("c", "ann")
-  expect reader.catch_up() == [a]
+  expect reader.catch_up().legs == [a]
   changes.rename("c", "bob", "dee")
-  expect reader.catch_up().is_empty()
+  expect reader.catch_up().legs.is_empty()
   expect reader.surveys.by_name == Cave.open("c").surveys.by_name
 
   changes.paint("c", "ann", [a])

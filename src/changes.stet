@@ -4,7 +4,8 @@
 import bytes
 import file_details
 import io
-import ./cave { Cave }
+import ./cave { Cave, Replaced }
+import ./editor { Editor, Held }
 import ./layout { Header }
 import ./legs { Leg }
 import ./locks
@@ -105,9 +106,12 @@ pub fn paint(path: Path, survey: Name, given: [Leg]) {
 
   // Nobody else can change the legs in these tiles now.
   current = Cave.read(file)
+  if (current.header.from, current.header.to) != (header.from, header.to) { fail Replaced {} }
   fresh = current.surveys.unrecorded(survey, given)
-  carve_tiles(current, positions, fresh)
-  record(current.file, :paint(survey, fresh))
+  var editing = Editor(path, current, Held { names: [survey], tiles: Set.of(positions) })
+  carve_tiles(edit editing, positions, fresh)
+  take_turn(edit editing)
+  record(editing, :paint(survey, fresh))
 }
 
 // Stations have no locks, since a large trip would take far longer to lock them than to paint.
@@ -127,18 +131,18 @@ pub fn traverse(path: Path, trip: Notes, allowed: Int) -> List<Miss> {
   if trip.fixes.is_empty() and trip.shots.is_empty() { fail Refusal.no_legs }
   file = open_to_change(path)
   locks.acquire_survey(file, trip.survey, :shared)
-  var current = Cave.read(file)
+  var editing = Editor(path, Cave.read(file), Held { names: [trip.survey] })
   names = trip.names()
-  var known = current.surveys.places_of(names)
+  var known = editing.current.surveys.places_of(names)
   loop {
-    plan = placing.plan(trip, known, current.header, allowed)
-    if try_plan(edit current, trip.survey, plan, known) { return plan.misses }
-    locks.release_tiles(current.file, current.header)
+    plan = placing.plan(trip, known, editing.current.header, allowed)
+    if try_plan(edit editing, trip.survey, plan, known) { return plan.misses }
+    locks.release_tiles(editing.current.file, editing.current.header)
 
     // Others can't keep it starting again. Its survey can't be erased meanwhile, so each of that
     // survey's stations can only go once and come once. Another survey's can only have moved by
     // leaving the cave, and then it's taken to be gone, which refuses the traverse.
-    var latest = current.surveys.places_of(names)
+    var latest = editing.current.surveys.places_of(names)
     latest.retain(
       (name, place) => stations.is_of_survey(name, trip.survey) or known.get(name) == place
     )
@@ -147,10 +151,10 @@ pub fn traverse(path: Path, trip: Notes, allowed: Int) -> List<Miss> {
 }
 
 // Returns false, with the cave as it was, if the plan's stations are no longer as `known`.
-fn try_plan(edit current: Cave, survey: Name, plan: Plan, known: Places) -> Bool {
-  proved require placing.keeps(plan, known) and placing.fits(plan, current.header)
-  claim identical(current.file, old current.file)
-  claim before io.File.write_at(file, _, _) { identical(file, old current.file) }
+fn try_plan(edit editing: Editor, survey: Name, plan: Plan, known: Places) -> Bool {
+  proved require placing.keeps(plan, known) and placing.fits(plan, editing.current.header)
+  claim identical(editing.current.file, old editing.current.file)
+  claim before io.File.write_at(file, _, _) { identical(file, old editing.current.file) }
   claim before write_tile(_, tile, _) { has_locked(tile.position) }
   claim before Cave.catch_up(_) { locks.acquire_tiles returned _ }
   claim before surveys.legs_by_tile(_, _) { Disk.free_space called }
@@ -166,7 +170,7 @@ fn try_plan(edit current: Cave, survey: Name, plan: Plan, known: Places) -> Bool
 
   // One change has all of the plan's legs and stations that the survey lacks, and moves no station.
   claim before record(_, change) {
-    change is :traverse(name, added, named)
+    change is :traverse(name, added, placed)
       and name == survey
       and (any Surveys.unrecorded(earlier, _, _) returned _ {
         every leg: Leg {
@@ -175,47 +179,48 @@ fn try_plan(edit current: Cave, survey: Name, plan: Plan, known: Places) -> Bool
       })
       and last Surveys.unnamed(latest, _, _) returned _
       and (every station: Station {
-        named.has(station)
+        placed.has(station)
           == (plan.stations.has(station) and not surveys.has_station(latest, survey, station))
       })
       and if surveys.has_one_place_each(latest) { surveys.moves_none(latest, plan.stations) }
   }
 
   // It has the ledger from before its second look at it until it's recorded.
-  claim before Cave.catch_up(_) {
-    Cave.catch_up.calls.size == 0 or locks.acquire(_, :ledger, :exclusive) returned _
-  }
-
+  claim before Surveys.places_of(_, _) { Surveys.places_of.calls.size == 0 or take_turn returned _ }
   claim before record(_, _) {
-    Cave.catch_up.calls.size == 2 and locks.release(_, :ledger) never called
+    Surveys.places_of.calls.size == 2 and locks.release(_, :ledger) never called
   }
 
   names = Set.of(plan.stations.map(station => station.name))
-  check_not_vast(current.file, current.header, plan.legs)
-  positions = surveys.tiles_touched(plan.legs, current.header.tiles())
-  locks.acquire_tiles(current.file, current.header, positions)
-  _ = current.catch_up()
-  if current.surveys.places_of(names) != known { return false }
+  header = editing.current.header
+  check_not_vast(editing.current.file, header, plan.legs)
+  positions = surveys.tiles_touched(plan.legs, header.tiles())
+  locks.acquire_tiles(editing.current.file, header, positions)
+  editing.hold_tiles(positions)
+  if editing.current.surveys.places_of(names) != known { return false }
 
-  fresh = current.surveys.unrecorded(survey, plan.legs)
-  carve_tiles(current, positions, fresh)
+  fresh = editing.current.surveys.unrecorded(survey, plan.legs)
+  carve_tiles(edit editing, positions, fresh)
 
   // It keeps the ledger from this last look until it's recorded, so no station can change between.
-  locks.acquire(current.file, :ledger, :exclusive)
-  _ = current.catch_up()
-  if current.surveys.places_of(names) != known {
-    locks.release(current.file, :ledger)
-    redraw_tiles(current, positions, current.surveys)
+  take_turn(edit editing)
+  if editing.current.surveys.places_of(names) != known {
+    locks.release(editing.current.file, :ledger)
+    redraw_tiles(edit editing, positions, editing.current.surveys)
     return false
   }
 
-  record(current.file, :traverse(survey, fresh, current.surveys.unnamed(survey, plan.stations)))
+  named = editing.current.surveys.unnamed(survey, plan.stations)
+  record(editing, :traverse(survey, fresh, named))
   true
 }
 
 pub fn erase(path: Path, survey: Name) {
   claim before io.File.write_at(file, _, _) { has_entered(file) }
-  claim before Cave.read(_) { locks.acquire_tiles returned _ }
+  claim before redraw_tiles(_, _, _) {
+    after locks.acquire_tiles(_, _, _) returned _ { Cave.catch_up returned _ }
+  }
+
   claim before write_tile(_, tile, _) { has_locked(tile.position) }
   claim before cave.read_header(_) { locks.acquire_survey(_, survey, :exclusive) returned _ }
 
@@ -229,21 +234,20 @@ pub fn erase(path: Path, survey: Name) {
 
   file = open_to_change(path)
   locks.acquire_survey(file, survey, :exclusive)
-  header = cave.read_header(file)
-  earlier = cave.read_surveys(file, header)
-  positions = surveys.tiles_touched(earlier.legs_of(survey), header.tiles())
-  locks.acquire_tiles(file, header, positions)
-
-  // Other surveys may have changed in these tiles while this waited for them.
-  current = Cave.read(file)
-  var remaining = copy current.surveys
+  var editing = Editor(path, Cave.read(file), Held { names: [survey], is_alone: true })
+  header = editing.current.header
+  positions = surveys.tiles_touched(editing.current.surveys.legs_of(survey), header.tiles())
+  locks.acquire_tiles(editing.current.file, header, positions)
+  editing.hold_tiles(positions)
+  var remaining = copy editing.current.surveys
   remaining.apply(:erase(survey))
-  redraw_tiles(current, positions, remaining)
+  redraw_tiles(edit editing, positions, remaining)
 
   // This is recorded even if there's no such survey. The erase that removed it may have stopped
   // before its last sync, and a power cut mustn't bring back a survey that's reported as gone.
-  record(current.file, :erase(survey))
-  if not current.surveys.by_name.has(survey) { fail Refusal.no_survey(survey) }
+  take_turn(edit editing)
+  record(editing, :erase(survey))
+  if not editing.current.surveys.by_name.has(survey) { fail Refusal.no_survey(survey) }
 }
 
 // A seal doesn't cover the names of its legs' surveys, so a rename needs no tiles.
@@ -275,15 +279,16 @@ pub fn rename(path: Path, from: Name, to: Word) {
 
   // Now neither survey can come or go, and no new station can be placed under either name. So what
   // this finds is still true in its turn at the ledger, and others needn't wait while it looks.
-  current = Cave.read(file)
-  check_rename(current.surveys, from, to) catch refusal {
+  var editing = Editor(path, Cave.read(file), Held { names: [from, to], is_alone: true })
+  check_rename(editing.current.surveys, from, to) catch refusal {
     // The reason may be this same rename, which stopped before its last sync. A power cut mustn't
     // bring back a name that's reported as gone.
-    save_header_again(current.file)
+    save_header_again(edit editing)
     fail refusal
   }
 
-  record(current.file, :rename(from, to))
+  take_turn(edit editing)
+  record(editing, :rename(from, to))
 }
 
 spec fn may_rename(all: Surveys, from: Text, to: Text) -> Bool {
@@ -341,76 +346,104 @@ fn free_blocks(file: io.File) -> Int? {
 }
 
 // Writes these tiles with the fresh legs added to the ones that they have.
-fn carve_tiles(current: Cave, positions: [Cell], fresh: [Leg]) {
+fn carve_tiles(edit editing: Editor, positions: [Cell], fresh: [Leg]) {
   region = Block.around(positions) else return
-  (before, added) = (current.surveys.legs_by_tile(region), surveys.legs_by_tile(fresh, region))
-  check_room(current.file, positions.count(position => before.legs_in(position).is_empty()))
+  before = editing.current.surveys.legs_by_tile(region)
+  added = surveys.legs_by_tile(fresh, region)
+  check_room(editing.current.file, positions.count(position => before.legs_in(position).is_empty()))
   for position in positions {
     (old_legs, new_legs) = (before.legs_in(position), added.legs_in(position))
-    var tile = current.tile(position, old_legs)
+    var tile = editing.current.tile(position, old_legs)
     tile.carve_all(new_legs)
-    write_tile(current, tile, old_legs + new_legs)
+    write_tile(edit editing, tile, old_legs + new_legs)
   }
 }
 
 // Writes these tiles as they are with just the remaining surveys in the cave.
-fn redraw_tiles(current: Cave, positions: [Cell], remaining: Surveys) {
+fn redraw_tiles(edit editing: Editor, positions: [Cell], remaining: Surveys) {
   region = Block.around(positions) else return
   after = remaining.legs_by_tile(region)
   for position in positions {
-    write_tile(current, tiles.draw(position, after.legs_in(position)), after.legs_in(position))
+    write_tile(edit editing, tiles.draw(position, after.legs_in(position)), after.legs_in(position))
   }
 }
 
-fn write_tile(current: Cave, tile: Tile, touching: [Leg]) {
+fn write_tile(edit editing: Editor, tile: Tile, touching: [Leg]) {
   claim before io.File.write_at(_, at, block) {
-    at == current.header.tile_at(tile.position) and block.size == layout.block_size
+    at == (old editing).current.header.tile_at(tile.position) and block.size == layout.block_size
   }
 
-  current.file.write_at(current.header.tile_at(tile.position), layout.encode_tile(tile, touching))
+  claim before io.File.write_at(_, _, _) { Editor.check_before_tile returned _ }
+
+  (at, block) = (editing.current.header.tile_at(tile.position), layout.encode_tile(tile, touching))
+  editing.check_before_tile(at, block)
+  editing.current.file.write_at(at, block)
 }
 
-// Adds the change to the ledger. It has happened once the header is rewritten, which has to wait
-// until the entry is on the disk.
-fn record(file: io.File, change: Change) {
-  claim before append_entry(_, _, _) { locks.acquire(_, :ledger, :exclusive) returned _ }
-  claim before cave.read_header(_) { locks.acquire(_, :ledger, :exclusive) returned _ }
-  claim before write_header(_, extended) {
-    last cave.read_header returned header and any append_entry(_, end, entry) returned _ {
+// Waits for the ledger, and reads what others have added to it.
+fn take_turn(edit editing: Editor) {
+  claim before Cave.catch_up(_) { locks.acquire(_, :ledger, :exclusive) returned _ }
+  claim if succeeds { Cave.catch_up returned _ }
+
+  locks.acquire(editing.current.file, :ledger, :exclusive)
+  editing.catch_up()
+}
+
+// Adds the change to the ledger, in the command's turn. It has happened once the header is
+// rewritten, which has to wait until the entry is on the disk.
+fn record(editing: Editor, change: Change) {
+  claim before write_header(_, extended, _) {
+    last cave.has_header(_, header) returned true and any append_entry(_, end, entry) returned _ {
       end == header.ledger_end()
         and bytes.spells(entry, change)
         and layout.is_extended(header, entry, extended)
     }
   }
 
-  claim after write_header(_, _) returned _ { io.File.sync called }
+  claim after write_header(_, _, _) returned _ { io.File.sync called }
   claim if succeeds { write_header returned _ and io.File.sync never failed }
 
-  locks.acquire(file, :ledger, :exclusive)
-  header = cave.read_header(file)
+  header = editing.current.header
   entry = bytes.encode(change)
-  append_entry(file, header.ledger_end(), entry)
-  write_header(file, header.extended(entry))
-  file.sync() catch cause { fail SyncFailed { cause } }
+  append_entry(editing, header.ledger_end(), entry)
+  extended = header.extended(entry)
+  write_header(editing, extended, entry)
+  sync(editing)
+
+  // A restore may have come in the instant before that write, and then this mustn't succeed.
+  editing.check_ledger(extended, entry)
 }
 
 // Makes the recorded changes last. A sync alone wouldn't save a header whose sync has once failed.
-fn save_header_again(file: io.File) {
+fn save_header_again(edit editing: Editor) {
   // It can't undo anyone's change.
   claim before cave.read_header(_) { locks.acquire(_, :ledger, :exclusive) returned _ }
-  claim before write_header(_, header) {
+  claim before write_header(_, header, _) {
     last cave.read_header returned header and locks.release(_, :ledger) never called
   }
 
-  locks.acquire(file, :ledger, :exclusive)
-  write_header(file, cave.read_header(file))
-  file.sync() catch cause { fail SyncFailed { cause } }
+  take_turn(edit editing)
+  size = editing.current.file.size()
+  write_header(editing, editing.current.header, [])
+  sync(editing)
+
+  // A restore may have come in the instant before that write.
+  editing.check_name()
+  if editing.current.file.size() != size { fail Replaced {} }
+  _ = cave.read_surveys(editing.current.file, editing.current.header)
 }
 
-fn append_entry(file: io.File, end: Int, entry: [u8]) {
+fn append_entry(editing: Editor, end: Int, entry: [u8]) {
   // It leaves the entries that count alone.
   claim before io.File.write_at(_, at, _) { at >= end }
   claim before io.File.resize(_, size) { size >= end }
+
+  // It looks for a restore before each of its changes.
+  claim before io.File.resize(_, _) { Editor.check_ledger returned _ }
+  claim before io.File.write_at(_, _, _) {
+    Editor.check_ledger returned _
+      and after io.File.resize(_, _) returned _ { Editor.check_ledger returned _ }
+  }
 
   claim after io.File.write_at(_, _, _) returned _ { io.File.sync called }
   claim if succeeds {
@@ -419,14 +452,26 @@ fn append_entry(file: io.File, end: Int, entry: [u8]) {
 
   // What a failed run left is cut off, and not just written over, because a block whose sync has
   // failed may never be saved again.
-  if file.size() > end { file.resize(end) }
+  file = editing.current.file
+  if file.size() > end {
+    editing.check_ledger(editing.current.header, [])
+    file.resize(end)
+  }
+
+  editing.check_ledger(editing.current.header, [])
   file.write_at(end, entry)
-  file.sync() catch cause { fail SyncFailed { cause } }
+  sync(editing)
 }
 
-fn write_header(file: io.File, header: Header) {
+// `entry` is what the new header adds to the ledger.
+fn write_header(editing: Editor, header: Header, entry: [u8]) {
   claim before io.File.write_at(_, _, _) {
     locks.acquire(_, :header, :exclusive) returned _ and locks.release never called
+  }
+
+  // It looks for a restore after its last wait.
+  claim before io.File.write_at(_, _, _) {
+    after locks.acquire(_, _, _) returned _ { Editor.check_ledger returned _ }
   }
 
   claim before io.File.write_at(_, at, sector) { at == 0 and Header.encode(header) returned sector }
@@ -434,7 +479,17 @@ fn write_header(file: io.File, header: Header) {
     io.File.write_at(_, 0, _) returned _ and locks.release(_, :header) returned _
   }
 
+  file = editing.current.file
   locks.acquire(file, :header, :exclusive)
+  editing.check_ledger(editing.current.header, entry)
   file.write_at(0, header.encode())
   locks.release(file, :header)
+}
+
+fn sync(editing: Editor) {
+  editing.current.file.sync() catch cause {
+    // It fails like this if the file has been replaced, which is no fault of the disk.
+    if cause.reason is :missing { editing.check_name() }
+    fail SyncFailed { cause }
+  }
 }

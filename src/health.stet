@@ -51,7 +51,7 @@ fn Inspection.examine(edit self, position: Cell) {
   if @stored(position) == drawn or @stored_at_rest(position) == drawn { return }
 
   // One paint clears all of its tiles here, so steady painters aren't waited for tile by tile.
-  @rewritten.extend(surveys.tiles_touched(@current.catch_up(), @current.header.tiles()))
+  @rewritten.extend(surveys.tiles_touched(@current.catch_up().legs, @current.header.tiles()))
   if not @rewritten.has(position) { @stale.add(position) }
 }
 

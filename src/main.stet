@@ -8,6 +8,7 @@ import ./drafts
 import ./health
 import ./layout { Damage, Header }
 import ./legs { Leg }
+import ./locks
 import ./notes { Declination, Notes }
 import ./options { Command, Corners, End, Layer, Options, Trip, Window }
 import ./placing { Fault, Miss, Problem }
@@ -30,6 +31,10 @@ claim never uses Disk.write_at except [
 ]
 
 claim never uses Disk.resize except [create, tidy.write_copy, changes.append_entry]
+
+// Only a command that has the ledger locked adds to it, or rewrites the header.
+claim before changes.append_entry(_, _, _) { locks.acquire(_, :ledger, :exclusive) returned _ }
+claim before changes.write_header(_, _, _) { locks.acquire(_, :ledger, :exclusive) returned _ }
 
 // No command seals a tile that isn't what its legs draw, unless it read one like that.
 claim before layout.encode_tile(tile, touching) {
@@ -202,6 +207,15 @@ fn run(command: Command) -> u8 {
   0
 }
 
+// A file that's overwritten while it's read seems damaged, though the cave may be sound.
+fn run_on_file(command: Command) -> u8 {
+  before = io.stat(command.path())
+  run(command) catch Damage(damage) {
+    if io.stat(command.path()) != before { fail Replaced {} }
+    fail damage
+  }
+}
+
 fn explain(refusal: Refusal) -> Text {
   match refusal {
     :no_legs => "there are no legs to paint"
@@ -230,7 +244,7 @@ fn explain_problem(problem: Problem) -> Text {
 
 fn main() -> u8 {
   given = cli.read<Options>("cave") catch e { return cli.report(e) }
-  run(given.command) catch e {
+  run_on_file(given.command) catch e {
     match e {
       BadLine(bad) => io.report(refused, "cave: line {bad.number}: {bad.message}")
       Fault(fault) => io.report(

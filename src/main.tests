@@ -1790,6 +1790,7 @@ test "whenever a backup is restored, it gets all of a change or none" with scena
     wholly = (run_command(command), answers())
     put_back(untouched)
     usual = run_command(command)
+    is_in_backup = bytes_of("c") == backup
     for done, written in writes {
       put_back(untouched)
       (ran, _) = sim.pause_at_file_operation(
@@ -1804,8 +1805,9 @@ test "whenever a backup is restored, it gets all of a change or none" with scena
         // No look can stop the one write that it was about to make.
         is_writing = (writes.get(done + 1) else written) > written
         expect is_as_restored or (restore is :cp and is_writing)
-      } else if written == writes.last() {
-        expect ran == usual and is_as_restored  // It had recorded its change already.
+      } else if written == writes.last() or (is_in_backup and ran == usual) {
+        // It had recorded its change already, or the backup is just what it was about to leave.
+        expect ran == usual and is_as_restored
       } else {
         expect (ran, answers()) == wholly
       }

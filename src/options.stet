@@ -25,6 +25,15 @@ pub type Command =
   | list(cave: cli.File)      // print each survey's name and its number of legs
   | stations(cave: cli.File)  // print each station's name and place, and the surveys that named it
 
+pub fn Command.path(self) -> Path {
+  match self {
+    :create(cave, _) | :erase(cave, _) => cave.path()
+    :paint(cave, _, _) | :rename(cave, _, _) | :traverse(cave, _, _, _) => cave.path()
+    :slice(cave, _, _) | :connected(cave, _, _) => cave.path()
+    :tidy(cave) | :check(cave) | :list(cave) | :stations(cave) => cave.path()
+  }
+}
+
 // Unless they're given, the cave is ten miles square and two and a half deep.
 pub data Corners {
   from: Place = Place { point: Point { x: -800_000, y: -800_000, z: -200_000 } },  // one corner
