@@ -1,3 +1,5 @@
+import sim
+import tasks
 import ./model { leg }
 
 test "a header reads back" (header: Header) { expect Header.decode(header.encode()) == header }
@@ -90,4 +92,54 @@ test "a seal covers every byte of the rows" {
     expect decode_tile(block, position, touching) is none
     block[at] ^= 1
   }
+}
+
+fn saved(changes: [Change]) -> (Header, List<u8>) {
+  origin = Point { x: 0, y: 0, z: 0 }
+  ledger = changes.flat_map(change => bytes.encode(change))
+  (Header { from: origin, to: origin }.extended(ledger), ledger)
+}
+
+// In a test, CPU time is a count of calls and loop passes, so this is the same on any machine.
+fn replays_within(changes: [Change], time: Duration) -> Bool {
+  (header, ledger) = saved(changes)
+  limits = tasks.Limits { cpu: :total(time) }
+  tasks.isolated(
+    limits: limits,
+    () => header.replay(ledger).by_name.size > 0,
+  ) catch tasks.StopReport(_) {
+    false
+  }
+}
+
+// Whose stations a trip names, beside its own.
+type Ties = no_ties | previous | first | last_names_all
+
+test "however trips are tied and renamed, the renames add little to a ledger's replay" {
+  run_as_written()
+  sim.allow_panics(100)
+  (ties, is_one_trip, count) = (each(Ties.all), each(false, true), 400)
+  trips: List<Change> = List.filled_by(count, n => {
+    owners: List<Int> = match ties {
+      :previous => [max(n - 1, 0)]
+      :first => [0]
+      :last_names_all if n == count - 1 => List.filled_by(n, other => other)
+      else => []
+    }
+
+    names = List.filled_by(50, own => "t{n}:{own}") + owners.map(owner => "t{owner}:0")
+    :traverse(
+      "t{n}",
+      List.filled(50, leg("0,0,0 1,0,0 1")),
+      names.map(name => Station { name, place: Point { x: 0, y: 0, z: 0 } }),
+    )
+  })
+
+  renames: List<Change> = List.filled_by(count, n => {
+    if is_one_trip and n > 0 { :rename("new{n - 1}", "new{n}") } else { :rename("t{n}", "new{n}") }
+  })
+
+  var enough = 1ms
+  while not replays_within(trips, enough) { enough = enough * 5 / 4 }
+  expect enough > 1ms and replays_within(trips + renames, enough * 2)
 }
