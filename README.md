@@ -205,8 +205,10 @@ With 100,000 legs (900 km of passage, 350 MB of disk), painting a trip of 100 le
 and 49 s on another, since Linux's time to take locks grows with the square of their number.
 As shuffled notes, 100,000 legs took 58 s where painting them took 53 to 59 s.
 
-Renaming a survey of 100,000 legs and stations took 0.05 s. Until the next tidy, each such rename
-adds about 3 ms to reading the cave.
+Renaming a survey of 100,000 legs and stations took 0.05 s. Reading the ledger gives each station its
+last name at once, however many renames it has (src/layout_fates.stet). With 2,000 trips of 50 legs
+and no tidy, the first rename took 0.044 s and the last 0.053 s. A paint of one leg went from 0.029 s
+to 0.037 s (slow/many_renames.sh).
 
 With 80 GB free, a paint of 100 m legs that was far too large for the disk was refused in 1 s. If it
 only just doesn't fit, or its legs are narrow, each tile is counted, which took up to a minute.
@@ -288,6 +290,7 @@ The rules:
 - Stations and refusals match a plain model, over random fixes, erases, renames and tidies. A rename
   that's waiting holds up no other survey. Real renames race with each other, traverses and tidies,
   and are killed (test/renames.py). One of 100,000 legs takes under a tenth of a paint's CPU time.
+  Renaming every trip less than doubles the time of later commands (test/many_renames.py).
 - A backup is restored before each file operation of each change, by `cp` and by `mv`. It's older,
   newer, the same or another cave, and gets all of the change or none, but for the instant above. A
   tidy's file is also moved, removed and linked. Real restores are in test/restores.py.

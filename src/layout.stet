@@ -6,7 +6,7 @@
 //
 // The ledger is the truth, and the header says how much of it counts. So a change happens at the
 // moment when the header is rewritten.
-part layout_proofs
+part layout_fates, layout_proofs
 
 import bytes { Bytes }
 import crc
@@ -14,7 +14,7 @@ import xxh
 import ./legs { Leg }
 import ./space { Block, Cell, Point }
 import ./stations { Station }
-import ./surveys { Change, Surveys, has_leg, has_station }
+import ./surveys { Change, Survey, Surveys, has_leg, has_station }
 import ./tiles { Tile }
 
 pub const block_size = 4096
@@ -185,7 +185,7 @@ pub fn Header.restarted(self, all: Surveys) -> (Header, List<u8>) {
   var ledger = List<u8>()
   spec var history = History { changes: [] }
   for survey, measured in all.by_name {
-    invariant is_ledger_of(ledger, history.changes)
+    invariant is_ledger_of(ledger, history.changes) and has_room_for_names(history.changes)
     invariant every name: Text, leg: Leg {
       is_recorded(history.changes, name, leg) == (not _rest.has(name) and has_leg(all, name, leg))
     }
@@ -221,24 +221,22 @@ pub fn Header.replay(self, ledger: [u8]) -> Surveys {
   }
 
   if crc.crc32c(0, ledger) != @ledger_checksum { fail Damage.bad_ledger }
-  var all = Surveys.new(), at = 0
-  spec var done = 0
+  var changes = List<Change>(), at = 0
   while at < ledger.size {
     invariant every history: History {
       if is_ledger_of(ledger, history.changes) {
-        0 <= done <= history.changes.size
-          and at == entries(history.changes[..done]).size
-          and leaves(history.changes[..done], all)
+        changes.size <= history.changes.size
+          and changes == history.changes[..changes.size]
+          and at == entries(history.changes[..changes.size]).size
       }
     }
 
-    proof next_entry(ledger, done)
-    all.apply(bytes.try_decode_at<Change>(ledger, edit at) else fail Damage.bad_ledger)
-    spec done += 1
+    proof next_entry(ledger, changes.size)
+    changes.push(bytes.try_decode_at<Change>(ledger, edit at) else fail Damage.bad_ledger)
   }
 
-  proof next_entry(ledger, done)
-  all
+  proof next_entry(ledger, changes.size)
+  surveys_after(changes)
 }
 
 // Returns the changes that this header counts and an earlier one didn't, given their bytes.

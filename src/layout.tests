@@ -143,3 +143,44 @@ test "however trips are tied and renamed, the renames add little to a ledger's r
   while not replays_within(trips, enough) { enough = enough * 5 / 4 }
   expect enough > 1ms and replays_within(trips + renames, enough * 2)
 }
+
+// So few names that they often meet. No rename is to one with a colon, but a ledger could hold
+// that.
+table Few | text: Str {
+  a       | "a"
+  b       | "b"
+  ab      | "ab"
+  a_b     | "a:b"
+}
+
+type Entry = paint(Few, Leg) | traverse(Few, Leg, [(Few, Few); 2]) | erase(Few) | rename(Few, Few)
+
+fn Entry.change(self) -> Change {
+  match self {
+    :paint(survey, added) => :paint(survey.text, [added])
+    :traverse(survey, added, named) => :traverse(
+      survey.text,
+      [added],
+      named[..].map(((owner, own)) => Station {
+        name: "{owner.text}:{own.text}",
+        place: added.from,
+      }),
+    )
+    :erase(survey) => :erase(survey.text)
+    :rename(from, to) => :rename(from.text, to.text)
+  }
+}
+
+test "a replay leaves what each change would in its turn" (drawn: List<Entry>) {
+  changes = drawn.map(entry => entry.change())
+  var expected = Surveys.new()
+  for change in changes { expected.apply(change) }
+  (header, ledger) = saved(changes)
+  replayed = header.replay(ledger).by_name
+  expect Set.of(replayed.keys()) == Set.of(expected.by_name.keys())
+  for name, survey in expected.by_name {
+    expect replayed[name].legs.size == survey.legs.size
+    expect Set.of(replayed[name].legs) == Set.of(survey.legs)
+    expect Set.of(replayed[name].stations) == Set.of(survey.stations)
+  }
+}

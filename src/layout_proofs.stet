@@ -39,8 +39,21 @@ spec fn is_named(changes: [Change], name: Text, station: Station) -> Bool {
   }
 }
 
+// Whether no rename made a station's name too long for a Text, when `is_named` would drop it.
+spec fn has_room_for_names(changes: [Change]) -> Bool {
+  last = changes.last() else return true
+  earlier = changes[..changes.size - 1]
+  has_room_for_names(earlier)
+    and if last is :rename(from, to) {
+      every name: Text, station: Station {
+        if is_named(earlier, name, station) { stations.has_new_name(station, from, to) }
+      }
+    }
+}
+
 spec fn leaves(changes: [Change], all: Surveys) -> Bool {
   (every name: Text, leg: Leg { has_leg(all, name, leg) == is_recorded(changes, name, leg) })
+    and has_room_for_names(changes)
     and every name: Text, station: Station {
       has_station(all, name, station) == is_named(changes, name, station)
     }

@@ -176,13 +176,14 @@ fn list(path: Path) {
 }
 
 fn list_stations(path: Path) {
-  var named_by = Map<Station, List<Text>>()
+  var named_by = Map<Station, Set<Text>>()
   for name, survey in Cave.open(path).surveys.by_name {
-    for station in survey.stations { named_by.get_or_insert(station, []).push(name) }
+    for station in survey.stations { named_by.get_or_insert(station, Set()).add(name) }
   }
 
-  lines =
-    named_by.map((station, names) => "{station.name} {station.place} {names.sorted().join(" ")}")
+  lines = named_by.map(
+    (station, names) => "{station.name} {station.place} {names.keys().sorted().join(" ")}"
+  )
   print_lines(lines.sorted())
 }
 

@@ -45,6 +45,10 @@ pub spec fn is_renamed(before: Station, from: Str, to: Str, after: Station) -> B
   after.name.bytes == new_name(before.name, from, to) and after.place == before.place
 }
 
+pub spec fn has_new_name(before: Station, from: Str, to: Str) -> Bool {
+  any after: Station { is_renamed(before, from, to, after) }
+}
+
 // Returns the station as it is once the survey `from` is called `to`.
 pub fn Station.renamed(self, from: Str, to: Str) -> Station {
   claim is_renamed(self, from, to, result)

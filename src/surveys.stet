@@ -20,7 +20,7 @@ pub type Change =
 pub Change is Bytes { is_saved = true }
 
 // A survey has its own copy of each station that its notes named, so a station stays until the last
-// of those surveys is erased.
+// of those surveys is erased. It may have one twice, if a rename made two into one.
 pub data Survey { legs: List<Leg> = [], stations: List<Station> = [] }
 
 pub type Surveys { pub readonly by_name: Map<Text, Survey> }
@@ -96,7 +96,16 @@ pub spec fn shows(surveys: Surveys, tile: Tile) -> Bool {
 
 // Whether the surveys are left as this change should leave them.
 pub spec fn is_change(before: Surveys, change: Change, after: Surveys) -> Bool {
-  changes_legs(before, change, after) and changes_stations(before, change, after)
+  changes_legs(before, change, after)
+    and changes_stations(before, change, after)
+    and if change is :rename(from, to) { has_new_names(before, from, to) }
+}
+
+// Whether each station has a name to go to, so that this rename can't lose one.
+spec fn has_new_names(surveys: Surveys, from: Str, to: Str) -> Bool {
+  every name: Text, station: Station {
+    if has_station(surveys, name, station) { stations.has_new_name(station, from, to) }
+  }
 }
 
 spec fn changes_legs(before: Surveys, change: Change, after: Surveys) -> Bool {
@@ -184,10 +193,25 @@ fn Surveys.move_survey(edit self, from: Text, to: Text) {
         or (name == to and has_station(old self, from, station)))
   }
 
-  Survey { legs: measured, stations: named } = @by_name.swap_remove(from) else return
-  edit moved = @by_name.get_or_insert(to, Survey {})
-  moved.legs.append(measured)
-  moved.stations.append(named)
+  @add(to, @by_name.swap_remove(from) else return)
+}
+
+// Adds these legs and stations to the survey, which needn't exist yet.
+pub fn Surveys.add(edit self, survey: Text, take more: Survey) {
+  claim every name: Text, leg: Leg {
+    has_leg(self, name, leg)
+      == (has_leg(old self, name, leg) or (name == survey and more.legs.has(leg)))
+  }
+
+  claim every name: Text, station: Station {
+    has_station(self, name, station)
+      == (has_station(old self, name, station) or (name == survey and more.stations.has(station)))
+  }
+
+  Survey { legs: measured, stations: named } = take more
+  edit grown = @by_name.get_or_insert(survey, Survey {})
+  grown.legs.append(measured)
+  grown.stations.append(named)
 }
 
 fn Surveys.rename_stations(edit self, from: Str, to: Str) {
@@ -198,12 +222,14 @@ fn Surveys.rename_stations(edit self, from: Str, to: Str) {
     }
   }
 
+  claim has_new_names(old self, from, to)
+
   for _, edit survey in @by_name { survey.rename_stations(from, to) }
 }
 
-// Every command does this for each rename in the ledger, so it skips the work that it can.
 fn Survey.rename_stations(edit self, from: Str, to: Str) {
   claim @legs == old @legs
+  claim every station in old @stations { stations.has_new_name(station, from, to) }
   claim every station: Station {
     @stations.has(station)
       == any earlier in old @stations { stations.is_renamed(earlier, from, to, station) }
