@@ -1838,3 +1838,28 @@ test "no command calls a cave damaged for a restore that it met" with scenarios 
     }
   })
 }
+
+test "a leg that's read from both ends counts once, and its backsight's miss is printed"
+    with scenarios {
+  with_cave(() => {
+    notes = "1 = 0,0,0\n1 2 20 090 0 1\n2 3 20 000 0 1\n3 1 28.5 225 0 1\n2 1 20.1 270 0 1\n3 2 20 180 0 2\n"
+    expect run_command("traverse c a", input: notes).stdout
+      == "line 4: a:3 to a:1 misses by 0.21 m\nline 5: a:2 to a:1 misses by 0.1 m\n"
+    paint("b", "0,0,5 10,0,5 1\n\u{feff}10,0,5 0,0,5 1\n\u{feff}10,0,5 10,4,5 1\n")
+    expect run_command("list c").stdout == "a 4\nb 2\n"
+  })
+}
+
+// A build that counted this cave's one leg twice made it. Never make it again.
+const backsight_cave: [u8] = embed "samples/backsight.cave"
+
+test "that goes for a cave that an earlier build saved, whose tile stays good" with scenarios {
+  with_machine(() => {
+    write_file("c", backsight_cave)
+    expect run_command(each("list c", "tidy c", "paint c a"), input: "11,1,1 1,1,1 1").exit_code
+      == 0
+    expect run_command("list c").stdout == "a 1\n"
+    expect run_command("check c").stdout == "1 tile, 0 stale\n"
+    expect bytes_of("c")[4096..8192] == backsight_cave[4096..8192]
+  })
+}
