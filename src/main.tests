@@ -1863,3 +1863,34 @@ test "that goes for a cave that an earlier build saved, whose tile stays good" w
     expect bytes_of("c")[4096..8192] == backsight_cave[4096..8192]
   })
 }
+
+// A leg between two of four points, so that the same pair often comes again.
+type Corner = Int where 0 <= it <= 3
+data Reading { from: Corner, to: Corner, is_wide: Bool, is_traversed: Bool, is_sent: Bool }
+
+test "a survey's count is of its different pairs of places and widths" (readings: [Reading; 10])
+    with scenarios {
+  places = ["0,0,0", "1,0,0", "0,1,0", "0,0,1"]
+  with_cave(() => {
+    paint_notes("ann", List.filled_by(4, n => "{n} = {places[n]}").join("\n"))
+    var different = Set<(Int, Int, Bool)>(), lines = List<Text>()
+    for at, reading in readings {
+      (from, to, width) = (reading.from, reading.to, if reading.is_wide { "2" } else { "1" })
+      different.add((min(from, to), max(from, to), reading.is_wide))
+      if reading.is_traversed and from != to {
+        expect run_command("traverse c ann", input: "{from} {to} 0 0 0 {width}").exit_code == 0
+      } else {
+        lines.push("{places[from]} {places[to]} {width}")
+      }
+
+      if not lines.is_empty() and (reading.is_sent or at == readings.size - 1) {
+        paint("ann", lines.join("\n"))
+        lines.clear()
+      }
+    }
+
+    if each(false, true) { expect run_command("tidy c").exit_code == 0 }
+    expect run_command("list c").stdout == "ann {different.size}\n"
+    expect run_command("check c").exit_code == 0
+  })
+}
