@@ -30,6 +30,7 @@ None.
 15. A backup that I restore while a command is still at work isn't undone, and never gets part of a
     change. README.md says what no command can notice.
 16. Joining pages of notes gives the same cave whether or not they begin with byte order marks.
+17. A cave that an earlier build saved keeps every voxel and station.
 
 ## Other rules
 - A survey's name is one word. Painting under a name that exists adds to that survey, and a leg that
@@ -53,7 +54,8 @@ None.
 - In notes, the `=` that fixes a station has a space on each side. Fixing another survey's station
   counts as naming it.
 - Notes with several faults are refused for one of them. A miss of exactly the limit is allowed.
-- Two legs of a survey that have the same places and width count as one, whatever their stations.
+- Two legs of a survey that have the same places and width count as one, whatever their stations,
+  and whichever end each was read from.
 - A traverse that finds one of its stations placed, erased or renamed by another command, while it's
   running, starts again from the cave as it is then. If that's another survey's station, it's
   refused, even if the station has since come back somewhere else.

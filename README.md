@@ -44,7 +44,7 @@ With `cave` on your PATH:
 | `slice CAVE z=0 [--from A,B --to A,B]` | Prints a layer on x, y or z, with `#` for rock and `.` for passage |
 | `connected CAVE X,Y,Z X,Y,Z` | Says whether open voxels join two points, face to face. Either may be a station's full name |
 | `tidy CAVE` | Swaps in a fresh sparse copy while painters wait. It needs room for the copy |
-| `list CAVE` | Prints each survey's name and its number of legs |
+| `list CAVE` | Prints each survey's name and its number of legs. One that's read from both ends counts once |
 | `stations CAVE` | Prints each station's full name and place, and the surveys that named it |
 | `check CAVE` | Counts the stale tiles that a crash left, which change no answer. A tidy repaints them |
 
@@ -291,6 +291,9 @@ The rules:
   that's waiting holds up no other survey. Real renames race with each other, traverses and tidies,
   and are killed (test/renames.py). One of 100,000 legs takes under a tenth of a paint's CPU time.
   Renaming every trip less than doubles the time of later commands (test/many_renames.py).
+- A survey's count matches a plain model, over legs that are painted and traversed from either end.
+- Joined pages give the same cave with and without byte order marks, and each format character is
+  refused in a new name.
 - A backup is restored before each file operation of each change, by `cp` and by `mv`. It's older,
   newer, the same or another cave, and gets all of the change or none, but for the instant above. A
   tidy's file is also moved, removed and linked. Real restores are in test/restores.py.
@@ -301,7 +304,7 @@ The rules:
 - On a real disk, painters and tidies run at once and are killed, a tidy gives space back and
   reports how much, and 100,000 legs go through every command. A paint of over 1 TB is refused in
   little memory, unless the disk has room for it, when that test is skipped (test/).
-- A cave that an earlier build saved still reads (src/samples/), and one with a leg of 150 m goes
+- Caves that earlier builds saved still read (src/samples/), and one with a leg of 150 m goes
   through every command (test/wide.py).
 
 ## What's checked as it runs

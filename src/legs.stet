@@ -68,6 +68,18 @@ pub fn read_width(text: Str) -> NewWidth {
   NewWidth.of(centimetres) else fail Mistake.bad_width
 }
 
+// Returns the same leg whichever end it was read from.
+pub fn Leg.undirected(self) -> Leg {
+  is_in_order = (@from.x, @from.y, @from.z) <= (@to.x, @to.y, @to.z)
+  if is_in_order { self } else { Leg { from: @to, to: @from, width: @width } }
+}
+
+pub proof fn only_backsights_merge(a: Leg, b: Leg) {
+  claim (a.undirected() == b.undirected())
+    == (a.width == b.width
+      and ((a.from, a.to) == (b.from, b.to) or (a.from, a.to) == (b.to, b.from)))
+}
+
 fn Leg.painted_width(self) -> Width { max(@width, min_painted_width) }
 
 type Component = Int where -100_000_000 <= it <= 100_000_000

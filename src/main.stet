@@ -171,7 +171,7 @@ fn check(path: Path) -> u8 {
 }
 
 fn list(path: Path) {
-  surveys = Cave.open(path).surveys.by_name.map((name, survey) => "{name} {survey.legs.size}")
+  surveys = Cave.open(path).surveys.by_name.map((name, survey) => "{name} {survey.leg_count()}")
   for line in surveys.sorted() { print_line(line) }
 }
 

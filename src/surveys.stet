@@ -23,6 +23,9 @@ pub Change is Bytes { is_saved = true }
 // of those surveys is erased. It may have one twice, if a rename made two into one.
 pub data Survey { legs: List<Leg> = [], stations: List<Station> = [] }
 
+// A leg and its backsight count as one. Both are kept, since the seals of their tiles cover both.
+pub fn Survey.leg_count(self) -> Size { Set.of(@legs.map(leg => leg.undirected())).size }
+
 pub type Surveys { pub readonly by_name: Map<Text, Survey> }
 
 pub fn Surveys.new() -> Surveys { Surveys { by_name: Map() } }
