@@ -176,7 +176,7 @@ There are things that no command can notice:
   Linux can't make those one step. A tidy's swap then undoes the restore. Another command's one write
   does no harm after `mv`. After `cp` it can spoil a tile or the ledger, though the command then
   exits with 3. So if you've used `cp` while a command was at work, restore again once it has ended.
-- That a file is only half copied, and not damaged, unless it changes while the command runs.
+- That a file is only half copied. It's reported as damaged, unless it changes while the command runs.
 
 ## How it works
 
@@ -265,11 +265,11 @@ The rules:
   lock while it has one. Only tested are: that an erase or a traverse keeps its tiles locked until
   it's recorded, and that every command gets a turn among steady painters.
 - **Locks on the file.** The header is only decoded from a read under its lock, and a change holds
-  that lock to rewrite it. A paint, a traverse, an erase or a rename only writes to a file that it has locked
-  against a tidy, and then found to be still the cave. A tidy locks them out before it reads the
-  surveys, and doesn't let them in before the swap. These locks don't stop other programs, so a
-  tidy looks at the file again between its last sync and the swap. The others look before each write,
-  and for the header that's after their last wait. What those looks notice is only tested.
+  that lock to rewrite it. A paint, a traverse, an erase or a rename only writes to a file that it
+  has locked against a tidy, and then found to be still the cave. A tidy locks them out before it
+  reads the surveys, and doesn't let them in before the swap. These locks don't stop other programs,
+  so a tidy looks at the file again between its last sync and the swap. The others look before each
+  write, and for the header that's after their last wait. What those looks notice is only tested.
 - **Syncs.** A paint, a traverse, an erase or a rename syncs its ledger entry before it rewrites the
   header, and only succeeds once that's synced too. A tidy only swaps in its copy after a sync that
   follows its last write, and then syncs the folder.

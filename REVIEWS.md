@@ -1,5 +1,7 @@
 # Reviews
 
+Bugs 1 to 5 have since been fixed, and the owner has settled the matters that were left open.
+
 ## 2027-01-07, at 3329edd (after `rename`)
 
 ### Bugs, worst first
