@@ -1,6 +1,7 @@
 # Reviews
 
-Bugs 1 to 5 have since been fixed, and the owner has settled the matters that were left open.
+Bugs 1 to 5 have since been fixed, and a hard link that is made during a tidy now refuses it. The
+other matters for the owner stay as they are.
 
 ## 2027-01-07, at 3329edd (after `rename`)
 
