@@ -26,6 +26,8 @@ fn paint(survey: Str, lines: Str) {
   expect run_command("paint c {survey}", input: lines) == CommandResult {}
 }
 
+fn bytes_of(name: Str) -> List<u8> { read_file_bytes(name) else panic("the file exists") }
+
 fn refusal(message: Str) -> CommandResult {
   CommandResult { exit_code: 2, stderr: "cave: {message}\n" }
 }
@@ -33,10 +35,10 @@ fn refusal(message: Str) -> CommandResult {
 test "create makes a file with a block for each tile, and never replaces one" with scenarios {
   with_machine(() => {
     expect run_command(create_small) == CommandResult {}
-    expect read_file_bytes("c")?.size == 28 * 4096
+    expect bytes_of("c").size == 28 * 4096
     expect run_command("create c --from 0,0,0 --to 1,1,1")
       == CommandResult { exit_code: 3, stderr: "cave: \"c\": it already exists\n" }
-    expect read_file_bytes("c")?.size == 28 * 4096
+    expect bytes_of("c").size == 28 * 4096
     expect run_command("create d --from 1,2").exit_code == 2
   })
 }
@@ -49,7 +51,7 @@ test "a file that isn't a whole cave is refused" with scenarios {
   with_machine(() => {
     expect run_command(create_small).exit_code == 0
     expect run_command("list c") == CommandResult {}
-    write_file("cut", (read_file_bytes("c") else [])[..8192])
+    write_file("cut", bytes_of("c")[..8192])
     expect run_command("list cut")
       == CommandResult { exit_code: 3, stderr: "cave: the cave's ledger is damaged\n" }
     write_file("notes", "0,0,0 1,1,1 1\n")
@@ -88,7 +90,7 @@ test "paint adds legs to a survey, from a file or a pipe, and each only once" wi
 
 test "a paint with one bad leg paints none" with scenarios {
   with_cave(() => {
-    before = read_file_bytes("c")
+    before = bytes_of("c")
     expect run_command("paint c ann", input: "0,0,0 1,0,0 1\n0,0,0 1,0,0")
       == refusal("line 2: expected two points and a width, as in 0,0,0 12.5,3,-1 2")
     expect run_command("paint c ann", input: "0,0,0 1,0,0 1\n0,0,0 29,0,0 1") == refusal(
@@ -99,7 +101,7 @@ test "a paint with one bad leg paints none" with scenarios {
     main_host().edit_disk(disk => { disk.free_bytes = 5 * 4096 })
     expect run_command("paint c ann", input: "0,0,0 0,0,0 2")
       == refusal("the disk has no room for 8 new tiles")
-    expect read_file_bytes("c") == before
+    expect bytes_of("c") == before
   })
 }
 
@@ -181,14 +183,14 @@ test "a leg may fill the cave's outermost layer, but not reach the next" with sc
   axis = each(Axis.all)
   (wall, outward) = each((-1500, -1), (2900, 1))
   with_cave(() => {
-    before = read_file_bytes("c")
+    before = bytes_of("c")
     (inside, outside) = (on_axis(axis, wall - 50 * outward), on_axis(axis, wall + 50 * outward))
     for ends in ["5,5,5 {inside}", "{inside} 5,5,5"] {
       refused = run_command("paint c ann", input: "{ends} 2")
       expect refused.exit_code == 2 and refused.stderr.contains("doesn't fit in the cave")
     }
 
-    expect read_file_bytes("c") == before
+    expect bytes_of("c") == before
     paint("ann", "5,5,5 {inside} 1.99")
     expect run_command("connected c 5,5,5 {on_axis(axis, wall)}").stdout == "connected\n"
     expect run_command("connected c 5,5,5 {outside}").stdout.ends_with("is in solid rock\n")
@@ -263,8 +265,7 @@ test "chambers connect while a passage joins them" with scenarios {
 
 // Returns how many of the small cave's tiles have anything in their blocks.
 fn used_tiles() -> Int {
-  file = read_file_bytes("c") else panic("the cave exists")
-  file[4096..28 * 4096].chunks(4096).filter(block => block.any(byte => byte != 0)).size
+  bytes_of("c")[4096..28 * 4096].chunks(4096).filter(block => block.any(byte => byte != 0)).size
 }
 
 test "a tidy keeps the voxels and the surveys, and drops the erased tiles" with scenarios {
@@ -281,7 +282,7 @@ test "a tidy keeps the voxels and the surveys, and drops the erased tiles" with 
     // The survey still knows its legs.
     expect run_command("erase c good").exit_code == 0
     expect run_command("tidy c").exit_code == 0
-    expect used_tiles() == 0 and read_file_bytes("c")?.size == 28 * 4096
+    expect used_tiles() == 0 and bytes_of("c").size == 28 * 4096
   })
 }
 
@@ -289,7 +290,7 @@ test "a damaged tile changes no answer, and a paint or a tidy mends it" with sce
   with_cave(() => {
     paint("ann", "-2,0,0 1,0,0 0.5")
     expect run_command("check c") == CommandResult { stdout: "2 tiles, 0 stale\n" }
-    var file = read_file_bytes("c") else panic("the cave exists")
+    var file = bytes_of("c")
     file[14 * 4096] ^= 0xff  // The first voxels of the middle tile, from 0,0,0 eastward.
     write_file("c", file)
     expect run_command("check c") == CommandResult { exit_code: 1, stdout: "2 tiles, 1 stale\n" }
@@ -512,14 +513,14 @@ test "a paint after a failed command outlasts a power cut" with scenarios {
 
 // Suspends a command once it has written its first tile, and calls `meanwhile`.
 fn while_suspended(command: Str, meanwhile: concurrent fn()) {
-  untouched = read_file_bytes("c") else panic("the cave exists")
+  untouched = bytes_of("c")
   for operation in 1..=60 {
     (suspended, was_midway) = sim.pause_at_file_operation(
       operation,
       1m,
       () => run_command(command),
       _ => {
-        is_midway = read_file_bytes("c") != untouched
+        is_midway = bytes_of("c") != untouched
         if is_midway { meanwhile() }
         is_midway
       },
@@ -561,7 +562,7 @@ fn leg_in_tile(n: Int) -> Text {
 
 fn legs_in_tiles(all: [Int]) -> Text { all.map(n => leg_in_tile(n)).join("") }
 
-test "that goes for every tile, and for those who add to the same survey" with scenarios {
+test "a painter who stops holds up no other tile, even for his own survey" with scenarios {
   run_as_written()
   (survey, bobs) = (each("bob", "cy"), [1, 2, 4, 13, 25])
   with_cave(() => {
@@ -638,7 +639,7 @@ test "wherever a check waits, all the other tiles can be painted and erased" (
 
 // Leaves one of the small cave's tiles stale, as a crash might.
 fn damage_tile(n: Int) {
-  var file = read_file_bytes("c") else panic("the cave exists")
+  var file = bytes_of("c")
   file[(1 + n) * 4096] ^= 0xff
   write_file("c", file)
 }
@@ -664,7 +665,7 @@ test "a check finds all the stale tiles of a painter who's killed while it waits
     paint("eve", legs_in_tiles([0, 1, 2, 3]))
     write_file("backward", legs_in_tiles([3, 2, 1, 0]))
     expect run_command("paint c ann backward") == CommandResult {}
-    untouched = read_file_bytes("c") else panic("the cave exists")
+    untouched = bytes_of("c")
     var found = Set<Text>()
     for operation in 1..=60 {
       (_, checker) = sim.pause_at_file_operation(
@@ -748,8 +749,9 @@ test "painters who never all pause at once don't keep another command out" with 
   })
 }
 
-test "that goes for every command, wherever they paint" (busy_tiles: [SmallCaveTile; 4])
-    with scenarios {
+test "every command gets a turn among steady painters, wherever they paint" (
+  busy_tiles: [SmallCaveTile; 4],
+) with scenarios {
   run_as_written()
   set_time_limit(300s)
   command = each(Concurrent.all)
@@ -833,12 +835,12 @@ test "a traverse paints each leg between its stations, and a repeat prints the s
 test "a miss that's over the limit is refused, and --allow sets another" with scenarios {
   with_loop(() => {
     miss = "line 2: blunder:1 to entrance:2 misses by 15.81 m"
-    before = read_file_bytes("c")
+    before = bytes_of("c")
     expect run_command("traverse c blunder", input: blunder_notes)
       == refusal("{miss}, and the limit is 2 m")
     expect run_command("traverse c blunder --allow 15.8", input: blunder_notes)
       == refusal("{miss}, and the limit is 15.8 m")
-    expect read_file_bytes("c") == before
+    expect bytes_of("c") == before
     expect run_command("traverse c blunder --allow 15.81", input: blunder_notes)
       == CommandResult { stdout: "{miss}\n" }
   })
@@ -846,7 +848,7 @@ test "a miss that's over the limit is refused, and --allow sets another" with sc
 
 test "a traverse with one fault changes nothing" with scenarios {
   with_loop(() => {
-    before = read_file_bytes("c")
+    before = bytes_of("c")
     corners = "which is from -15,-15,-15 to 29,29,29"
     for (line, message) in [
       ("1 2 3", "expected STATION = X,Y,Z or FROM TO TAPE COMPASS CLINO WIDTH"),
@@ -879,7 +881,7 @@ test "a traverse with one fault changes nothing" with scenarios {
     main_host().edit_disk(disk => { disk.free_bytes = 0 })
     expect run_command("traverse c side", input: "1 = 20,20,20\n1 2 1 0 0 1")
       == refusal("the disk has no room for 1 new tile")
-    expect read_file_bytes("c") == before
+    expect bytes_of("c") == before
   })
 }
 
@@ -1045,7 +1047,7 @@ test "a trip never hangs from where a station was before it was corrected" with 
   with_stations(() => {
     paint_notes("top", "1 = 5,5,5")
     write_file("hanging", "top:1 1 2 0 0 0.5")
-    untouched = read_file_bytes("c") else panic("the cave exists")
+    untouched = bytes_of("c")
     var ends = Set<Text?>()
     for operation in 1..=99 {
       (hung, was_paused) = sim.pause_at_file_operation(
@@ -1201,13 +1203,13 @@ test "a rename in a cave that an earlier build saved leaves its tile as it was" 
     rename("höhle", "upper")
     expect run_command("list c").stdout == "pot 1\nupper 2\n"
     expect run_command("check c").stdout == "1 tile, 0 stale\n"
-    expect (read_file_bytes("c") else [])[4096..8192] == saved_cave[4096..8192]
+    expect bytes_of("c")[4096..8192] == saved_cave[4096..8192]
   })
 }
 
 test "a rename that's refused changes nothing" with scenarios {
   with_stations(() => {
-    before = read_file_bytes("c")
+    before = bytes_of("c")
     for (names, message) in [
       ("cy dee", "there's no survey named cy"),
       ("cy ann", "there's no survey named cy"),
@@ -1222,7 +1224,7 @@ test "a rename that's refused changes nothing" with scenarios {
       expect run_command("rename c ann {name}").exit_code == 2
     }
 
-    expect read_file_bytes("c") == before
+    expect bytes_of("c") == before
   })
 }
 
@@ -1232,11 +1234,11 @@ test "a rename gives no second place to a station that an erased survey left" wi
     paint_notes("again", "1 = -2,1,1\n2 = 3,3,3")
     paint_notes("bob", "again:1 = -2,1,1\nann:hall = 20,20,1")
     expect run_command("erase c ann") == CommandResult {}
-    before = read_file_bytes("c")
+    before = bytes_of("c")
     expect run_command("rename c ann cy") == refusal("there's no survey named ann")
     expect run_command("rename c wrong ann")
       == refusal("there's already a station named ann:1, in another place")
-    expect read_file_bytes("c") == before
+    expect bytes_of("c") == before
 
     rename("again", "ann")
     expect run_command("stations c").stdout == """
@@ -1344,7 +1346,7 @@ test "a name that a second try reports as gone stays gone after a power cut" wit
   })
 }
 
-test "that holds even if the disk failed both the first try's last sync and its tidy"
+test "a name that's reported as gone stays gone, though a rename's last sync and its tidy failed"
     with scenarios {
   with_stations(() => {
     set_disk_fault(:error_after(2), checks_next_run: false)
@@ -1389,13 +1391,13 @@ test "a rename doesn't wait for a trip that hangs from it, which finds its stati
     with scenarios {
   run_as_written()
   with_stations(() => {
-    untouched = read_file_bytes("c") else panic("the cave exists")
+    untouched = bytes_of("c")
     for operation in 1..=99 {
       (hung, was_midway) = sim.pause_at_file_operation(
         operation,
         1m,
         () => run_command("traverse c cy onward"),
-        _ => read_file_bytes("c") != untouched
+        _ => bytes_of("c") != untouched
           and start_command("rename c ann dee").wait_for_exit(1s) == 0,
       )
 
@@ -1437,8 +1439,6 @@ const replaced = CommandResult {
   exit_code: 3,
   stderr: "cave: the cave's file was replaced, moved or removed meanwhile\n",
 }
-
-fn bytes_of(name: Str) -> List<u8> { read_file_bytes(name) else panic("the file exists") }
 
 fn mv(from: Path, to: Path) {
   main_host().edit_disk(disk => {
@@ -1645,8 +1645,7 @@ test "no format character gets into a station's name" with scenarios {
 // A build that let format characters into names made this. Never make it again.
 const hidden_names_cave: [u8] = embed "samples/hidden_names.cave"
 
-test "a cave that already has such names keeps them, until they're renamed or erased"
-    with scenarios {
+test "old names with format characters are kept, until they're renamed or erased" with scenarios {
   survey = "up\u{ad}per"
   with_machine(() => {
     write_file("c", hidden_names_cave)
@@ -1853,7 +1852,7 @@ test "a leg that's read from both ends counts once, and its backsight's miss is 
 // A build that counted this cave's one leg twice made it. Never make it again.
 const backsight_cave: [u8] = embed "samples/backsight.cave"
 
-test "that goes for a cave that an earlier build saved, whose tile stays good" with scenarios {
+test "a backsight that an earlier build saved counts once, and its tile stays good" with scenarios {
   with_machine(() => {
     write_file("c", backsight_cave)
     expect run_command(each("list c", "tidy c", "paint c a"), input: "11,1,1 1,1,1 1").exit_code
