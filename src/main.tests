@@ -511,27 +511,66 @@ test "a paint after a failed command outlasts a power cut" with scenarios {
   })
 }
 
-// Suspends a command once it has written its first tile, and calls `meanwhile`.
-fn while_suspended(command: Str, meanwhile: concurrent fn()) {
-  untouched = bytes_of("c")
-  for operation in 1..=60 {
-    (suspended, was_midway) = sim.pause_at_file_operation(
+// A pause ends after this long, so that whoever waits for the paused command can finish too.
+const longest_pause = 1m
+
+// Calls `run` once for each of its file operations, from the same files each time. It's paused just
+// before that operation while `meanwhile` runs, which is given the paused process. Then `afterward`
+// gets both results.
+fn at_each_operation<A, B>(
+  run: concurrent fn() -> A,
+  meanwhile: concurrent fn(Int) -> B,
+  afterward: fn(A, B),
+  from: Int = 1,
+) {
+  untouched = all_files()
+  var operation = from, has_more = true
+  while has_more {
+    (ran, paused) = sim.pause_at_file_operation(operation, longest_pause, run, meanwhile)
+    has_more = paused is not none
+    if paused is some(seen) { afterward(ran, seen) }
+    put_back(untouched)
+    operation += 1
+  }
+}
+
+// Runs the command, and pauses it for `meanwhile` as soon as `is_time` is true.
+fn pause_when(
+  command: Str,
+  is_time: concurrent fn() -> Bool,
+  meanwhile: concurrent fn(),
+) -> CommandResult {
+  untouched = all_files()
+  var operation = 1
+  loop {
+    (ran, paused) = sim.pause_at_file_operation(
       operation,
-      1m,
+      longest_pause,
       () => run_command(command),
       _ => {
-        is_midway = bytes_of("c") != untouched
-        if is_midway { meanwhile() }
-        is_midway
+        is_now = is_time()
+        if is_now { meanwhile() }
+        is_now
       },
     )
 
-    expect suspended.exit_code == 0
-    if was_midway == true { return }
-    write_file("c", untouched)
+    was_time = paused else panic("the command ended before it was time to pause it")
+    if was_time { return ran }
+    expect ran.exit_code == 0
+    put_back(untouched)
+    operation += 1
   }
+}
 
-  panic("the command never wrote a tile")
+// Runs the command, and pauses it for `meanwhile` once it has written its first tile.
+fn pause_midway(command: Str, meanwhile: concurrent fn()) -> CommandResult {
+  untouched = bytes_of("c")
+  pause_when(command, () => bytes_of("c") != untouched, meanwhile)
+}
+
+// The same, for a command that should then succeed.
+fn while_suspended(command: Str, meanwhile: concurrent fn()) {
+  expect pause_midway(command, meanwhile).exit_code == 0
 }
 
 fn while_bob_is_suspended(meanwhile: concurrent fn()) {
@@ -665,38 +704,31 @@ test "a check finds all the stale tiles of a painter who's killed while it waits
     paint("eve", legs_in_tiles([0, 1, 2, 3]))
     write_file("backward", legs_in_tiles([3, 2, 1, 0]))
     expect run_command("paint c ann backward") == CommandResult {}
-    untouched = bytes_of("c")
     var found = Set<Text>()
-    for operation in 1..=60 {
-      (_, checker) = sim.pause_at_file_operation(
-        operation,
-        1m,
-        () => {
-          painter = start_command(command)
-          if painter.wait_for_exit(5s) is none { painter.signal(:kill) }
-        },
-        painter => {
-          started = start_command("check c")
-          is_waiting = started.wait_for_exit(1s) is none
-          if not is_waiting { expect started.stdout() == "4 tiles, 0 stale\n" }
+    at_each_operation(
+      () => {
+        painter = start_command(command)
+        if painter.wait_for_exit(5s) is none { painter.signal(:kill) }
+      },
+      painter => {
+        started = start_command("check c")
+        is_waiting = started.wait_for_exit(1s) is none
+        if not is_waiting { expect started.stdout() == "4 tiles, 0 stale\n" }
 
-          // If he goes on, it's only as far as his next sync.
-          if goes_on { set_disk_fault(:slow(10s), optional: true) } else { sim.kill(painter) }
-          (started, is_waiting)
-        },
-      )
-
-      (started, had_to_wait) = checker else break
-      exit_code = started.wait_for_exit(1m)
-      set_disk_fault(:ok, optional: true)
-      if had_to_wait {
-        later = run_command("check c")
-        expect (exit_code, started.stdout()) == (some(later.exit_code), later.stdout)
-        found.add(later.stdout)
-      }
-
-      write_file("c", untouched)
-    }
+        // If he goes on, it's only as far as his next sync.
+        if goes_on { set_disk_fault(:slow(10s), optional: true) } else { sim.kill(painter) }
+        (started, is_waiting)
+      },
+      (_, (started, had_to_wait)) => {
+        exit_code = started.wait_for_exit(1m)
+        set_disk_fault(:ok, optional: true)
+        if had_to_wait {
+          later = run_command("check c")
+          expect (exit_code, started.stdout()) == (some(later.exit_code), later.stdout)
+          found.add(later.stdout)
+        }
+      },
+    )
 
     expect found.has("4 tiles, 4 stale\n") and found.has("4 tiles, 1 stale\n") != goes_on
   })
@@ -1047,33 +1079,27 @@ test "a trip never hangs from where a station was before it was corrected" with 
   with_stations(() => {
     paint_notes("top", "1 = 5,5,5")
     write_file("hanging", "top:1 1 2 0 0 0.5")
-    untouched = bytes_of("c")
     var ends = Set<Text?>()
-    for operation in 1..=99 {
-      (hung, was_paused) = sim.pause_at_file_operation(
-        operation,
-        1m,
-        () => run_command("traverse c cy hanging"),
-        _ => {
-          expect run_command("erase c top") == CommandResult {}
-          _ = run_command("traverse c top", input: "1 = 20,5,5")
-        },
-      )
+    at_each_operation(
+      () => run_command("traverse c cy hanging"),
+      _ => {
+        expect run_command("erase c top") == CommandResult {}
+        _ = run_command("traverse c top", input: "1 = 20,5,5")
+      },
+      (hung, _) => {
+        places = station_places()
+        if hung.exit_code == 0 {
+          expect run_command("connected c top:1 cy:1").exit_code == 0
+          expect [("5,5,5", "5,7,5"), ("20,5,5", "20,7,5")].has((places["top:1"], places["cy:1"]))
+        } else {
+          expect hung == refusal("line 1: there's no station named top:1")
+          expect run_command("connected c 5,6,5 5,6,5").exit_code == 1
+        }
 
-      if was_paused is none { break }
-      places = station_places()
-      if hung.exit_code == 0 {
-        expect run_command("connected c top:1 cy:1").exit_code == 0
-        expect [("5,5,5", "5,7,5"), ("20,5,5", "20,7,5")].has((places["top:1"], places["cy:1"]))
-      } else {
-        expect hung == refusal("line 1: there's no station named top:1")
-        expect run_command("connected c 5,6,5 5,6,5").exit_code == 1
-      }
-
-      expect run_command("check c").exit_code == 0
-      ends.add(places.get("cy:1"))
-      write_file("c", untouched)
-    }
+        expect run_command("check c").exit_code == 0
+        ends.add(places.get("cy:1"))
+      },
+    )
 
     expect ends.size == 3
   })
@@ -1391,27 +1417,13 @@ test "a rename doesn't wait for a trip that hangs from it, which finds its stati
     with scenarios {
   run_as_written()
   with_stations(() => {
-    untouched = bytes_of("c")
-    for operation in 1..=99 {
-      (hung, was_midway) = sim.pause_at_file_operation(
-        operation,
-        1m,
-        () => run_command("traverse c cy onward"),
-        _ => bytes_of("c") != untouched
-          and start_command("rename c ann dee").wait_for_exit(1s) == 0,
-      )
+    hung = pause_midway("traverse c cy onward", () => {
+      expect start_command("rename c ann dee").wait_for_exit(1s) == 0
+    })
 
-      if was_midway == true {
-        expect hung == refusal("line 1: there's no station named ann:2")
-        expect run_command("list c").stdout == "bob 0\ndee 1\n"
-        expect run_command("check c").stdout == "2 tiles, 0 stale\n"
-        return
-      }
-
-      write_file("c", untouched)
-    }
-
-    panic("the rename always waited")
+    expect hung == refusal("line 1: there's no station named ann:2")
+    expect run_command("list c").stdout == "bob 0\ndee 1\n"
+    expect run_command("check c").stdout == "2 tiles, 0 stale\n"
   })
 }
 
@@ -1462,12 +1474,10 @@ test "a tidy doesn't undo a restore, or a paint that follows it" with scenarios 
     paint("main", "-10,9,0 20,9,0 1")
     write_file("backup", bytes_of("c"))
     expect run_command("erase c entrance") == CommandResult {}
-    (tidied, _) = sim.pause_at_file_operation(
-      25,
-      1m,
-      () => run_command("tidy c"),
-      _ => {
-        expect file_names().size == 3  // It has begun its copy.
+    tidied = pause_when(
+      "tidy c",
+      () => file_names().size == 3,  // It has begun its copy.
+      () => {
         mv("backup", "c")
         paint("new", "0,20,0 6,20,0 1")
       },
@@ -1528,32 +1538,25 @@ test "whatever is done to the file while it's copied, a tidy leaves it so" with 
     write_file("backup", bytes_of("c"))
     expect run_command("erase c ann") == CommandResult {}
     paint("bob", "-10,9,0 20,9,0 1")
-    untouched = all_files()
     var outcomes = List<(CommandResult, Bool)>()
-    for operation in 1..999 {
-      (tidied, paused) = sim.pause_at_file_operation(
-        operation,
-        1m,
-        () => run_command("tidy c"),
-        _ => {
-          is_copying = file_names().size > untouched.size
-          meddling.run()
-          var left = all_files()
-          left.retain((name, _) => ["c", "backup", "other"].has(name))
-          (is_copying, left)
-        },
-      )
+    at_each_operation(
+      () => run_command("tidy c"),
+      _ => {
+        is_copying = file_names() != ["backup", "c"]
+        meddling.run()
+        var left = all_files()
+        left.retain((name, _) => ["c", "backup", "other"].has(name))
+        (is_copying, left)
+      },
+      (tidied, (is_copying, left)) => {
+        if is_copying { outcomes.push((tidied, all_files() == left)) }
 
-      (is_copying, left) = paused else break
-      if is_copying { outcomes.push((tidied, all_files() == left)) }
-
-      // Before the copying, it may take the backup for the cave.
-      if meddling is :move_over | :copy_over and outcomes.is_empty() {
-        expect run_command("list c").stdout == "ann 1\n"
-      }
-
-      put_back(untouched)
-    }
+        // Before the copying, it may take the backup for the cave.
+        if meddling is :move_over | :copy_over and outcomes.is_empty() {
+          expect run_command("list c").stdout == "ann 1\n"
+        }
+      },
+    )
 
     expect outcomes.size > 2 * last_look
     for outcome in outcomes[..outcomes.size - last_look] { expect outcome == (expected, true) }
@@ -1676,26 +1679,8 @@ test "a paint doesn't leave half of its legs in a backup that's copied over the 
     backup = bytes_of("c")
     paint("main", "0,9,0 6,9,0 1")
     write_file("legs", legs)
-    untouched = bytes_of("c")
-    for operation in 1..999 {
-      (painted, was_midway) = sim.pause_at_file_operation(
-        operation,
-        1m,
-        () => run_command("{command} c main legs"),
-        _ => {
-          is_midway = bytes_of("c") != untouched
-          if is_midway { write_file("c", backup) }
-          is_midway
-        },
-      )
-
-      if was_midway else panic("it writes a tile") {
-        expect (painted, run_command("list c").stdout) == (replaced, "")
-        return
-      }
-
-      write_file("c", untouched)
-    }
+    painted = pause_midway("{command} c main legs", () => write_file("c", backup))
+    expect (painted, run_command("list c").stdout) == (replaced, "")
   })
 }
 
@@ -1742,27 +1727,21 @@ fn Restore.run(self, backup: [u8]) {
 
 // Returns how many writes the command has made before each of its file operations.
 fn writes_before_each_operation(command: Str) -> List<Int> {
-  untouched = all_files()
+  // The disk counts syncs among its changes. Having it count them down too lets us leave them out.
+  main_host().edit_disk(disk => { disk.syncs_before_failure = 1_000_000 })
   var counts = List<Int>()
-  loop {
-    // Syncs count as changes too, so this has the disk count them down.
-    start = main_host().edit_disk(disk => {
-      disk.syncs_before_failure = 1000
-      disk.changes_tried + 1000
-    })
+  at_each_operation(
+    () => (write_counter(), run_command(command)),
+    _ => write_counter(),
+    ((at_start, _), at_pause) => counts.push(at_pause - at_start),
+  )
 
-    (_, count) = sim.pause_at_file_operation(
-      counts.size + 1,
-      1m,
-      () => run_command(command),
-      _ => main_host()
-        .edit_disk(disk => disk.changes_tried + (disk.syncs_before_failure else 0) - start),
-    )
+  main_host().edit_disk(disk => { disk.syncs_before_failure = none })
+  counts
+}
 
-    main_host().edit_disk(disk => { disk.syncs_before_failure = none })
-    put_back(untouched)
-    counts.push(count else return counts)
-  }
+fn write_counter() -> Int {
+  main_host().edit_disk(disk => disk.changes_tried + (disk.syncs_before_failure else 0))
 }
 
 fn answers() -> List<CommandResult> { (station_reads + ["check c"]).map(read => run_command(read)) }
@@ -1790,27 +1769,28 @@ test "whenever a backup is restored, it gets all of a change or none" with scena
     put_back(untouched)
     usual = run_command(command)
     is_in_backup = bytes_of("c") == backup
-    for done, written in writes {
-      put_back(untouched)
-      (ran, _) = sim.pause_at_file_operation(
-        done + 1,
-        1m,
-        () => run_command(command),
-        _ => restore.run(backup),
-      )
+    put_back(untouched)
+    var done = 0
+    at_each_operation(
+      () => run_command(command),
+      _ => restore.run(backup),
+      (ran, _) => {
+        (written, is_as_restored) = (writes[done], bytes_of("c") == backup)
+        done += 1
+        if ran == replaced {
+          // No look can stop the one write that it was about to make.
+          is_writing = (writes.get(done) else written) > written
+          expect is_as_restored or (restore is :cp and is_writing)
+        } else if written == writes.last() or (is_in_backup and ran == usual) {
+          // It had recorded its change already, or the backup is just what it was about to leave.
+          expect ran == usual and is_as_restored
+        } else {
+          expect (ran, answers()) == wholly
+        }
+      },
+    )
 
-      is_as_restored = bytes_of("c") == backup
-      if ran == replaced {
-        // No look can stop the one write that it was about to make.
-        is_writing = (writes.get(done + 1) else written) > written
-        expect is_as_restored or (restore is :cp and is_writing)
-      } else if written == writes.last() or (is_in_backup and ran == usual) {
-        // It had recorded its change already, or the backup is just what it was about to leave.
-        expect ran == usual and is_as_restored
-      } else {
-        expect (ran, answers()) == wholly
-      }
-    }
+    expect done == writes.size
   })
 }
 
@@ -1819,22 +1799,16 @@ test "no command calls a cave damaged for a restore that it met" with scenarios 
   (command, kind) = (each(Concurrent.all), each(Backup.empty, Backup.diverged))
   with_busy_cave(() => {
     damage_tile(13)  // So a check reads the ledger twice.
-    (untouched, backup) = (all_files(), kind.make())
+    backup = kind.make()
 
     // `cp` may still be at work when the command ends.
     copied = backup[..each(0, 4096, backup.size)]
-    for operation in 2..999 {
-      (ran, restored) = sim.pause_at_file_operation(
-        operation,
-        1m,
-        () => run_command(command.arguments),
-        _ => Restore.cp.run(copied),
-      )
-
-      if restored is none { break }
-      expect ran.exit_code < 3 or ran == replaced
-      put_back(untouched)
-    }
+    at_each_operation(
+      () => run_command(command.arguments),
+      _ => Restore.cp.run(copied),
+      (ran, _) => { expect ran.exit_code < 3 or ran == replaced },
+      from: 2,  // A file that's half copied before the command's first look is just damaged.
+    )
   })
 }
 
