@@ -1452,6 +1452,12 @@ const replaced = CommandResult {
   stderr: "cave: the cave's file was replaced, moved or removed meanwhile\n",
 }
 
+// Unlike `write_file`, this gives the file a later time, as a real `cp` does.
+fn cp(contents: [u8], to: Str) {
+  _ = tasks.sleep(10ms)
+  main_host().edit_disk(disk => disk.write_file(to, contents))
+}
+
 fn mv(from: Path, to: Path) {
   main_host().edit_disk(disk => {
     with Fs = edit disk { expect Fs.rename(:path(from), :path(to)) is :done }
@@ -1489,13 +1495,28 @@ test "a tidy doesn't undo a restore, or a paint that follows it" with scenarios 
 }
 
 // What another program may do to the cave's file, with no regard for its locks.
-type Meddling = move_over | copy_over | begin_copy | move_away | remove | hard_link | leave_link
+type Meddling =
+  | copy_over
+  | move_over
+  | move_aside_and_over
+  | begin_copy
+  | move_away
+  | remove
+  | hard_link
+  | leave_link
 
-fn Meddling.run(self) {
+// Those that leave the backup under the cave's name.
+const restores: List<Meddling> = [:copy_over, :move_over, :move_aside_and_over]
+
+fn Meddling.run(self, backup: [u8]) {
   match self {
-    :move_over => mv("backup", "c")
-    :copy_over => write_file("c", bytes_of("backup"))
-    :begin_copy => write_file("c", bytes_of("c")[..4096])
+    :copy_over => cp(backup, "c")
+    :move_over | :move_aside_and_over => {
+      cp(backup, "backup")
+      if self is :move_aside_and_over { mv("c", "other") }
+      mv("backup", "c")
+    }
+    :begin_copy => cp(bytes_of("c")[..4096], "c")
     :move_away => mv("c", "other")
     :remove => remove_file("c")
     :hard_link => main_host().edit_disk(disk => {
@@ -1535,24 +1556,24 @@ test "whatever is done to the file while it's copied, a tidy leaves it so" with 
 
   with_cave(() => {
     paint("ann", "0,0,0 6,0,0 1")
-    write_file("backup", bytes_of("c"))
+    backup = bytes_of("c")
     expect run_command("erase c ann") == CommandResult {}
     paint("bob", "-10,9,0 20,9,0 1")
     var outcomes = List<(CommandResult, Bool)>()
     at_each_operation(
       () => run_command("tidy c"),
       _ => {
-        is_copying = file_names() != ["backup", "c"]
-        meddling.run()
+        is_copying = file_names() != ["c"]
+        meddling.run(backup)
         var left = all_files()
-        left.retain((name, _) => ["c", "backup", "other"].has(name))
+        left.retain((name, _) => ["c", "other"].has(name))
         (is_copying, left)
       },
       (tidied, (is_copying, left)) => {
         if is_copying { outcomes.push((tidied, all_files() == left)) }
 
         // Before the copying, it may take the backup for the cave.
-        if meddling is :move_over | :copy_over and outcomes.is_empty() {
+        if restores.has(meddling) and outcomes.is_empty() {
           expect run_command("list c").stdout == "ann 1\n"
         }
       },
@@ -1716,15 +1737,6 @@ fn Backup.make(self) -> List<u8> {
   backup
 }
 
-type Restore = cp | mv | mv_aside_first
-
-fn Restore.run(self, backup: [u8]) {
-  _ = tasks.sleep(10ms)
-  if self is :mv_aside_first { mv("c", "other") }
-  main_host().edit_disk(disk => disk.write_file(if self is :cp { "c" } else { "backup" }, backup))
-  if self is not :cp { mv("backup", "c") }
-}
-
 // Returns how many writes the command has made before each of its file operations.
 fn writes_before_each_operation(command: Str) -> List<Int> {
   // The disk counts syncs among its changes. Having it count them down too lets us leave them out.
@@ -1757,7 +1769,7 @@ test "whenever a backup is restored, it gets all of a change or none" with scena
     "rename c ann dee",
     "rename c ann bob",
   )
-  (kind, restore) = (each(Backup.all), each(Restore.all))
+  (kind, restore) = (each(Backup.all), each(restores))
   with_stations(() => {
     // Ann has the first leg of each, and the second leaves one of its tiles as it is.
     write_file("more", "-2,1,1 2,1,1 0.5\n2,1,1 16,1,1 0.5")
@@ -1780,7 +1792,7 @@ test "whenever a backup is restored, it gets all of a change or none" with scena
         if ran == replaced {
           // No look can stop the one write that it was about to make.
           is_writing = (writes.get(done) else written) > written
-          expect is_as_restored or (restore is :cp and is_writing)
+          expect is_as_restored or (restore is :copy_over and is_writing)
         } else if written == writes.last() or (is_in_backup and ran == usual) {
           // It had recorded its change already, or the backup is just what it was about to leave.
           expect ran == usual and is_as_restored
@@ -1805,7 +1817,7 @@ test "no command calls a cave damaged for a restore that it met" with scenarios 
     copied = backup[..each(0, 4096, backup.size)]
     at_each_operation(
       () => run_command(command.arguments),
-      _ => Restore.cp.run(copied),
+      _ => cp(copied, "c"),
       (ran, _) => { expect ran.exit_code < 3 or ran == replaced },
       from: 2,  // A file that's half copied before the command's first look is just damaged.
     )
