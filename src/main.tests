@@ -1,38 +1,31 @@
-// These tests run the real main on a simulated machine. Its disk keeps holes in memory, so the cave
-// is a small one: 27 tiles, with a corner of eight at the origin.
+// The tests here and in scenes/ run the real main on a simulated machine. scenes/ has a file for
+// each subject, and their helpers are in caves.tests, files.tests and pausing.tests.
 import file_details
 import sim
 import tasks
 import unicode
 import server/scenarios {
-  CommandResult, check_all_or_nothing, check_concurrent, power_loss, set_disk_fault, start_command,
-  wait, main_host, read_file_bytes, remove_file, run_command, write_file,
+  CommandResult, check_all_or_nothing, check_concurrent, main_host, power_loss, remove_file,
+  run_command, set_disk_fault, start_command, wait, write_file,
 }
 import ./model { SmallLeg }
 import ./space { Axis, Cell }
-
-const create_small = "create c --from -15,-15,-15 --to 29,29,29"
-
-fn with_machine(scene: fn()) { scenarios.run(main, autostart: false, scene) }
-
-fn with_cave(scene: fn()) {
-  with_machine(() => {
-    expect run_command(create_small) == CommandResult {}
-    scene()
-  })
+import ./scenes/caves {
+  Concurrent, SmallCaveTile, along_x, create_roomy, create_small, damage_tile, entrance_notes,
+  leg_in_tile, legs_in_tiles, loop_notes, loop_report, paint, paint_notes, reads, refusal, rename,
+  station_places, station_reads, used_tiles, with_busy_cave, with_cave, with_loop, with_stations,
+  wrong_width,
+}
+import ./scenes/files { all_files, bytes_of, cp, file_names, mv, put_back }
+import ./scenes/pausing {
+  at_each_operation, paint_waits, pause_midway, pause_when, while_bob_is_suspended, while_suspended,
 }
 
-fn paint(survey: Str, lines: Str) {
-  expect run_command("paint c {survey}", input: lines) == CommandResult {}
-}
+with scenarios
 
-fn bytes_of(name: Str) -> List<u8> { read_file_bytes(name) else panic("the file exists") }
+pub fn with_machine(scene: fn()) { scenarios.run(main, autostart: false, scene) }
 
-fn refusal(message: Str) -> CommandResult {
-  CommandResult { exit_code: 2, stderr: "cave: {message}\n" }
-}
-
-test "create makes a file with a block for each tile, and never replaces one" with scenarios {
+test "create makes a file with a block for each tile, and never replaces one" {
   with_machine(() => {
     expect run_command(create_small) == CommandResult {}
     expect bytes_of("c").size == 28 * 4096
@@ -43,11 +36,11 @@ test "create makes a file with a block for each tile, and never replaces one" wi
   })
 }
 
-test "whatever fails, create makes a whole cave or none" with scenarios {
+test "whatever fails, create makes a whole cave or none" {
   with_machine(() => check_all_or_nothing(create_small, reads: ["list c"]))
 }
 
-test "a file that isn't a whole cave is refused" with scenarios {
+test "a file that isn't a whole cave is refused" {
   with_machine(() => {
     expect run_command(create_small).exit_code == 0
     expect run_command("list c") == CommandResult {}
@@ -65,7 +58,7 @@ test "a file that isn't a whole cave is refused" with scenarios {
 // files like it, so a change that stops it from reading would lose their legs.
 const saved_cave: [u8] = embed "samples/small.cave"
 
-test "a cave that an earlier build saved still reads, and can be changed" with scenarios {
+test "a cave that an earlier build saved still reads, and can be changed" {
   with_machine(() => {
     write_file("c", saved_cave)
     expect run_command("list c") == CommandResult { stdout: "höhle 2\npot 1\n" }
@@ -78,7 +71,7 @@ test "a cave that an earlier build saved still reads, and can be changed" with s
   })
 }
 
-test "paint adds legs to a survey, from a file or a pipe, and each only once" with scenarios {
+test "paint adds legs to a survey, from a file or a pipe, and each only once" {
   with_cave(() => {
     write_file("trip", "# The entrance\n0,0,0 5,0,0 1\n\n5,0,0 5,5,0 1\r\n")
     expect run_command("paint c bob trip") == CommandResult {}
@@ -88,7 +81,7 @@ test "paint adds legs to a survey, from a file or a pipe, and each only once" wi
   })
 }
 
-test "a paint with one bad leg paints none" with scenarios {
+test "a paint with one bad leg paints none" {
   with_cave(() => {
     before = bytes_of("c")
     expect run_command("paint c ann", input: "0,0,0 1,0,0 1\n0,0,0 1,0,0")
@@ -105,12 +98,7 @@ test "a paint with one bad leg paints none" with scenarios {
   })
 }
 
-const wrong_width = "a width must be from 0.01 to 100 metres, with at most two decimals"
-
-// Eleven tiles on a side, so a leg of 150 m would fit.
-const create_roomy = "create c --from -75,-75,-75 --to 89,89,89"
-
-test "a width in the wrong unit is refused, and doesn't join two passages" with scenarios {
+test "a width in the wrong unit is refused, and doesn't join two passages" {
   run_as_written()
   with_machine(() => {
     expect run_command(create_roomy) == CommandResult {}
@@ -122,7 +110,7 @@ test "a width in the wrong unit is refused, and doesn't join two passages" with 
   })
 }
 
-test "lines that end with a lone CR are refused, and not lost in a comment" with scenarios {
+test "lines that end with a lone CR are refused, and not lost in a comment" {
   with_cave(() => {
     expect run_command("paint c ann", input: "0,0,0 1,0,0 1 # entrance\r1,0,0 9,0,0 1\r")
       == refusal("line 1: a line must end with LF or CR LF, and not with CR alone")
@@ -139,8 +127,7 @@ table Ending | text: Str {
 
 data Line { has_leg: Bool, has_comment: Bool, ending: Ending }
 
-test "however its lines end, a paint has every leg or is refused" (lines: [Line; 4])
-    with scenarios {
+test "however its lines end, a paint has every leg or is refused" (lines: [Line; 4]) {
   var input = ""
   for n, line in lines {
     if line.has_leg { input.add("0,0,0 {n},0,0 1") }
@@ -157,7 +144,7 @@ test "however its lines end, a paint has every leg or is refused" (lines: [Line;
   })
 }
 
-test "a paint only needs room for its new tiles, and erased ones are new" with scenarios {
+test "a paint only needs room for its new tiles, and erased ones are new" {
   with_cave(() => {
     paint("ann", "5,5,5 20,5,5 1")
     paint("gone", "5,20,5 5,20,5 1")
@@ -179,7 +166,7 @@ fn on_axis(axis: Axis, at: Int) -> Text {
   Axis.all.map(other => if other == axis { space.metres(at) } else { "5" }).join(",")
 }
 
-test "a leg may fill the cave's outermost layer, but not reach the next" with scenarios {
+test "a leg may fill the cave's outermost layer, but not reach the next" {
   axis = each(Axis.all)
   (wall, outward) = each((-1500, -1), (2900, 1))
   with_cave(() => {
@@ -197,7 +184,7 @@ test "a leg may fill the cave's outermost layer, but not reach the next" with sc
   })
 }
 
-test "a slice frames what's open, with north or the surface at the top" with scenarios {
+test "a slice frames what's open, with north or the surface at the top" {
   with_cave(() => {
     paint("ann", "-1,0,0 1,0,0 0.5\n1,0,0 1,1,0 0.5\n-1,0,0 -1,0,-0.5 0.5")
     expect run_command("slice c z=0").stdout == """
@@ -220,13 +207,7 @@ test "a slice frames what's open, with north or the surface at the top" with sce
   })
 }
 
-// Returns the voxels along the x axis from -3 to 3 metres.
-fn along_x() -> Text {
-  lines = run_command("slice c z=0 --from -3,0 --to 3,0").stdout
-  lines.lines()[1]
-}
-
-test "erasing a survey leaves what another one measured" with scenarios {
+test "erasing a survey leaves what another one measured" {
   with_cave(() => {
     paint("ann", "-2,0,0 1,0,0 0.5")
     paint("bob", "-0.5,0,0 2,0,0 0.5")
@@ -247,7 +228,7 @@ test "erasing a survey leaves what another one measured" with scenarios {
   })
 }
 
-test "chambers connect while a passage joins them" with scenarios {
+test "chambers connect while a passage joins them" {
   with_cave(() => {
     question = "connected c -10,-10,-10 20,20,20"
     paint("chambers", "-10,-10,-10 -10,-10,-10 6\n20,20,20 20,20,20 6")
@@ -263,12 +244,7 @@ test "chambers connect while a passage joins them" with scenarios {
   })
 }
 
-// Returns how many of the small cave's tiles have anything in their blocks.
-fn used_tiles() -> Int {
-  bytes_of("c")[4096..28 * 4096].chunks(4096).filter(block => block.any(byte => byte != 0)).size
-}
-
-test "a tidy keeps the voxels and the surveys, and drops the erased tiles" with scenarios {
+test "a tidy keeps the voxels and the surveys, and drops the erased tiles" {
   with_cave(() => {
     paint("bad", "-10,-10,-10 20,20,20 4")
     paint("good", "-2,0,0 1,0,0 0.5")
@@ -286,7 +262,7 @@ test "a tidy keeps the voxels and the surveys, and drops the erased tiles" with 
   })
 }
 
-test "a damaged tile changes no answer, and a paint or a tidy mends it" with scenarios {
+test "a damaged tile changes no answer, and a paint or a tidy mends it" {
   with_cave(() => {
     paint("ann", "-2,0,0 1,0,0 0.5")
     expect run_command("check c") == CommandResult { stdout: "2 tiles, 0 stale\n" }
@@ -322,8 +298,7 @@ fn printed(layer: Str) -> List<Text> {
   output.lines()[1..].map(line => "{line}")
 }
 
-test "any paints, erases, renames and tidies leave the model's cave" (steps: [Step; 8])
-    with scenarios {
+test "any paints, erases, renames and tidies leave the model's cave" (steps: [Step; 8]) {
   with_cave(() => {
     var live = List<(Mapper, Leg)>(), ends = List<Point>()
     for step in steps {
@@ -415,7 +390,7 @@ fn expect_framed(axis: Axis, level: Int, flat: [FlatLeg]) {
     == framed(open, axis, level).join("\n") + "\n"
 }
 
-test "a slice with no window has every band of tiles, even past empty ones" with scenarios {
+test "a slice with no window has every band of tiles, even past empty ones" {
   run_as_written()
   (axis, level) = (each(Axis.all), each(-31, 0))
   chamber = FlatLeg { from: (3000, -4200), to: (3000, -4200), width: 300 }
@@ -423,47 +398,22 @@ test "a slice with no window has every band of tiles, even past empty ones" with
   with_machine(() => expect_framed(axis, level, [chamber, ramp]))
 }
 
-test "a slice with no window shows the model's layer" (axis: Axis, flat: [FlatLeg; 2], level: Spot)
-    with scenarios {
+test "a slice with no window shows the model's layer" (
+  axis: Axis,
+  flat: [FlatLeg; 2],
+  level: Spot,
+) {
   with_machine(() => expect_framed(axis, level / 50, flat))
 }
 
-// Ann's survey is painted, and crosses a tile's edge. The files hold legs that are yet to come.
-fn with_busy_cave(scene: fn()) {
-  with_cave(() => {
-    paint("ann", "-2,1,1 2,1,1 0.5")
-    write_file("east", "2,1,1 16,1,1 0.5\n16,1,1 16,3,1 0.5")
-    write_file("cross", "-1,3,1 1,1,1 0.5\n1,1,1 1,-2,1 0.5")
-    write_file("far", "20,20,20 22,20,20 0.5")
-    write_file("notes", "1 = 2,1,1\n1 2 14 90 0 0.5")
-    scene()
-  })
-}
-
-const reads: List<Text> = ["list c", "slice c z=1", "connected c -2,1,1 16,3,1"]
-
-test "whatever fails, a change happens completely or not at all" with scenarios {
+test "whatever fails, a change happens completely or not at all" {
   set_time_limit(300s)
   command = each("paint c bob east", "paint c ann cross", "erase c ann", "tidy c")
   with_busy_cave(() => check_all_or_nothing(command, reads: reads))
 }
 
-table Concurrent | arguments: Str {
-  paint_bob      | "paint c bob east"
-  paint_cy       | "paint c cy cross"
-  paint_far      | "paint c dee far"
-  extend_ann     | "paint c ann east"
-  erase_ann      | "erase c ann"
-  rename_ann     | "rename c ann bob"
-  tidy           | "tidy c"
-  traverse_ann   | "traverse c ann notes"
-  slice          | "slice c z=1"
-  connected      | "connected c -2,1,1 16,3,1"
-  check          | "check c"
-}
-
 // The check shows that no painter wrote over another's tile, which the seals would otherwise hide.
-test "two commands at once act as if one ran after the other" with scenarios {
+test "two commands at once act as if one ran after the other" {
   set_time_limit(300s)
   (first, second) = (each(Concurrent.all), each(Concurrent.all))
   with_busy_cave(
@@ -484,7 +434,7 @@ fn expect_whole(survey: Str, from: Str, to: Str, painted: CommandResult) {
   }
 }
 
-test "painters who overlap each other and a tidy lose nothing, whatever fails" with scenarios {
+test "painters who overlap each other and a tidy lose nothing, whatever fails" {
   set_time_limit(300s)
   with_busy_cave(() => {
     commands = ["paint c bob east", "paint c cy cross", "tidy c"]
@@ -498,7 +448,7 @@ test "painters who overlap each other and a tidy lose nothing, whatever fails" w
   })
 }
 
-test "a paint after a failed command outlasts a power cut" with scenarios {
+test "a paint after a failed command outlasts a power cut" {
   with_busy_cave(() => {
     command = each("tidy c", "paint c cy cross", "erase c ann", "rename c ann dee")
     _ = simulate(() => run_command(command))
@@ -511,80 +461,7 @@ test "a paint after a failed command outlasts a power cut" with scenarios {
   })
 }
 
-// A pause ends after this long, so that whoever waits for the paused command can finish too.
-const longest_pause = 1m
-
-// Calls `run` once for each of its file operations, from the same files each time. It's paused just
-// before that operation while `meanwhile` runs, which is given the paused process. Then `afterward`
-// gets both results.
-fn at_each_operation<A, B>(
-  run: concurrent fn() -> A,
-  meanwhile: concurrent fn(Int) -> B,
-  afterward: fn(A, B),
-  from: Int = 1,
-) {
-  untouched = all_files()
-  var operation = from, has_more = true
-  while has_more {
-    (ran, paused) = sim.pause_at_file_operation(operation, longest_pause, run, meanwhile)
-    has_more = paused is not none
-    if paused is some(seen) { afterward(ran, seen) }
-    put_back(untouched)
-    operation += 1
-  }
-}
-
-// Runs the command, and pauses it for `meanwhile` as soon as `is_time` is true.
-fn pause_when(
-  command: Str,
-  is_time: concurrent fn() -> Bool,
-  meanwhile: concurrent fn(),
-) -> CommandResult {
-  untouched = all_files()
-  var operation = 1
-  loop {
-    (ran, paused) = sim.pause_at_file_operation(
-      operation,
-      longest_pause,
-      () => run_command(command),
-      _ => {
-        is_now = is_time()
-        if is_now { meanwhile() }
-        is_now
-      },
-    )
-
-    was_time = paused else panic("the command ended before it was time to pause it")
-    if was_time { return ran }
-    expect ran.exit_code == 0
-    put_back(untouched)
-    operation += 1
-  }
-}
-
-// Runs the command, and pauses it for `meanwhile` once it has written its first tile.
-fn pause_midway(command: Str, meanwhile: concurrent fn()) -> CommandResult {
-  untouched = bytes_of("c")
-  pause_when(command, () => bytes_of("c") != untouched, meanwhile)
-}
-
-// The same, for a command that should then succeed.
-fn while_suspended(command: Str, meanwhile: concurrent fn()) {
-  expect pause_midway(command, meanwhile).exit_code == 0
-}
-
-fn while_bob_is_suspended(meanwhile: concurrent fn()) {
-  while_suspended("paint c bob east", meanwhile)
-}
-
-// Paints these legs, and returns whether that had to wait for a command that's suspended.
-fn paint_waits(survey: Str, lines: Str) -> Bool {
-  started = Clock.monotonic()
-  paint(survey, lines)
-  Clock.monotonic() - started > 30s
-}
-
-test "a painter who stops while painting only holds up those who need his tiles" with scenarios {
+test "a painter who stops while painting only holds up those who need his tiles" {
   (cy_legs, overlaps) = each(("far", false), ("cross", true))
   with_busy_cave(() => while_bob_is_suspended(() => {
     started = Clock.monotonic()
@@ -593,15 +470,7 @@ test "a painter who stops while painting only holds up those who need his tiles"
   }))
 }
 
-// Returns a leg in the middle of the small cave's nth tile, in the order of the file.
-fn leg_in_tile(n: Int) -> Text {
-  point = [n % 3, n / 3 % 3, n / 9].map(at => "{at * 15 - 8}").join(",")
-  "{point} {point} 1\n"
-}
-
-fn legs_in_tiles(all: [Int]) -> Text { all.map(n => leg_in_tile(n)).join("") }
-
-test "a painter who stops holds up no other tile, even for his own survey" with scenarios {
+test "a painter who stops holds up no other tile, even for his own survey" {
   run_as_written()
   (survey, bobs) = (each("bob", "cy"), [1, 2, 4, 13, 25])
   with_cave(() => {
@@ -619,7 +488,7 @@ test "a painter who stops holds up no other tile, even for his own survey" with 
   })
 }
 
-test "an erase that stops only holds up its own survey and its own tiles" with scenarios {
+test "an erase that stops only holds up its own survey and its own tiles" {
   (survey, tile, waits) = each(("bob", 26, false), ("bob", 13, true), ("ann", 26, true))
   with_busy_cave(() => {
     while_suspended("erase c ann", () => { expect paint_waits(survey, leg_in_tile(tile)) == waits })
@@ -627,14 +496,14 @@ test "an erase that stops only holds up its own survey and its own tiles" with s
   })
 }
 
-test "nobody sees a paint that's under way, or waits for it to read" with scenarios {
+test "nobody sees a paint that's under way, or waits for it to read" {
   with_busy_cave(() => {
     before = reads.map(read => run_command(read))
     while_bob_is_suspended(() => { expect reads.map(read => run_command(read)) == before })
   })
 }
 
-test "new painters queue behind a tidy that's waiting" with scenarios {
+test "new painters queue behind a tidy that's waiting" {
   with_busy_cave(() => {
     while_bob_is_suspended(() => {
       tidying = start_command("tidy c")
@@ -647,18 +516,16 @@ test "new painters queue behind a tidy that's waiting" with scenarios {
   })
 }
 
-test "a check that waits for a painter doesn't hold up one who's far below him" with scenarios {
+test "a check that waits for a painter doesn't hold up one who's far below him" {
   with_busy_cave(() => while_bob_is_suspended(() => {
     expect start_command("check c").wait_for_exit(1s) is none
     expect not paint_waits("trip", "0,0,-10 6,0,-10 1")
   }))
 }
 
-type SmallCaveTile = Int where 0 <= it < 27
-
 test "wherever a check waits, all the other tiles can be painted and erased" (
   busy_tiles: [SmallCaveTile; 3],
-) with scenarios {
+) {
   run_as_written()
   set_time_limit(300s)
   command = each("paint c bob scattered", "erase c ann")
@@ -676,14 +543,7 @@ test "wherever a check waits, all the other tiles can be painted and erased" (
   })
 }
 
-// Leaves one of the small cave's tiles stale, as a crash might.
-fn damage_tile(n: Int) {
-  var file = bytes_of("c")
-  file[(1 + n) * 4096] ^= 0xff
-  write_file("c", file)
-}
-
-test "a check counts stale tiles as they were before or after a change" with scenarios {
+test "a check counts stale tiles as they were before or after a change" {
   set_time_limit(300s)
   change =
     each("paint c bob east", "paint c ann cross", "erase c ann", "rename c ann dee", "tidy c")
@@ -696,7 +556,7 @@ test "a check counts stale tiles as they were before or after a change" with sce
 }
 
 // The painter goes through the file backward, so he may write tiles that the check has passed.
-test "a check finds all the stale tiles of a painter who's killed while it waits" with scenarios {
+test "a check finds all the stale tiles of a painter who's killed while it waits" {
   run_as_written()
   set_time_limit(300s)
   (command, goes_on) = (each("paint c bob backward", "erase c ann"), each(false, true))
@@ -736,7 +596,7 @@ test "a check finds all the stale tiles of a painter who's killed while it waits
 
 // The fresh copy fails too, so the next painter meets what the failed sync left. Those tiles are
 // lost for good, which the scene would object to, but that changes no answer.
-test "a paint outlasts a power cut, even after the disk has been failing" with scenarios {
+test "a paint outlasts a power cut, even after the disk has been failing" {
   with_busy_cave(() => {
     set_disk_fault(:error_after(1), checks_next_run: false)
     long = List.filled_by(300, n => "1,1,1 2,2,{space.metres(n)} 1").join("\n")
@@ -772,7 +632,7 @@ fn gets_a_turn(command: Str, busy_tiles: [Int]) -> Bool {
   is_in_time
 }
 
-test "painters who never all pause at once don't keep another command out" with scenarios {
+test "painters who never all pause at once don't keep another command out" {
   run_as_written()
   command = each("paint c bob across", "erase c ann", "check c")
   with_cave(() => {
@@ -783,7 +643,7 @@ test "painters who never all pause at once don't keep another command out" with 
 
 test "every command gets a turn among steady painters, wherever they paint" (
   busy_tiles: [SmallCaveTile; 4],
-) with scenarios {
+) {
   run_as_written()
   set_time_limit(300s)
   command = each(Concurrent.all)
@@ -797,7 +657,7 @@ test "every command gets a turn among steady painters, wherever they paint" (
 test "a check among steady paints and erases counts just the tile that's damaged" (
   busy_tiles: [(SmallCaveTile, SmallCaveTile); 4],
   choice: u8,
-) with scenarios {
+) {
   run_as_written()
   set_time_limit(300s)
   all = List.filled_by(27, n => n)
@@ -824,28 +684,9 @@ test "a check among steady paints and erases counts just the tile that's damaged
   })
 }
 
-fn paint_notes(words: Str, lines: Str) {
-  expect run_command("traverse c {words}", input: lines) == CommandResult {}
-}
-
-const entrance_notes = "1 = 0,0,0\n3 2 10 000 +90 2  # the pitch, read from its foot\n1 2 20 090 0 1.5\n3 4 10 030 -10 1\n"
-const loop_notes = "entrance:4 1 24.92 267.5 0 1\n1 entrance:1 14.8 177.5 54 1\n"
 const blunder_notes = "entrance:1 1 5 0 0 1\n1 entrance:2 5 90 0 1\n"
-const loop_report = "line 2: loop:1 to entrance:1 misses by 0.29 m\n"
 
-// The cave has an entrance series, and a later trip that closes a loop in it.
-fn with_loop(scene: fn()) {
-  with_cave(() => {
-    paint_notes("entrance", entrance_notes)
-    write_file("loop", loop_notes)
-    expect run_command("traverse c loop loop --declination 2.5")
-      == CommandResult { stdout: loop_report }
-    scene()
-  })
-}
-
-test "a traverse paints each leg between its stations, and a repeat prints the same"
-    with scenarios {
+test "a traverse paints each leg between its stations, and a repeat prints the same" {
   with_loop(() => {
     paint_notes("entrance", entrance_notes)
     expect run_command("traverse c loop loop --declination 2.5")
@@ -864,7 +705,7 @@ test "a traverse paints each leg between its stations, and a repeat prints the s
   })
 }
 
-test "a miss that's over the limit is refused, and --allow sets another" with scenarios {
+test "a miss that's over the limit is refused, and --allow sets another" {
   with_loop(() => {
     miss = "line 2: blunder:1 to entrance:2 misses by 15.81 m"
     before = bytes_of("c")
@@ -878,7 +719,7 @@ test "a miss that's over the limit is refused, and --allow sets another" with sc
   })
 }
 
-test "a traverse with one fault changes nothing" with scenarios {
+test "a traverse with one fault changes nothing" {
   with_loop(() => {
     before = bytes_of("c")
     corners = "which is from -15,-15,-15 to 29,29,29"
@@ -917,7 +758,7 @@ test "a traverse with one fault changes nothing" with scenarios {
   })
 }
 
-test "notes that only fix stations make a survey of no legs, until it's erased" with scenarios {
+test "notes that only fix stations make a survey of no legs, until it's erased" {
   with_cave(() => {
     paint_notes("chambers", "hall = 5,5,5")
     expect run_command("tidy c").exit_code == 0
@@ -929,7 +770,7 @@ test "notes that only fix stations make a survey of no legs, until it's erased" 
   })
 }
 
-test "a station stays until every survey that named it is erased" with scenarios {
+test "a station stays until every survey that named it is erased" {
   with_loop(() => {
     expect run_command("traverse c blunder", input: blunder_notes).exit_code == 2
     paint_notes("entrance", entrance_notes)
@@ -956,7 +797,7 @@ test "a station stays until every survey that named it is erased" with scenarios
   })
 }
 
-test "stations and their surveys are sorted as in a list" with scenarios {
+test "stations and their surveys are sorted as in a list" {
   with_cave(() => {
     paint_notes("b", "2 = 0,0,2\n10 = 0,0,10\n1 = 0,0,1")
     paint_notes("b1", "1 = 1,1,1\nb:2 = 0,0,2")
@@ -967,7 +808,7 @@ test "stations and their surveys are sorted as in a list" with scenarios {
   })
 }
 
-test "either end of a question may be a station, which is named if it's in rock" with scenarios {
+test "either end of a question may be a station, which is named if it's in rock" {
   with_loop(() => {
     paint_notes("chambers", "hall = 9,20,9")
     for ends in ["entrance:3 0,0,0", "0,0,0 loop:1"] {
@@ -994,24 +835,7 @@ test "either end of a question may be a station, which is named if it's in rock"
   })
 }
 
-// Ann's survey has a leg from ann:1 to ann:2, and the fixed station ann:hall. Bob has named ann:1.
-// The files hold notes that are yet to come.
-fn with_stations(scene: fn()) {
-  with_cave(() => {
-    paint_notes("ann", "1 = -2,1,1\n1 2 4 90 0 0.5\nhall = 20,20,1")
-    paint_notes("bob", "ann:1 = -2,1,1")
-    write_file("onward", "ann:2 1 14 90 0 0.5\nann:hall 2 2 0 0 0.5")
-    write_file("north", "3 = 5,20,1\n3 4 2 0 0 0.5")
-    write_file("south", "3 = 5,-9,1\n3 5 2 0 0 0.5")
-    write_file("between", "1 3 7 90 0 0.5")
-    write_file("fix", "3 = 5,2,1")
-    scene()
-  })
-}
-
-const station_reads: List<Text> = ["list c", "stations c", "slice c z=1"]
-
-test "whatever fails, stations come and go together with their legs" with scenarios {
+test "whatever fails, stations come and go together with their legs" {
   set_time_limit(300s)
   command =
     each("traverse c cy onward", "traverse c ann fix", "erase c ann", "rename c ann dee", "tidy c")
@@ -1034,7 +858,7 @@ table Rival  | arguments: Str {
   check      | "check c"
 }
 
-test "two commands that have the same station act as if one ran after the other" with scenarios {
+test "two commands that have the same station act as if one ran after the other" {
   set_time_limit(300s)
   (first, second) = (each(Rival.all), each(Rival.all))
   with_stations(
@@ -1042,20 +866,7 @@ test "two commands that have the same station act as if one ran after the other"
   )
 }
 
-// Returns the place of each station, and expects it to have only one.
-fn station_places() -> Map<Text, Text> {
-  var places = Map<Text, Text>()
-  listing = run_command("stations c").stdout
-  for line in listing.lines() {
-    [name, place, ..] = line.words().list() else panic("a station has a place")
-    expect not places.has(name)
-    places[name] = place
-  }
-
-  places
-}
-
-test "rivals for a station leave it one place, where its legs end, whatever fails" with scenarios {
+test "rivals for a station leave it one place, where its legs end, whatever fails" {
   set_time_limit(300s)
   with_stations(() => {
     commands = ["traverse c ann north", "traverse c ann south", "traverse c ann between", "tidy c"]
@@ -1074,7 +885,7 @@ test "rivals for a station leave it one place, where its legs end, whatever fail
   })
 }
 
-test "a trip never hangs from where a station was before it was corrected" with scenarios {
+test "a trip never hangs from where a station was before it was corrected" {
   run_as_written()
   with_stations(() => {
     paint_notes("top", "1 = 5,5,5")
@@ -1105,7 +916,7 @@ test "a trip never hangs from where a station was before it was corrected" with 
   })
 }
 
-test "a traverse that stops only holds up those who need its tiles" with scenarios {
+test "a traverse that stops only holds up those who need its tiles" {
   (survey, lines, waits) = each(
     ("cy", "9 = 20,20,20\n9 8 1 0 0 1", false),
     ("dee", "ann:1 1 1 0 0 1", false),
@@ -1120,8 +931,7 @@ test "a traverse that stops only holds up those who need its tiles" with scenari
   }))
 }
 
-test "a traverse starts again if its station is placed meanwhile, and leaves no trace of before"
-    with scenarios {
+test "a traverse starts again if its station is placed meanwhile, and leaves no trace of before" {
   with_stations(() => {
     write_file("up", "1 3 2 0 90 0.5\n3 4 3 0 0 0.5")
     while_suspended("traverse c ann up", () => paint_notes("ann", "3 = -2,1,3\n4 = -2,4,4"))
@@ -1133,7 +943,7 @@ test "a traverse starts again if its station is placed meanwhile, and leaves no 
 }
 
 // The trip has a large chamber, so the station is corrected several times while it's painted.
-test "a station that keeps being corrected doesn't keep a traverse starting again" with scenarios {
+test "a station that keeps being corrected doesn't keep a traverse starting again" {
   run_as_written()
   with_cave(() => {
     paint_notes("top", "1 = 1,0,5")
@@ -1154,12 +964,7 @@ test "a station that keeps being corrected doesn't keep a traverse starting agai
   })
 }
 
-fn rename(from: Str, to: Str) {
-  expect run_command("rename c {from} {to}") == CommandResult {}
-}
-
-test "a renamed survey keeps its legs and stations, and later notes carry on from them"
-    with scenarios {
+test "a renamed survey keeps its legs and stations, and later notes carry on from them" {
   with_machine(() => {
     expect run_command("create c --from -15,-30,-15 --to 29,14,14") == CommandResult {}
     paint_notes("ent", "1 = 0,0,0\n1 2 20 090 0 1.5\n")
@@ -1180,7 +985,7 @@ test "a renamed survey keeps its legs and stations, and later notes carry on fro
   })
 }
 
-test "after a rename, the old names are unknown, and free for another survey" with scenarios {
+test "after a rename, the old names are unknown, and free for another survey" {
   with_loop(() => {
     paint("entrance", "0,0,0 0,0,5 1")
     rename("entrance", "upper")
@@ -1211,8 +1016,7 @@ test "after a rename, the old names are unknown, and free for another survey" wi
   })
 }
 
-test "any survey can be renamed, with no legs, or with a name that a traverse refuses"
-    with scenarios {
+test "any survey can be renamed, with no legs, or with a name that a traverse refuses" {
   with_stations(() => {
     paint("ann:1", "0,0,0 1,0,0 1")
     rename("ann:1", "höhle")
@@ -1223,7 +1027,7 @@ test "any survey can be renamed, with no legs, or with a name that a traverse re
   })
 }
 
-test "a rename in a cave that an earlier build saved leaves its tile as it was" with scenarios {
+test "a rename in a cave that an earlier build saved leaves its tile as it was" {
   with_machine(() => {
     write_file("c", saved_cave)
     rename("höhle", "upper")
@@ -1233,7 +1037,7 @@ test "a rename in a cave that an earlier build saved leaves its tile as it was" 
   })
 }
 
-test "a rename that's refused changes nothing" with scenarios {
+test "a rename that's refused changes nothing" {
   with_stations(() => {
     before = bytes_of("c")
     for (names, message) in [
@@ -1254,7 +1058,7 @@ test "a rename that's refused changes nothing" with scenarios {
   })
 }
 
-test "a rename gives no second place to a station that an erased survey left" with scenarios {
+test "a rename gives no second place to a station that an erased survey left" {
   with_stations(() => {
     paint_notes("wrong", "1 = -2,1,1.01")
     paint_notes("again", "1 = -2,1,1\n2 = 3,3,3")
@@ -1342,7 +1146,7 @@ fn expect_stations(steps: [Naming]) {
 test "any fixes, erases, renames and tidies leave the model's stations" (
   x: Bit,
   steps: [Naming; 16],
-) with scenarios {
+) {
   first = Mention { survey: :ann, owner: :ann, number: 0, x: 0 }
   start: List<Naming> = [
     :fix(first),
@@ -1353,14 +1157,14 @@ test "any fixes, erases, renames and tidies leave the model's stations" (
   with_cave(() => expect_stations(start + steps))
 }
 
-test "renames that share a name with each other or with a traverse take turns" with scenarios {
+test "renames that share a name with each other or with a traverse take turns" {
   set_time_limit(300s)
   other = each("rename c cy ann", "rename c cy dee", "rename c bob ann", "traverse c cy onward")
   (first, second) = each(("rename c ann cy", other), (other, "rename c ann cy"))
   with_stations(() => check_concurrent(first, second, reads: station_reads + ["check c"]))
 }
 
-test "a name that a second try reports as gone stays gone after a power cut" with scenarios {
+test "a name that a second try reports as gone stays gone after a power cut" {
   with_stations(() => {
     _ = simulate(() => run_command("rename c ann cy"))
 
@@ -1372,8 +1176,7 @@ test "a name that a second try reports as gone stays gone after a power cut" wit
   })
 }
 
-test "a name that's reported as gone stays gone, though a rename's last sync and its tidy failed"
-    with scenarios {
+test "a name that's reported as gone stays gone, though a rename's last sync and its tidy failed" {
   with_stations(() => {
     set_disk_fault(:error_after(2), checks_next_run: false)
     failed = run_command("rename c ann cy")
@@ -1387,11 +1190,11 @@ test "a name that's reported as gone stays gone, though a rename's last sync and
 }
 
 // The painter waits in the survey's door, so the rename mustn't go through that a second time.
-test "a rename to its own name and a painter don't wait for each other" with scenarios {
+test "a rename to its own name and a painter don't wait for each other" {
   with_busy_cave(() => check_concurrent("rename c ann ann", "paint c ann east", reads: reads))
 }
 
-test "a rename that waits for a painter only holds up its own two names" with scenarios {
+test "a rename that waits for a painter only holds up its own two names" {
   (names, exit_code) = each(("ann cy", 0), ("ann dee", 0), ("cy ann", 2))
   with_stations(() => {
     write_file("far", leg_in_tile(26))
@@ -1413,8 +1216,7 @@ test "a rename that waits for a painter only holds up its own two names" with sc
   })
 }
 
-test "a rename doesn't wait for a trip that hangs from it, which finds its station gone"
-    with scenarios {
+test "a rename doesn't wait for a trip that hangs from it, which finds its station gone" {
   run_as_written()
   with_stations(() => {
     hung = pause_midway("traverse c cy onward", () => {
@@ -1427,8 +1229,7 @@ test "a rename doesn't wait for a trip that hangs from it, which finds its stati
   })
 }
 
-test "a rename among painters and a tidy is whole, and loses no leg, whatever fails"
-    with scenarios {
+test "a rename among painters and a tidy is whole, and loses no leg, whatever fails" {
   set_time_limit(300s)
   with_stations(() => {
     commands = ["rename c ann dee", "traverse c ann north", "traverse c cy onward", "tidy c"]
@@ -1452,28 +1253,7 @@ const replaced = CommandResult {
   stderr: "cave: the cave's file was replaced, moved or removed meanwhile\n",
 }
 
-// Unlike `write_file`, this gives the file a later time, as a real `cp` does.
-fn cp(contents: [u8], to: Str) {
-  _ = tasks.sleep(10ms)
-  main_host().edit_disk(disk => disk.write_file(to, contents))
-}
-
-fn mv(from: Path, to: Path) {
-  main_host().edit_disk(disk => {
-    with Fs = edit disk { expect Fs.rename(:path(from), :path(to)) is :done }
-  })
-}
-
-// This includes hidden files. The fake disk also keeps those that have no name, under a NUL.
-fn all_files() -> Map<Text, List<u8>> {
-  var files = main_host().edit_disk(disk => copy disk.files)
-  files.retain((name, _) => not name.starts_with("\u{0}"))
-  files
-}
-
-fn file_names() -> List<Text> { all_files().keys().sorted() }
-
-test "a tidy doesn't undo a restore, or a paint that follows it" with scenarios {
+test "a tidy doesn't undo a restore, or a paint that follows it" {
   run_as_written()
   with_cave(() => {
     paint("entrance", "0,0,0 6,0,0 1")
@@ -1531,21 +1311,10 @@ fn Meddling.run(self, backup: [u8]) {
   }
 }
 
-fn put_back(files: Map<Text, List<u8>>) {
-  // `remove_file` doesn't see a link, so each name is first given to a plain file.
-  for name in ["other", "c"] {
-    write_file("plain", [])
-    mv("plain", "./{name}")
-    remove_file(name)
-  }
-
-  for name, contents in files { write_file(name, contents) }
-}
-
 // How many calls a tidy makes after its last look has begun, with the swap. They can't be one step.
 const last_look = 4
 
-test "whatever is done to the file while it's copied, a tidy leaves it so" with scenarios {
+test "whatever is done to the file while it's copied, a tidy leaves it so" {
   run_as_written()
   meddling = each(Meddling.all)
   expected = if meddling is :hard_link {
@@ -1586,7 +1355,7 @@ test "whatever is done to the file while it's copied, a tidy leaves it so" with 
 
 const first_page = "\u{feff}1 = 0,0,0\n1 2 20 090 0 1\n2 3 20 000 0 1\n"
 
-test "a byte order mark in joined notes doesn't hide a miss" with scenarios {
+test "a byte order mark in joined notes doesn't hide a miss" {
   run_as_written()
   with_machine(() => {
     expect run_command(create_roomy) == CommandResult {}
@@ -1621,8 +1390,7 @@ table PageEnding | text: Str {
   no_ending      | ""
 }
 
-test "joined pages give the same cave with and without byte order marks" (pages: [Page; 3])
-    with scenarios {
+test "joined pages give the same cave with and without byte order marks" (pages: [Page; 3]) {
   (command, first) = each(("paint", "0,0,0 1,0,0 1\n"), ("traverse", "0 = 0,0,0\n"))
   with_cave(() => {
     untouched = bytes_of("c")
@@ -1644,7 +1412,7 @@ test "joined pages give the same cave with and without byte order marks" (pages:
   })
 }
 
-test "no format character gets into a station's name" with scenarios {
+test "no format character gets into a station's name" {
   run_as_written()
   ranges = unicode.category_ranges("Cf") else panic("it's a category")
   with_stations(() => {
@@ -1669,7 +1437,7 @@ test "no format character gets into a station's name" with scenarios {
 // A build that let format characters into names made this. Never make it again.
 const hidden_names_cave: [u8] = embed "samples/hidden_names.cave"
 
-test "old names with format characters are kept, until they're renamed or erased" with scenarios {
+test "old names with format characters are kept, until they're renamed or erased" {
   survey = "up\u{ad}per"
   with_machine(() => {
     write_file("c", hidden_names_cave)
@@ -1689,8 +1457,7 @@ test "old names with format characters are kept, until they're renamed or erased
   })
 }
 
-test "a paint doesn't leave half of its legs in a backup that's copied over the cave"
-    with scenarios {
+test "a paint doesn't leave half of its legs in a backup that's copied over the cave" {
   run_as_written()
   (command, legs) = each(
     ("paint", "0,9,0 6,9,0 1\n-10,0,0 20,0,0 1"),
@@ -1758,7 +1525,7 @@ fn write_counter() -> Int {
 
 fn answers() -> List<CommandResult> { (station_reads + ["check c"]).map(read => run_command(read)) }
 
-test "whenever a backup is restored, it gets all of a change or none" with scenarios {
+test "whenever a backup is restored, it gets all of a change or none" {
   run_as_written()
   set_time_limit(300s)
   command = each(
@@ -1806,7 +1573,7 @@ test "whenever a backup is restored, it gets all of a change or none" with scena
   })
 }
 
-test "no command calls a cave damaged for a restore that it met" with scenarios {
+test "no command calls a cave damaged for a restore that it met" {
   run_as_written()
   (command, kind) = (each(Concurrent.all), each(Backup.empty, Backup.diverged))
   with_busy_cave(() => {
@@ -1824,8 +1591,7 @@ test "no command calls a cave damaged for a restore that it met" with scenarios 
   })
 }
 
-test "a leg that's read from both ends counts once, and its backsight's miss is printed"
-    with scenarios {
+test "a leg that's read from both ends counts once, and its backsight's miss is printed" {
   with_cave(() => {
     notes = "1 = 0,0,0\n1 2 20 090 0 1\n2 3 20 000 0 1\n3 1 28.5 225 0 1\n2 1 20.1 270 0 1\n3 2 20 180 0 2\n"
     expect run_command("traverse c a", input: notes).stdout
@@ -1838,7 +1604,7 @@ test "a leg that's read from both ends counts once, and its backsight's miss is 
 // A build that counted this cave's one leg twice made it. Never make it again.
 const backsight_cave: [u8] = embed "samples/backsight.cave"
 
-test "a backsight that an earlier build saved counts once, and its tile stays good" with scenarios {
+test "a backsight that an earlier build saved counts once, and its tile stays good" {
   with_machine(() => {
     write_file("c", backsight_cave)
     expect run_command(each("list c", "tidy c", "paint c a"), input: "11,1,1 1,1,1 1").exit_code
@@ -1853,8 +1619,7 @@ test "a backsight that an earlier build saved counts once, and its tile stays go
 type Corner = Int where 0 <= it <= 3
 data Reading { from: Corner, to: Corner, is_wide: Bool, is_traversed: Bool, is_sent: Bool }
 
-test "a survey's count is of its different pairs of places and widths" (readings: [Reading; 10])
-    with scenarios {
+test "a survey's count is of its different pairs of places and widths" (readings: [Reading; 10]) {
   places = ["0,0,0", "1,0,0", "0,1,0", "0,0,1"]
   with_cave(() => {
     paint_notes("ann", List.filled_by(4, n => "{n} = {places[n]}").join("\n"))
