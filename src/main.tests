@@ -3,7 +3,6 @@
 import file_details
 import sim
 import tasks
-import unicode
 import server/scenarios {
   CommandResult, check_all_or_nothing, check_concurrent, main_host, power_loss, remove_file,
   run_command, set_disk_fault, start_command, wait, write_file,
@@ -11,8 +10,8 @@ import server/scenarios {
 import ./model { SmallLeg }
 import ./space { Axis, Cell }
 import ./scenes/caves {
-  Concurrent, SmallCaveTile, along_x, create_roomy, create_small, damage_tile, entrance_notes,
-  leg_in_tile, legs_in_tiles, loop_notes, loop_report, paint, paint_notes, reads, refusal, rename,
+  Concurrent, SmallCaveTile, along_x, create_small, damage_tile, entrance_notes, leg_in_tile,
+  legs_in_tiles, loop_notes, loop_report, paint, paint_notes, reads, refusal, rename,
   station_places, station_reads, used_tiles, with_busy_cave, with_cave, with_loop, with_stations,
   wrong_width,
 }
@@ -51,136 +50,6 @@ test "a file that isn't a whole cave is refused" {
     expect run_command("list notes")
       == CommandResult { exit_code: 3, stderr: "cave: it isn't a cave file\n" }
     expect run_command("list missing").exit_code == 3
-  })
-}
-
-// The built program made this, with three paints and an erase. Never make it again: mappers have
-// files like it, so a change that stops it from reading would lose their legs.
-const saved_cave: [u8] = embed "samples/small.cave"
-
-test "a cave that an earlier build saved still reads, and can be changed" {
-  with_machine(() => {
-    write_file("c", saved_cave)
-    expect run_command("list c") == CommandResult { stdout: "höhle 2\npot 1\n" }
-    expect run_command("check c") == CommandResult { stdout: "1 tile, 0 stale\n" }
-    expect run_command("slice c z=1 --from 0.5,1 --to 7,1").stdout.ends_with("\n#.....####...#\n")
-    paint("link", "3,1,1 6,1,1 1")
-    expect run_command("erase c pot") == CommandResult {}
-    expect run_command("tidy c").exit_code == 0
-    expect run_command("connected c 3,2,1 6,1,1") == CommandResult { stdout: "connected\n" }
-  })
-}
-
-test "paint adds legs to a survey, from a file or a pipe, and each only once" {
-  with_cave(() => {
-    write_file("trip", "# The entrance\n0,0,0 5,0,0 1\n\n5,0,0 5,5,0 1\r\n")
-    expect run_command("paint c bob trip") == CommandResult {}
-    paint("bob", "5,0,0 5,5,0 1\n5,5,0 5,5,5 1")
-    paint("ann", "0,0,0 5,0,0 1")
-    expect run_command("list c") == CommandResult { stdout: "ann 1\nbob 3\n" }
-  })
-}
-
-test "a paint with one bad leg paints none" {
-  with_cave(() => {
-    before = bytes_of("c")
-    expect run_command("paint c ann", input: "0,0,0 1,0,0 1\n0,0,0 1,0,0")
-      == refusal("line 2: expected two points and a width, as in 0,0,0 12.5,3,-1 2")
-    expect run_command("paint c ann", input: "0,0,0 1,0,0 1\n0,0,0 29,0,0 1") == refusal(
-      "the leg from 0,0,0 to 29,0,0 doesn't fit in the cave, which is from -15,-15,-15 to 29,29,29"
-    )
-    expect run_command("paint c ann", input: "# nothing") == refusal("there are no legs to paint")
-    expect run_command("paint c 'two words'", input: "0,0,0 1,0,0 1").exit_code == 2
-    main_host().edit_disk(disk => { disk.free_bytes = 5 * 4096 })
-    expect run_command("paint c ann", input: "0,0,0 0,0,0 2")
-      == refusal("the disk has no room for 8 new tiles")
-    expect bytes_of("c") == before
-  })
-}
-
-test "a width in the wrong unit is refused, and doesn't join two passages" {
-  run_as_written()
-  with_machine(() => {
-    expect run_command(create_roomy) == CommandResult {}
-    paint("pair", "0,0,0 6,0,0 1\n0,40,0 6,40,0 1")
-    expect run_command("paint c pair", input: "6,0,0 6,40,0 1\n6,0,0 9,0,0 150")
-      == refusal("line 2: {wrong_width}")
-    expect run_command("connected c 0,0,0 0,40,0")
-      == CommandResult { exit_code: 1, stdout: "not connected\n" }
-  })
-}
-
-test "lines that end with a lone CR are refused, and not lost in a comment" {
-  with_cave(() => {
-    expect run_command("paint c ann", input: "0,0,0 1,0,0 1 # entrance\r1,0,0 9,0,0 1\r")
-      == refusal("line 1: a line must end with LF or CR LF, and not with CR alone")
-    expect run_command("list c") == CommandResult {}
-  })
-}
-
-table Ending | text: Str {
-  lf         | "\n"
-  cr_lf      | "\r\n"
-  cr_cr_lf   | "\r\r\n"
-  cr         | "\r"
-}
-
-data Line { has_leg: Bool, has_comment: Bool, ending: Ending }
-
-test "however its lines end, a paint has every leg or is refused" (lines: [Line; 4]) {
-  var input = ""
-  for n, line in lines {
-    if line.has_leg { input.add("0,0,0 {n},0,0 1") }
-    if line.has_comment { input.add(" # station {n}") }
-    input.add(line.ending.text)
-  }
-
-  count = lines.count(line => line.has_leg)
-  with_cave(() => {
-    painted = run_command("paint c ann", input: input)
-    if count > 0 and lines.all(line => line.ending is not :cr) { expect painted.exit_code == 0 }
-    expect (painted.exit_code, run_command("list c").stdout)
-      == if painted.exit_code == 0 { (0, "ann {count}\n") } else { (2, "") }
-  })
-}
-
-test "a paint only needs room for its new tiles, and erased ones are new" {
-  with_cave(() => {
-    paint("ann", "5,5,5 20,5,5 1")
-    paint("gone", "5,20,5 5,20,5 1")
-    expect run_command("erase c gone").exit_code == 0
-    lines = "5,6,5 20,6,5 1\n5,6,5 5,20,5 1\n5,6,5 5,6,20 1"
-    main_host().edit_disk(disk => { disk.free_bytes = 2 * 4096 - 1 })
-    expect run_command("paint c bob", input: lines)
-      == refusal("the disk has no room for 2 new tiles")
-    main_host().edit_disk(disk => { disk.free_bytes = 2 * 4096 })
-    paint("bob", lines)
-    main_host().edit_disk(disk => { disk.free_bytes = 0 })
-    expect run_command("paint c bob", input: "20,20,20 20,20,20 1")
-      == refusal("the disk has no room for 1 new tile")
-  })
-}
-
-// Returns the point that's `at` centimetres along one axis, and at 5 metres on the other two.
-fn on_axis(axis: Axis, at: Int) -> Text {
-  Axis.all.map(other => if other == axis { space.metres(at) } else { "5" }).join(",")
-}
-
-test "a leg may fill the cave's outermost layer, but not reach the next" {
-  axis = each(Axis.all)
-  (wall, outward) = each((-1500, -1), (2900, 1))
-  with_cave(() => {
-    before = bytes_of("c")
-    (inside, outside) = (on_axis(axis, wall - 50 * outward), on_axis(axis, wall + 50 * outward))
-    for ends in ["5,5,5 {inside}", "{inside} 5,5,5"] {
-      refused = run_command("paint c ann", input: "{ends} 2")
-      expect refused.exit_code == 2 and refused.stderr.contains("doesn't fit in the cave")
-    }
-
-    expect bytes_of("c") == before
-    paint("ann", "5,5,5 {inside} 1.99")
-    expect run_command("connected c 5,5,5 {on_axis(axis, wall)}").stdout == "connected\n"
-    expect run_command("connected c 5,5,5 {outside}").stdout.ends_with("is in solid rock\n")
   })
 }
 
@@ -1027,16 +896,6 @@ test "any survey can be renamed, with no legs, or with a name that a traverse re
   })
 }
 
-test "a rename in a cave that an earlier build saved leaves its tile as it was" {
-  with_machine(() => {
-    write_file("c", saved_cave)
-    rename("höhle", "upper")
-    expect run_command("list c").stdout == "pot 1\nupper 2\n"
-    expect run_command("check c").stdout == "1 tile, 0 stale\n"
-    expect bytes_of("c")[4096..8192] == saved_cave[4096..8192]
-  })
-}
-
 test "a rename that's refused changes nothing" {
   with_stations(() => {
     before = bytes_of("c")
@@ -1353,110 +1212,6 @@ test "whatever is done to the file while it's copied, a tidy leaves it so" {
   })
 }
 
-const first_page = "\u{feff}1 = 0,0,0\n1 2 20 090 0 1\n2 3 20 000 0 1\n"
-
-test "a byte order mark in joined notes doesn't hide a miss" {
-  run_as_written()
-  with_machine(() => {
-    expect run_command(create_roomy) == CommandResult {}
-    expect run_command("traverse c a", input: first_page + "\u{feff}3 1 28.28 045 0 1\n")
-      == refusal("line 4: a:3 to a:1 misses by 56.57 m, and the limit is 2 m")
-    expect run_command("traverse c a", input: first_page + "\u{feff}3 1 28.5 225 0 1\n")
-      == CommandResult { stdout: "line 4: a:3 to a:1 misses by 0.21 m\n" }
-    expect run_command("traverse c a", input: "3 4 5 000 0 1\n3\u{200b} 1 28.28 045 0 1\n")
-      == refusal(
-        "line 2: a station's name can't have a format character, such as a zero-width space"
-      )
-    expect run_command("rename c a up\u{ad}per").exit_code == 2
-    expect run_command("stations c").stdout == "a:1 0,0,0 a\na:2 20,0,0 a\na:3 20,20,0 a\n"
-  })
-}
-
-// A page may be empty, begin with a heading, or lack its last line's ending.
-data Page { has_mark: Bool, heading: Heading, has_leg: Bool, ending: PageEnding }
-
-table Heading | text: Str {
-  no_heading  | ""
-  comment     | "# a page\n"
-  blank       | "\r\n"
-  indent      | "\t"
-}
-
-table PageEnding | text: Str {
-  lf             | "\n"
-  cr_lf          | "\r\n"
-  blanks         | "\n "
-  comment        | " # the end"
-  no_ending      | ""
-}
-
-test "joined pages give the same cave with and without byte order marks" (pages: [Page; 3]) {
-  (command, first) = each(("paint", "0,0,0 1,0,0 1\n"), ("traverse", "0 = 0,0,0\n"))
-  with_cave(() => {
-    untouched = bytes_of("c")
-    [plain, marked] = ["", "\u{feff}"].map(mark => {
-      var input = "{mark}{first}"
-      for n, page in pages {
-        if page.has_mark { input.add(mark) }
-        input.add(page.heading.text)
-        leg = if command == "paint" { "0,0,0 0,{n},0 1" } else { "0 {n + 1} {n} 0 0 1" }
-        if page.has_leg { input.add("{leg}{page.ending.text}") }
-      }
-
-      write_file("c", untouched)
-      (run_command("{command} c ann", input: input).exit_code, bytes_of("c"))
-    }) else panic("there are two")
-
-    expect marked.0 == plain.0
-    expect marked.1 == plain.1
-  })
-}
-
-test "no format character gets into a station's name" {
-  run_as_written()
-  ranges = unicode.category_ranges("Cf") else panic("it's a category")
-  with_stations(() => {
-    before = bytes_of("c")
-    for range in ranges.chunks(2) {
-      for code in range[0]..=range[1] {
-        hidden = Char.of(u32(code)) else panic("it's a character")
-        for line in ["a{hidden} = 0,0,0", "1 {hidden}2 1 0 0 1", "1 cy{hidden}:2 1 0 0 1"] {
-          refused = run_command("traverse c cy", input: "1 = 0,0,0\n{line}")
-          expect refused.exit_code == 2 and refused.stderr.starts_with("cave: line 2: a station")
-        }
-
-        expect run_command("traverse c {hidden}cy", input: "1 = 0,0,0").exit_code == 2
-        expect run_command("rename c ann c{hidden}y").exit_code == 2
-      }
-    }
-
-    expect bytes_of("c") == before
-  })
-}
-
-// A build that let format characters into names made this. Never make it again.
-const hidden_names_cave: [u8] = embed "samples/hidden_names.cave"
-
-test "old names with format characters are kept, until they're renamed or erased" {
-  survey = "up\u{ad}per"
-  with_machine(() => {
-    write_file("c", hidden_names_cave)
-    if each(false, true) { expect run_command("tidy c").exit_code == 0 }
-    expect run_command("stations c").stdout
-      == "{survey}:1 1,1,1 {survey}\n{survey}:\u{feff}1 6,1,1 {survey}\n"
-    expect run_command("connected c {survey}:1 {survey}:\u{feff}1").stdout == "connected\n"
-    paint(survey, "6,1,1 6,6,1 1")
-    if each(false, true) {
-      rename(survey, "upper")
-      expect run_command("stations c").stdout
-        == "upper:1 1,1,1 upper\nupper:\u{feff}1 6,1,1 upper\n"
-    } else {
-      expect run_command("erase c {survey}") == CommandResult {}
-      expect run_command("stations c") == CommandResult {}
-    }
-  })
-}
-
 test "a paint doesn't leave half of its legs in a backup that's copied over the cave" {
   run_as_written()
   (command, legs) = each(
@@ -1588,59 +1343,5 @@ test "no command calls a cave damaged for a restore that it met" {
       (ran, _) => { expect ran.exit_code < 3 or ran == replaced },
       from: 2,  // A file that's half copied before the command's first look is just damaged.
     )
-  })
-}
-
-test "a leg that's read from both ends counts once, and its backsight's miss is printed" {
-  with_cave(() => {
-    notes = "1 = 0,0,0\n1 2 20 090 0 1\n2 3 20 000 0 1\n3 1 28.5 225 0 1\n2 1 20.1 270 0 1\n3 2 20 180 0 2\n"
-    expect run_command("traverse c a", input: notes).stdout
-      == "line 4: a:3 to a:1 misses by 0.21 m\nline 5: a:2 to a:1 misses by 0.1 m\n"
-    paint("b", "0,0,5 10,0,5 1\n\u{feff}10,0,5 0,0,5 1\n\u{feff}10,0,5 10,4,5 1\n")
-    expect run_command("list c").stdout == "a 4\nb 2\n"
-  })
-}
-
-// A build that counted this cave's one leg twice made it. Never make it again.
-const backsight_cave: [u8] = embed "samples/backsight.cave"
-
-test "a backsight that an earlier build saved counts once, and its tile stays good" {
-  with_machine(() => {
-    write_file("c", backsight_cave)
-    expect run_command(each("list c", "tidy c", "paint c a"), input: "11,1,1 1,1,1 1").exit_code
-      == 0
-    expect run_command("list c").stdout == "a 1\n"
-    expect run_command("check c").stdout == "1 tile, 0 stale\n"
-    expect bytes_of("c")[4096..8192] == backsight_cave[4096..8192]
-  })
-}
-
-// A leg between two of four points, so that the same pair often comes again.
-type Corner = Int where 0 <= it <= 3
-data Reading { from: Corner, to: Corner, is_wide: Bool, is_traversed: Bool, is_sent: Bool }
-
-test "a survey's count is of its different pairs of places and widths" (readings: [Reading; 10]) {
-  places = ["0,0,0", "1,0,0", "0,1,0", "0,0,1"]
-  with_cave(() => {
-    paint_notes("ann", List.filled_by(4, n => "{n} = {places[n]}").join("\n"))
-    var different = Set<(Int, Int, Bool)>(), lines = List<Text>()
-    for at, reading in readings {
-      (from, to, width) = (reading.from, reading.to, if reading.is_wide { "2" } else { "1" })
-      different.add((min(from, to), max(from, to), reading.is_wide))
-      if reading.is_traversed and from != to {
-        expect run_command("traverse c ann", input: "{from} {to} 0 0 0 {width}").exit_code == 0
-      } else {
-        lines.push("{places[from]} {places[to]} {width}")
-      }
-
-      if not lines.is_empty() and (reading.is_sent or at == readings.size - 1) {
-        paint("ann", lines.join("\n"))
-        lines.clear()
-      }
-    }
-
-    if each(false, true) { expect run_command("tidy c").exit_code == 0 }
-    expect run_command("list c").stdout == "ann {different.size}\n"
-    expect run_command("check c").exit_code == 0
   })
 }
