@@ -29,6 +29,9 @@ pub fn rename(from: Str, to: Str) {
   expect run_command("rename c {from} {to}") == CommandResult {}
 }
 
+// So few surveys that generated steps often name the same one.
+pub type Mapper = ann | bob | cy
+
 pub fn refusal(message: Str) -> CommandResult {
   CommandResult { exit_code: 2, stderr: "cave: {message}\n" }
 }
