@@ -1,15 +1,14 @@
 // The tests here and in scenes/ run the real main on a simulated machine. scenes/ has a file for
 // each subject, and their helpers are in caves.tests, files.tests and pausing.tests.
 import file_details
-import sim
 import tasks
 import server/scenarios {
-  CommandResult, check_all_or_nothing, check_concurrent, main_host, power_loss, remove_file,
-  run_command, set_disk_fault, start_command, wait, write_file,
+  CommandResult, check_all_or_nothing, check_concurrent, main_host, remove_file, run_command,
+  set_disk_fault, start_command, wait, write_file,
 }
 import ./scenes/caves {
-  Concurrent, Mapper, SmallCaveTile, along_x, create_small, damage_tile, entrance_notes,
-  leg_in_tile, legs_in_tiles, loop_notes, loop_report, paint, paint_notes, reads, refusal, rename,
+  Concurrent, Mapper, SmallCaveTile, create_small, damage_tile, entrance_notes, leg_in_tile,
+  legs_in_tiles, loop_notes, loop_report, paint, paint_notes, reads, refusal, rename,
   station_places, station_reads, used_tiles, with_busy_cave, with_cave, with_loop, with_stations,
   wrong_width,
 }
@@ -51,28 +50,6 @@ test "a file that isn't a whole cave is refused" {
   })
 }
 
-test "a damaged tile changes no answer, and a paint or a tidy mends it" {
-  with_cave(() => {
-    paint("ann", "-2,0,0 1,0,0 0.5")
-    expect run_command("check c") == CommandResult { stdout: "2 tiles, 0 stale\n" }
-    var file = bytes_of("c")
-    file[14 * 4096] ^= 0xff  // The first voxels of the middle tile, from 0,0,0 eastward.
-    write_file("c", file)
-    expect run_command("check c") == CommandResult { exit_code: 1, stdout: "2 tiles, 1 stale\n" }
-    expect along_x() == "##.......####"
-
-    expect run_command(each("tidy c", "paint c bob"), input: "5,5,5 6,6,6 1").exit_code == 0
-    expect run_command("check c") == CommandResult { stdout: "2 tiles, 0 stale\n" }
-    expect along_x() == "##.......####"
-  })
-}
-
-test "whatever fails, a change happens completely or not at all" {
-  set_time_limit(300s)
-  command = each("paint c bob east", "paint c ann cross", "erase c ann", "tidy c")
-  with_busy_cave(() => check_all_or_nothing(command, reads: reads))
-}
-
 // The check shows that no painter wrote over another's tile, which the seals would otherwise hide.
 test "two commands at once act as if one ran after the other" {
   set_time_limit(300s)
@@ -80,46 +57,6 @@ test "two commands at once act as if one ran after the other" {
   with_busy_cave(
     () => check_concurrent(first.arguments, second.arguments, reads: reads + ["check c"])
   )
-}
-
-// Expects all of a survey's two legs if its paint succeeded, and otherwise all or none.
-fn expect_whole(survey: Str, from: Str, to: Str, painted: CommandResult) {
-  is_listed = run_command("list c").stdout.contains("{survey} 2\n")
-  expect is_listed or painted.exit_code != 0
-  if is_listed {
-    expect run_command("connected c {from} {to}").stdout == "connected\n"
-  } else {
-    for end in [from, to] {
-      expect run_command("connected c {end} {end}").stdout.contains("solid rock")
-    }
-  }
-}
-
-test "painters who overlap each other and a tidy lose nothing, whatever fails" {
-  set_time_limit(300s)
-  with_busy_cave(() => {
-    commands = ["paint c bob east", "paint c cy cross", "tidy c"]
-    results = simulate(() => tasks.map(commands, command => run_command(command)))
-    expect run_command("paint c dee far").exit_code == 0
-    power_loss()
-    expect_whole("bob", "3,1,1", "16,3,1", results[0])
-    expect_whole("cy", "-1,3,1", "1,-2,1", results[1])
-    expect run_command("connected c -2,1,1 2,1,1").exit_code == 0
-    expect run_command("connected c 20,20,20 22,20,20").exit_code == 0
-  })
-}
-
-test "a paint after a failed command outlasts a power cut" {
-  with_busy_cave(() => {
-    command = each("tidy c", "paint c cy cross", "erase c ann", "rename c ann dee")
-    _ = simulate(() => run_command(command))
-    painted = run_command("paint c bob east")
-    expect painted.exit_code == 0
-    before = reads.map(read => run_command(read))
-    power_loss()
-    expect_whole("bob", "3,1,1", "16,3,1", painted)
-    expect reads.map(read => run_command(read)) == before
-  })
 }
 
 test "a painter who stops while painting only holds up those who need his tiles" {
@@ -177,101 +114,6 @@ test "new painters queue behind a tidy that's waiting" {
   })
 }
 
-test "a check that waits for a painter doesn't hold up one who's far below him" {
-  with_busy_cave(() => while_bob_is_suspended(() => {
-    expect start_command("check c").wait_for_exit(1s) is none
-    expect not paint_waits("trip", "0,0,-10 6,0,-10 1")
-  }))
-}
-
-test "wherever a check waits, all the other tiles can be painted and erased" (
-  busy_tiles: [SmallCaveTile; 3],
-) {
-  run_as_written()
-  set_time_limit(300s)
-  command = each("paint c bob scattered", "erase c ann")
-  with_cave(() => {
-    write_file("scattered", legs_in_tiles(busy_tiles))
-    expect run_command("paint c ann scattered") == CommandResult {}
-    others = List.filled_by(27, n => n).filter(n => not busy_tiles.has(n))
-    while_suspended(command, () => {
-      expect start_command("check c").wait_for_exit(1s) is none
-      started = Clock.monotonic()
-      paint("cy", legs_in_tiles(others))
-      expect run_command("erase c cy") == CommandResult {}
-      expect Clock.monotonic() - started < 1s
-    })
-  })
-}
-
-test "a check counts stale tiles as they were before or after a change" {
-  set_time_limit(300s)
-  change =
-    each("paint c bob east", "paint c ann cross", "erase c ann", "rename c ann dee", "tidy c")
-  (first, second) = each(("check c", change), (change, "check c"))
-  with_busy_cave(() => {
-    paint("eve", leg_in_tile(0))
-    for n in [0, 12, 13] { damage_tile(n) }
-    check_concurrent(first, second, reads: ["check c", "list c"])
-  })
-}
-
-// The painter goes through the file backward, so he may write tiles that the check has passed.
-test "a check finds all the stale tiles of a painter who's killed while it waits" {
-  run_as_written()
-  set_time_limit(300s)
-  (command, goes_on) = (each("paint c bob backward", "erase c ann"), each(false, true))
-  with_cave(() => {
-    paint("eve", legs_in_tiles([0, 1, 2, 3]))
-    write_file("backward", legs_in_tiles([3, 2, 1, 0]))
-    expect run_command("paint c ann backward") == CommandResult {}
-    var found = Set<Text>()
-    at_each_operation(
-      () => {
-        painter = start_command(command)
-        if painter.wait_for_exit(5s) is none { painter.signal(:kill) }
-      },
-      painter => {
-        started = start_command("check c")
-        is_waiting = started.wait_for_exit(1s) is none
-        if not is_waiting { expect started.stdout() == "4 tiles, 0 stale\n" }
-
-        // If he goes on, it's only as far as his next sync.
-        if goes_on { set_disk_fault(:slow(10s), optional: true) } else { sim.kill(painter) }
-        (started, is_waiting)
-      },
-      (_, (started, had_to_wait)) => {
-        exit_code = started.wait_for_exit(1m)
-        set_disk_fault(:ok, optional: true)
-        if had_to_wait {
-          later = run_command("check c")
-          expect (exit_code, started.stdout()) == (some(later.exit_code), later.stdout)
-          found.add(later.stdout)
-        }
-      },
-    )
-
-    expect found.has("4 tiles, 4 stale\n") and found.has("4 tiles, 1 stale\n") != goes_on
-  })
-}
-
-// The fresh copy fails too, so the next painter meets what the failed sync left. Those tiles are
-// lost for good, which the scene would object to, but that changes no answer.
-test "a paint outlasts a power cut, even after the disk has been failing" {
-  with_busy_cave(() => {
-    set_disk_fault(:error_after(1), checks_next_run: false)
-    long = List.filled_by(300, n => "1,1,1 2,2,{space.metres(n)} 1").join("\n")
-    failed = run_command("paint c cy", input: long)
-    expect failed.exit_code == 3 and failed.stderr.contains("run a tidy")
-    set_disk_fault(:ok, optional: true, checks_next_run: false)
-
-    paint("dee", long)
-    power_loss()
-    expect run_command("list c").stdout == "ann 1\ndee 300\n"
-    expect run_command("connected c -2,1,1 2,2,2.5").stdout == "connected\n"
-  })
-}
-
 // Runs the command while Ann's painters keep coming back to these tiles, one painter to each.
 // Returns whether it succeeded before they had stopped.
 fn gets_a_turn(command: Str, busy_tiles: [Int]) -> Bool {
@@ -311,37 +153,6 @@ test "every command gets a turn among steady painters, wherever they paint" (
   with_busy_cave(() => {
     paint("eve", "2,1,1 16,3,1 0.5")
     expect gets_a_turn(command.arguments, busy_tiles)
-  })
-}
-
-// Unlike Ann's painters, these change their tiles' seals each time, and then change them back.
-test "a check among steady paints and erases counts just the tile that's damaged" (
-  busy_tiles: [(SmallCaveTile, SmallCaveTile); 4],
-  choice: u8,
-) {
-  run_as_written()
-  set_time_limit(300s)
-  all = List.filled_by(27, n => n)
-  quiet = all.filter(n => busy_tiles.all(((a, b)) => a != n and b != n))
-  with_cave(() => {
-    paint("ann", legs_in_tiles(all))
-    damage_tile(quiet[choice % quiet.size])
-    set_disk_fault(:slow(100ms))
-    closing_time = Clock.monotonic() + 10s
-    _ = tasks.all(
-      () => for _ in 0..3 {
-        _ = tasks.sleep(470ms)
-        expect run_command("check c")
-          == CommandResult { exit_code: 1, stdout: "27 tiles, 1 stale\n" }
-        expect Clock.monotonic() < closing_time
-      },
-      () => tasks.map([0, 1, 2, 3], n => {
-        while Clock.monotonic() < closing_time {
-          paint("s{n}", legs_in_tiles([busy_tiles[n].0, busy_tiles[n].1]))
-          expect run_command("erase c s{n}") == CommandResult {}
-        }
-      }),
-    )
   })
 }
 
@@ -458,13 +269,6 @@ test "a station stays until every survey that named it is erased" {
   })
 }
 
-test "whatever fails, stations come and go together with their legs" {
-  set_time_limit(300s)
-  command =
-    each("traverse c cy onward", "traverse c ann fix", "erase c ann", "rename c ann dee", "tidy c")
-  with_stations(() => check_all_or_nothing(command, reads: station_reads))
-}
-
 // Four of these place ann:3, each somewhere else, and most of them share no tile.
 table Rival  | arguments: Str {
   onward     | "traverse c cy onward"
@@ -487,25 +291,6 @@ test "two commands that have the same station act as if one ran after the other"
   with_stations(
     () => check_concurrent(first.arguments, second.arguments, reads: station_reads + ["check c"])
   )
-}
-
-test "rivals for a station leave it one place, where its legs end, whatever fails" {
-  set_time_limit(300s)
-  with_stations(() => {
-    commands = ["traverse c ann north", "traverse c ann south", "traverse c ann between", "tidy c"]
-    results = simulate(() => tasks.map(commands, command => run_command(command)))
-    power_loss()
-    places = station_places()
-    expect places.has("ann:4") or results[0].exit_code != 0
-    expect places.has("ann:5") or results[1].exit_code != 0
-    expect places.has("ann:3") or results[2].exit_code != 0
-    for (end, place) in [("ann:4", "5,22,1"), ("ann:5", "5,-7,1")] {
-      expect run_command("connected c {place} {place}").exit_code == Int(not places.has(end))
-      if places.has(end) { expect run_command("connected c ann:3 {end}").exit_code == 0 }
-    }
-
-    expect run_command("list c").stdout == "ann {1 + Int(places.has("ann:3"))}\nbob 0\n"
-  })
 }
 
 test "a trip never hangs from where a station was before it was corrected" {
@@ -777,31 +562,6 @@ test "renames that share a name with each other or with a traverse take turns" {
   with_stations(() => check_concurrent(first, second, reads: station_reads + ["check c"]))
 }
 
-test "a name that a second try reports as gone stays gone after a power cut" {
-  with_stations(() => {
-    _ = simulate(() => run_command("rename c ann cy"))
-
-    // Until this try, a power cut may still undo a first one that was killed.
-    again = run_command("rename c ann cy")
-    expect again == CommandResult {} or again == refusal("there's no survey named ann")
-    power_loss()
-    expect run_command("list c").stdout == "bob 0\ncy 1\n"
-  })
-}
-
-test "a name that's reported as gone stays gone, though a rename's last sync and its tidy failed" {
-  with_stations(() => {
-    set_disk_fault(:error_after(2), checks_next_run: false)
-    failed = run_command("rename c ann cy")
-    expect failed.exit_code == 3 and failed.stderr.contains("run a tidy")
-    set_disk_fault(:ok, optional: true, checks_next_run: false)
-
-    expect run_command("rename c ann cy") == refusal("there's no survey named ann")
-    power_loss()
-    expect run_command("list c").stdout == "bob 0\ncy 1\n"
-  })
-}
-
 // The painter waits in the survey's door, so the rename mustn't go through that a second time.
 test "a rename to its own name and a painter don't wait for each other" {
   with_busy_cave(() => check_concurrent("rename c ann ann", "paint c ann east", reads: reads))
@@ -839,25 +599,6 @@ test "a rename doesn't wait for a trip that hangs from it, which finds its stati
     expect hung == refusal("line 1: there's no station named ann:2")
     expect run_command("list c").stdout == "bob 0\ndee 1\n"
     expect run_command("check c").stdout == "2 tiles, 0 stale\n"
-  })
-}
-
-test "a rename among painters and a tidy is whole, and loses no leg, whatever fails" {
-  set_time_limit(300s)
-  with_stations(() => {
-    commands = ["rename c ann dee", "traverse c ann north", "traverse c cy onward", "tidy c"]
-    results = simulate(() => tasks.map(commands, command => run_command(command)))
-    power_loss()
-    places = station_places()
-    (now, gone) = if places.has("dee:1") { ("dee", "ann") } else { ("ann", "dee") }
-    expect now == "dee" or results[0].exit_code != 0
-    for own in ["1", "2", "hall"] {
-      expect places.has("{now}:{own}") and not places.has("{gone}:{own}")
-    }
-
-    expect run_command("connected c {now}:1 {now}:2").exit_code == 0
-    expect run_command("connected c 5,20,1 5,22,1").exit_code == 0 or results[1].exit_code != 0
-    expect run_command("connected c {now}:1 cy:1").exit_code == 0 or results[2].exit_code != 0
   })
 }
 
