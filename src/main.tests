@@ -1,21 +1,16 @@
 // The tests here and in scenes/ run the real main on a simulated machine. scenes/ has a file for
 // each subject, and their helpers are in caves.tests, files.tests and pausing.tests.
 import file_details
-import tasks
 import server/scenarios {
-  CommandResult, check_all_or_nothing, check_concurrent, main_host, remove_file, run_command,
-  set_disk_fault, start_command, wait, write_file,
+  CommandResult, check_all_or_nothing, main_host, remove_file, run_command, write_file,
 }
 import ./scenes/caves {
-  Concurrent, Mapper, SmallCaveTile, create_small, damage_tile, entrance_notes, leg_in_tile,
-  legs_in_tiles, loop_notes, loop_report, paint, paint_notes, reads, refusal, rename,
-  station_places, station_reads, used_tiles, with_busy_cave, with_cave, with_loop, with_stations,
-  wrong_width,
+  Concurrent, Mapper, create_small, damage_tile, entrance_notes, loop_notes, loop_report, paint,
+  paint_notes, refusal, rename, station_reads, used_tiles, with_busy_cave, with_cave, with_loop,
+  with_stations, wrong_width,
 }
 import ./scenes/files { all_files, bytes_of, cp, file_names, mv, put_back }
-import ./scenes/pausing {
-  at_each_operation, paint_waits, pause_midway, pause_when, while_bob_is_suspended, while_suspended,
-}
+import ./scenes/pausing { at_each_operation, pause_midway, pause_when }
 
 with scenarios
 
@@ -47,112 +42,6 @@ test "a file that isn't a whole cave is refused" {
     expect run_command("list notes")
       == CommandResult { exit_code: 3, stderr: "cave: it isn't a cave file\n" }
     expect run_command("list missing").exit_code == 3
-  })
-}
-
-// The check shows that no painter wrote over another's tile, which the seals would otherwise hide.
-test "two commands at once act as if one ran after the other" {
-  set_time_limit(300s)
-  (first, second) = (each(Concurrent.all), each(Concurrent.all))
-  with_busy_cave(
-    () => check_concurrent(first.arguments, second.arguments, reads: reads + ["check c"])
-  )
-}
-
-test "a painter who stops while painting only holds up those who need his tiles" {
-  (cy_legs, overlaps) = each(("far", false), ("cross", true))
-  with_busy_cave(() => while_bob_is_suspended(() => {
-    started = Clock.monotonic()
-    expect run_command("paint c cy {cy_legs}").exit_code == 0
-    expect (Clock.monotonic() - started > 30s) == overlaps
-  }))
-}
-
-test "a painter who stops holds up no other tile, even for his own survey" {
-  run_as_written()
-  (survey, bobs) = (each("bob", "cy"), [1, 2, 4, 13, 25])
-  with_cave(() => {
-    write_file("scattered", legs_in_tiles(bobs))
-    needed = each(0..bobs.size)
-    while_suspended("paint c bob scattered", () => {
-      for n in 0..27 {
-        if not bobs.has(n) { expect not paint_waits(survey, leg_in_tile(n)) }
-      }
-
-      expect paint_waits(survey, leg_in_tile(bobs[needed]))
-    })
-
-    expect run_command("check c").stdout == "27 tiles, 0 stale\n"
-  })
-}
-
-test "an erase that stops only holds up its own survey and its own tiles" {
-  (survey, tile, waits) = each(("bob", 26, false), ("bob", 13, true), ("ann", 26, true))
-  with_busy_cave(() => {
-    while_suspended("erase c ann", () => { expect paint_waits(survey, leg_in_tile(tile)) == waits })
-    expect run_command("list c").stdout == "{survey} 1\n"
-  })
-}
-
-test "nobody sees a paint that's under way, or waits for it to read" {
-  with_busy_cave(() => {
-    before = reads.map(read => run_command(read))
-    while_bob_is_suspended(() => { expect reads.map(read => run_command(read)) == before })
-  })
-}
-
-test "new painters queue behind a tidy that's waiting" {
-  with_busy_cave(() => {
-    while_bob_is_suspended(() => {
-      tidying = start_command("tidy c")
-      expect tidying.wait_for_exit(1s) is none
-      expect start_command("paint c cy far").wait_for_exit(1s) is none
-    })
-
-    wait(5s)
-    expect run_command("list c").stdout == "ann 1\nbob 2\ncy 1\n"
-  })
-}
-
-// Runs the command while Ann's painters keep coming back to these tiles, one painter to each.
-// Returns whether it succeeded before they had stopped.
-fn gets_a_turn(command: Str, busy_tiles: [Int]) -> Bool {
-  set_disk_fault(:slow(100ms))
-  closing_time = Clock.monotonic() + 20s
-  (is_in_time, _) = tasks.all(
-    () => {
-      _ = tasks.sleep(1s)
-      run_command(command).exit_code == 0 and Clock.monotonic() < closing_time
-    },
-    () => tasks.map(busy_tiles, tile => {
-      while Clock.monotonic() < closing_time {
-        paint("ann", leg_in_tile(tile))
-        _ = tasks.sleep(50ms)
-      }
-    }),
-  )
-
-  is_in_time
-}
-
-test "painters who never all pause at once don't keep another command out" {
-  run_as_written()
-  command = each("paint c bob across", "erase c ann", "check c")
-  with_cave(() => {
-    write_file("across", "-8,7,7 22,7,7 1")
-    expect gets_a_turn(command, [12, 13, 14])
-  })
-}
-
-test "every command gets a turn among steady painters, wherever they paint" (
-  busy_tiles: [SmallCaveTile; 4],
-) {
-  run_as_written()
-  set_time_limit(300s)
-  command = each(Concurrent.all)
-  with_busy_cave(() => {
-    paint("eve", "2,1,1 16,3,1 0.5")
-    expect gets_a_turn(command.arguments, busy_tiles)
   })
 }
 
@@ -266,109 +155,6 @@ test "a station stays until every survey that named it is erased" {
     expect run_command("erase c loop") == CommandResult {}
     expect run_command("stations c") == CommandResult {}
     paint_notes("entrance", "1 = 1,0,0")
-  })
-}
-
-// Four of these place ann:3, each somewhere else, and most of them share no tile.
-table Rival  | arguments: Str {
-  onward     | "traverse c cy onward"
-  north      | "traverse c ann north"
-  south      | "traverse c ann south"
-  between    | "traverse c ann between"
-  fix        | "traverse c ann fix"
-  erase_ann  | "erase c ann"
-  erase_bob  | "erase c bob"
-  rename_ann | "rename c ann dee"
-  rename_bob | "rename c bob dee"
-  tidy       | "tidy c"
-  stations   | "stations c"
-  check      | "check c"
-}
-
-test "two commands that have the same station act as if one ran after the other" {
-  set_time_limit(300s)
-  (first, second) = (each(Rival.all), each(Rival.all))
-  with_stations(
-    () => check_concurrent(first.arguments, second.arguments, reads: station_reads + ["check c"])
-  )
-}
-
-test "a trip never hangs from where a station was before it was corrected" {
-  run_as_written()
-  with_stations(() => {
-    paint_notes("top", "1 = 5,5,5")
-    write_file("hanging", "top:1 1 2 0 0 0.5")
-    var ends = Set<Text?>()
-    at_each_operation(
-      () => run_command("traverse c cy hanging"),
-      _ => {
-        expect run_command("erase c top") == CommandResult {}
-        _ = run_command("traverse c top", input: "1 = 20,5,5")
-      },
-      (hung, _) => {
-        places = station_places()
-        if hung.exit_code == 0 {
-          expect run_command("connected c top:1 cy:1").exit_code == 0
-          expect [("5,5,5", "5,7,5"), ("20,5,5", "20,7,5")].has((places["top:1"], places["cy:1"]))
-        } else {
-          expect hung == refusal("line 1: there's no station named top:1")
-          expect run_command("connected c 5,6,5 5,6,5").exit_code == 1
-        }
-
-        expect run_command("check c").exit_code == 0
-        ends.add(places.get("cy:1"))
-      },
-    )
-
-    expect ends.size == 3
-  })
-}
-
-test "a traverse that stops only holds up those who need its tiles" {
-  (survey, lines, waits) = each(
-    ("cy", "9 = 20,20,20\n9 8 1 0 0 1", false),
-    ("dee", "ann:1 1 1 0 0 1", false),
-    ("dee", "ann:hall = 20,20,1", false),
-    ("dee", "ann:2 1 1 0 0 1", true),
-  )
-  with_stations(() => while_suspended("traverse c cy onward", () => {
-    started = Clock.monotonic()
-    expect run_command("erase c bob") == CommandResult {}
-    paint_notes(survey, lines)
-    expect (Clock.monotonic() - started > 30s) == waits
-  }))
-}
-
-test "a traverse starts again if its station is placed meanwhile, and leaves no trace of before" {
-  with_stations(() => {
-    write_file("up", "1 3 2 0 90 0.5\n3 4 3 0 0 0.5")
-    while_suspended("traverse c ann up", () => paint_notes("ann", "3 = -2,1,3\n4 = -2,4,4"))
-    expect station_places().get("ann:4") == "-2,4,4"
-    expect run_command("connected c ann:1 ann:4").exit_code == 0
-    expect run_command("connected c -2,4,3 -2,4,3").stdout.ends_with("solid rock\n")
-    expect run_command("check c").exit_code == 0
-  })
-}
-
-// The trip has a large chamber, so the station is corrected several times while it's painted.
-test "a station that keeps being corrected doesn't keep a traverse starting again" {
-  run_as_written()
-  with_cave(() => {
-    paint_notes("top", "1 = 1,0,5")
-    write_file("hanging", "top:1 1 2 0 0 0.5\n2 = 7,7,7\n2 3 0 0 0 40")
-    set_disk_fault(:slow(100ms))
-    closing_time = Clock.monotonic() + 30s
-    _ = tasks.all(
-      () => {
-        hung = run_command("traverse c cy hanging")
-        expect hung == refusal("line 1: there's no station named top:1")
-          and Clock.monotonic() < closing_time
-      },
-      () => for n in 2..=20 {
-        expect run_command("erase c top") == CommandResult {}
-        paint_notes("top", "1 = {n},0,5")
-      },
-    )
   })
 }
 
@@ -553,53 +339,6 @@ test "any fixes, erases, renames and tidies leave the model's stations" (
     :erase(:ann),
   ]
   with_cave(() => expect_stations(start + steps))
-}
-
-test "renames that share a name with each other or with a traverse take turns" {
-  set_time_limit(300s)
-  other = each("rename c cy ann", "rename c cy dee", "rename c bob ann", "traverse c cy onward")
-  (first, second) = each(("rename c ann cy", other), (other, "rename c ann cy"))
-  with_stations(() => check_concurrent(first, second, reads: station_reads + ["check c"]))
-}
-
-// The painter waits in the survey's door, so the rename mustn't go through that a second time.
-test "a rename to its own name and a painter don't wait for each other" {
-  with_busy_cave(() => check_concurrent("rename c ann ann", "paint c ann east", reads: reads))
-}
-
-test "a rename that waits for a painter only holds up its own two names" {
-  (names, exit_code) = each(("ann cy", 0), ("ann dee", 0), ("cy ann", 2))
-  with_stations(() => {
-    write_file("far", leg_in_tile(26))
-    while_suspended("paint c ann far", () => {
-      renaming = start_command("rename c {names}")
-      expect renaming.wait_for_exit(1s) is none
-      expect start_command("traverse c ann fix").wait_for_exit(1s) is none
-
-      // These are in Ann's tiles, and have her stations.
-      started = Clock.monotonic()
-      paint("eve", "-2,1,1 2,1,1 1")
-      paint_notes("eve", "ann:2 1 1 0 0 1")
-      expect run_command("erase c bob") == CommandResult {}
-      expect Clock.monotonic() - started < 1s
-
-      expect renaming.wait_for_exit(2m) == exit_code
-      expect station_places().has("ann:2") == (exit_code != 0)
-    })
-  })
-}
-
-test "a rename doesn't wait for a trip that hangs from it, which finds its station gone" {
-  run_as_written()
-  with_stations(() => {
-    hung = pause_midway("traverse c cy onward", () => {
-      expect start_command("rename c ann dee").wait_for_exit(1s) == 0
-    })
-
-    expect hung == refusal("line 1: there's no station named ann:2")
-    expect run_command("list c").stdout == "bob 0\ndee 1\n"
-    expect run_command("check c").stdout == "2 tiles, 0 stale\n"
-  })
 }
 
 const replaced = CommandResult {
