@@ -3,7 +3,9 @@ import tasks
 import server/scenarios {
   CommandResult, check_concurrent, run_command, set_disk_fault, start_command, write_file,
 }
-import ./caves { paint_notes, refusal, station_places, station_reads, with_cave, with_stations }
+import ./caves {
+  legs_in_tiles, paint_notes, refusal, station_places, station_reads, with_cave, with_stations,
+}
 import ./pausing { at_each_operation, pause_midway, while_suspended }
 
 with scenarios
@@ -47,6 +49,42 @@ test "a traverse starts again if its station is placed meanwhile, and leaves no 
     expect run_command("connected c ann:1 ann:4").exit_code == 0
     expect run_command("connected c -2,4,3 -2,4,3").stdout.ends_with("solid rock\n")
     expect run_command("check c").exit_code == 0
+  })
+}
+
+// The second try needs tile 4 as well as 13. The painter has 4 and waits for 13, so if the traverse
+// kept its first try's tile, each would wait for the other.
+test "a traverse that starts again lets go of its tiles first" {
+  run_as_written()
+  with_cave(() => {
+    write_file("down", "1 = 5,5,1\n1 2 0.2 0 -90 0.5")
+    write_file("both", legs_in_tiles([4, 13]))
+    while_suspended("traverse c ann down", () => {
+      paint_notes("ann", "2 = 5,5,-1")
+      painter = start_command("paint c bob both")
+      expect painter.wait_for_exit(1s) is none
+      expect painter.wait_for_exit(2m) == 0
+    })
+
+    expect run_command("list c").stdout == "ann 1\nbob 2\n"
+    expect run_command("connected c ann:1 ann:2").stdout == "connected\n"
+    expect run_command("check c").stdout == "2 tiles, 0 stale\n"
+  })
+}
+
+test "a traverse is refused if another survey's station moves meanwhile, and doesn't follow it" {
+  run_as_written()
+  with_cave(() => {
+    paint_notes("top", "1 = 5,5,5")
+    write_file("hanging", "top:1 1 2 0 0 0.5")
+    hung = pause_midway("traverse c cy hanging", () => {
+      expect run_command("erase c top") == CommandResult {}
+      paint_notes("top", "1 = 20,5,5")
+    })
+
+    expect hung == refusal("line 1: there's no station named top:1")
+    expect run_command("stations c").stdout == "top:1 20,5,5 top\n"
+    expect run_command("slice c z=5").stdout == "z = 5: solid rock\n"
   })
 }
 
