@@ -1,5 +1,6 @@
 // What a traverse paints and prints, when it's refused, and how long its stations stay.
-import server/scenarios { CommandResult, main_host, run_command }
+import server/scenarios { CommandResult, main_host, run_command, write_file }
+import /src/main { with_machine }
 import ./caves {
   entrance_notes, loop_report, paint, paint_notes, refusal, used_tiles, with_cave, with_loop,
   wrong_width,
@@ -118,5 +119,24 @@ test "a station stays until every survey that named it is erased" {
     expect run_command("erase c loop") == CommandResult {}
     expect run_command("stations c") == CommandResult {}
     paint_notes("entrance", "1 = 1,0,0")
+  })
+}
+
+test "a trip that hangs from an erased one keeps its passage, and the station that it named" {
+  with_machine(() => {
+    expect run_command("create c --from -10,-10,-10 --to 10,10,10") == CommandResult {}
+    write_file("trip.txt", "1 = 0,0,0\r\n1 2 2 090 0 0.5 # a crawl\r\nhall = 5,5,5\r\n")
+    expect run_command("traverse c a trip.txt") == CommandResult {}
+    paint_notes("b", "a:2 1 1 270 0 0.5\n1 2 1 0 +90 0.5\n")
+    expect run_command("connected c b:2 a:hall")
+      == CommandResult { exit_code: 1, stdout: "not connected: a:hall is in solid rock\n" }
+
+    expect run_command("erase c a") == CommandResult {}
+    title = "y = 0: x from 0.5 to 2.5 across, z from 1.5 to -0.5 down"
+    expect run_command("slice c y=0")
+      == CommandResult { stdout: "{title}\n#####\n#.###\n#.###\n#...#\n#####\n" }
+    paint_notes("again", "2 = 2.5,0,0\n")
+    expect run_command("rename c again a")
+      == refusal("there's already a station named a:2, in another place")
   })
 }
