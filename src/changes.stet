@@ -5,27 +5,18 @@ import bytes
 import file_details
 import io
 import ./cave { Cave, Replaced }
+import ./disk_space
 import ./editor { Editor, Held }
 import ./layout { Header }
 import ./legs { Leg }
 import ./locks
 import ./notes { Notes }
 import ./placing { Miss, Plan }
+import ./refusals { Refusal }
 import ./space { Block, Cell }
 import ./stations { Places, Station, Word }
 import ./surveys { Change, Name, Surveys }
 import ./tiles { Tile }
-
-pub type Refusal =
-  | no_legs
-  | outside(leg: Leg, header: Header)
-  | no_room(tiles: Int)
-  | vast
-  | no_survey(Name)
-  | survey_exists(Name)
-  | no_station(Text)
-  | station_exists(Text)
-  | hard_linked
 
 // The change may or may not have happened, and some of the file's blocks may never be saved again.
 pub data SyncFailed { cause: io.Error }
@@ -98,7 +89,7 @@ pub fn paint(path: Path, survey: Name, given: [Leg]) {
     fail Refusal.outside(leg, header)
   }
 
-  check_not_vast(file, header, given)
+  disk_space.check_not_vast(file, header, given)
   positions = surveys.tiles_touched(given, header.tiles())
   if positions.is_empty() { fail Refusal.no_legs }
   locks.acquire_survey(file, survey, :shared)
@@ -193,7 +184,7 @@ fn try_plan(edit editing: Editor, survey: Name, plan: Plan, known: Places) -> Bo
 
   names = Set.of(plan.stations.map(station => station.name))
   header = editing.current.header
-  check_not_vast(editing.current.file, header, plan.legs)
+  disk_space.check_not_vast(editing.current.file, header, plan.legs)
   positions = surveys.tiles_touched(plan.legs, header.tiles())
   locks.acquire_tiles(editing.current.file, header, positions)
   editing.hold_tiles(positions)
@@ -319,38 +310,15 @@ fn open_to_change(path: Path) -> io.File {
   file
 }
 
-// A paint can ask for more than the disk has. Filling the disk on the way to failing would leave no
-// room for the tidy that gets the space back.
-fn check_room(file: io.File, new_tiles: Int) {
-  if free_blocks(file) is some(free) and free < new_tiles { fail Refusal.no_room(new_tiles) }
-}
-
-// It can also ask for more tiles than memory can list. So this comes first, and refuses legs that
-// wouldn't fit even if every block that the file has were one of their tiles.
-fn check_not_vast(file: io.File, header: Header, given: [Leg]) {
-  claim if succeeds { Disk.free_space called }
-
-  free = free_blocks(file) else return
-  most = free + file_details.metadata_of(file).blocks * 512 / layout.block_size
-  if tiles.count_roughly(given, header.tiles(), most + 1) > most { fail Refusal.vast }
-  if tiles.count_touched(given, header.tiles(), most + 1) > most { fail Refusal.vast }
-}
-
-// Returns none if the disk doesn't say.
-fn free_blocks(file: io.File) -> Int? {
-  match Disk.free_space(file.handle) {
-    :ok(free) => free / layout.block_size
-    :failed(:unsupported) => none
-    :failed(reason) => fail file.error(reason)
-  }
-}
-
 // Writes these tiles with the fresh legs added to the ones that they have.
 fn carve_tiles(edit editing: Editor, positions: [Cell], fresh: [Leg]) {
   region = Block.around(positions) else return
   before = editing.current.surveys.legs_by_tile(region)
   added = surveys.legs_by_tile(fresh, region)
-  check_room(editing.current.file, positions.count(position => before.legs_in(position).is_empty()))
+  disk_space.check_room(
+    editing.current.file,
+    positions.count(position => before.legs_in(position).is_empty()),
+  )
   for position in positions {
     (old_legs, new_legs) = (before.legs_in(position), added.legs_in(position))
     var tile = editing.current.tile(position, old_legs)

@@ -3,7 +3,7 @@ import cli
 import io
 import system
 import ./cave { Cave, Replaced }
-import ./changes { Refusal, SyncFailed }
+import ./changes { SyncFailed }
 import ./drafts
 import ./health
 import ./layout { Damage, Header }
@@ -12,6 +12,7 @@ import ./locks
 import ./notes { Declination, Notes }
 import ./options { Command, Corners, End, Layer, Options, Trip, Window }
 import ./placing { Fault, Miss, Problem }
+import ./refusals { Refusal }
 import ./slices { Plane }
 import ./space { Block, Point, voxel_index }
 import ./stations { Station, Word }
@@ -217,28 +218,14 @@ fn run_on_file(command: Command) -> u8 {
   }
 }
 
-fn explain(refusal: Refusal) -> Text {
-  match refusal {
-    :no_legs => "there are no legs to paint"
-    :outside(leg, header) => "the leg from {leg.from} to {leg.to} doesn't fit in the cave, which is from {header.from} to {header.to}"
-    :no_survey(name) => "there's no survey named {name}"
-    :survey_exists(name) => "there's already a survey named {name}"
-    :no_station(name) => "there's no station named {name}"
-    :station_exists(name) => "there's already a station named {name}, in another place"
-    :hard_linked => "the cave has another hard link, which a tidy would split off as a second cave"
-    :no_room(count) => "the disk has no room for {count.with_noun("new tile", "new tiles")}"
-    :vast => "the disk has no room for so much passage, so check the widths"
-  }
-}
-
 fn explain_problem(problem: Problem) -> Text {
   match problem {
-    :unknown(name) => explain(:no_station(name))
+    :unknown(name) => refusals.explain(:no_station(name))
     :placed_elsewhere(station) => "{station.name} is already placed at {station.place}"
     :adrift(from, to) => "nothing leads to {from} or {to} from a placed station"
     :station_outside(name, header) =>
       "{name} is outside the cave, which is from {header.from} to {header.to}"
-    :leg_outside(leg, header) => explain(:outside(leg, header))
+    :leg_outside(leg, header) => refusals.explain(:outside(leg, header))
     :too_far(miss, allowed) => "{describe(miss)}, and the limit is {space.metres(allowed)} m"
   }
 }
@@ -252,7 +239,8 @@ fn main() -> u8 {
         refused,
         "cave: line {fault.line}: {system.unquoted_line(explain_problem(fault.problem))}",
       )
-      Refusal(refusal) => io.report(refused, "cave: {system.unquoted_line(explain(refusal))}")
+      Refusal(refusal) =>
+        io.report(refused, "cave: {system.unquoted_line(refusals.explain(refusal))}")
       io.Error(failure) => io.report(file_trouble, "cave: {failure}")
       Damage(damage) => io.report(file_trouble, "cave: {damage.message}")
       Replaced(_) =>

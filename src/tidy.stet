@@ -3,11 +3,11 @@ import file_details
 import io
 import unix { Metadata }
 import ./cave { Cave, Replaced }
-import ./changes { Refusal }
 import ./drafts
 import ./layout { Header }
 import ./legs { Leg }
 import ./locks
+import ./refusals { Refusal }
 import ./surveys
 import ./tiles
 
