@@ -1,25 +1,20 @@
 // The commands that change a cave in place. Each one locks its tiles, writes them, and then records
 // the change in the ledger. If it stops before that, the seals on the tiles that it wrote don't
 // match the ledger, so nobody believes them, and nothing has changed.
-import bytes
 import file_details
 import io
 import ./cave { Cave, Replaced }
 import ./disk_space
 import ./editor { Editor, Held }
-import ./layout { Header }
 import ./legs { Leg }
 import ./locks
 import ./notes { Notes }
 import ./placing { Miss, Plan }
 import ./refusals { Refusal }
-import ./space { Block, Cell }
+import ./space { Cell }
 import ./stations { Places, Station, Word }
-import ./surveys { Change, Name, Surveys }
-import ./tiles { Tile }
-
-// The change may or may not have happened, and some of the file's blocks may never be saved again.
-pub data SyncFailed { cause: io.Error }
+import ./surveys { Name, Surveys }
+import ./tiles
 
 spec fn has_locked(position: Cell) -> Bool {
   any locks.acquire_tiles(_, _, positions) returned _ { positions.has(position) }
@@ -33,11 +28,11 @@ spec fn has_entered(file: io.File) -> Bool {
 pub fn paint(path: Path, survey: Name, given: [Leg]) {
   claim before io.File.write_at(file, _, _) { has_entered(file) }
   claim before Cave.read(_) { locks.acquire_tiles returned _ }
-  claim before write_tile(_, tile, _) { has_locked(tile.position) }
-  claim if succeeds { record returned _ }
+  claim before Editor.write_tile(_, tile, _) { has_locked(tile.position) }
+  claim if succeeds { Editor.record returned _ }
 
   // What it records is all of its legs that the survey lacks.
-  claim before record(_, change) {
+  claim before Editor.record(_, change) {
     change is :paint(name, added)
       and name == survey
       and any Cave.read returned current {
@@ -72,7 +67,7 @@ pub fn paint(path: Path, survey: Name, given: [Leg]) {
     }
   }
 
-  claim before write_tile(_, _, _) { locks.acquire(_, :ledger, _) never called }
+  claim before Editor.write_tile(_, _, _) { locks.acquire(_, :ledger, _) never called }
   claim never uses Disk.lock except [
     locks.acquire,
     locks.release,
@@ -100,9 +95,9 @@ pub fn paint(path: Path, survey: Name, given: [Leg]) {
   if (current.header.from, current.header.to) != (header.from, header.to) { fail Replaced {} }
   fresh = current.surveys.unrecorded(survey, given)
   var editing = Editor(path, current, Held { names: [survey], tiles: Set.of(positions) })
-  carve_tiles(edit editing, positions, fresh)
-  take_turn(edit editing)
-  record(editing, :paint(survey, fresh))
+  editing.carve_tiles(positions, fresh)
+  editing.take_turn()
+  editing.record(:paint(survey, fresh))
 }
 
 // Stations have no locks, since a large trip would take far longer to lock them than to paint.
@@ -124,16 +119,16 @@ pub fn traverse(path: Path, trip: Notes, allowed: Int) -> List<Miss> {
   locks.acquire_survey(file, trip.survey, :shared)
   var editing = Editor(path, Cave.read(file), Held { names: [trip.survey] })
   names = trip.names()
-  var known = editing.current.surveys.places_of(names)
+  var known = editing.surveys().places_of(names)
   loop {
-    plan = placing.plan(trip, known, editing.current.header, allowed)
+    plan = placing.plan(trip, known, editing.header(), allowed)
     if try_plan(edit editing, trip.survey, plan, known) { return plan.misses }
-    locks.release_tiles(editing.current.file, editing.current.header)
+    editing.release_tiles()
 
     // Others can't keep it starting again. Its survey can't be erased meanwhile, so each of that
     // survey's stations can only go once and come once. Another survey's can only have moved by
     // leaving the cave, and then it's taken to be gone, which refuses the traverse.
-    var latest = editing.current.surveys.places_of(names)
+    var latest = editing.surveys().places_of(names)
     latest.retain(
       (name, place) => stations.is_of_survey(name, trip.survey) or known.get(name) == place
     )
@@ -143,10 +138,10 @@ pub fn traverse(path: Path, trip: Notes, allowed: Int) -> List<Miss> {
 
 // Returns false, with the cave as it was, if the plan's stations are no longer as `known`.
 fn try_plan(edit editing: Editor, survey: Name, plan: Plan, known: Places) -> Bool {
-  proved require placing.keeps(plan, known) and placing.fits(plan, editing.current.header)
+  proved require placing.keeps(plan, known) and placing.fits(plan, editing.header())
   claim identical(editing.current.file, old editing.current.file)
   claim before io.File.write_at(file, _, _) { identical(file, old editing.current.file) }
-  claim before write_tile(_, tile, _) { has_locked(tile.position) }
+  claim before Editor.write_tile(_, tile, _) { has_locked(tile.position) }
   claim before Cave.catch_up(_) { locks.acquire_tiles returned _ }
   claim before surveys.legs_by_tile(_, _) { Disk.free_space called }
   claim before locks.acquire_tiles(_, _, positions) {
@@ -156,11 +151,11 @@ fn try_plan(edit editing: Editor, survey: Name, plan: Plan, known: Places) -> Bo
   }
 
   claim if succeeds {
-    if result { record returned _ } else { record never called }
+    if result { Editor.record returned _ } else { Editor.record never called }
   }
 
   // One change has all of the plan's legs and stations that the survey lacks, and moves no station.
-  claim before record(_, change) {
+  claim before Editor.record(_, change) {
     change is :traverse(name, added, placed)
       and name == survey
       and (any Surveys.unrecorded(earlier, _, _) returned _ {
@@ -177,42 +172,44 @@ fn try_plan(edit editing: Editor, survey: Name, plan: Plan, known: Places) -> Bo
   }
 
   // It has the ledger from before its second look at it until it's recorded.
-  claim before Surveys.places_of(_, _) { Surveys.places_of.calls.size == 0 or take_turn returned _ }
-  claim before record(_, _) {
+  claim before Surveys.places_of(_, _) {
+    Surveys.places_of.calls.size == 0 or Editor.take_turn returned _
+  }
+
+  claim before Editor.record(_, _) {
     Surveys.places_of.calls.size == 2 and locks.release(_, :ledger) never called
   }
 
   names = Set.of(plan.stations.map(station => station.name))
-  header = editing.current.header
+  header = editing.header()
   disk_space.check_not_vast(editing.current.file, header, plan.legs)
   positions = surveys.tiles_touched(plan.legs, header.tiles())
-  locks.acquire_tiles(editing.current.file, header, positions)
-  editing.hold_tiles(positions)
-  if editing.current.surveys.places_of(names) != known { return false }
+  editing.acquire_tiles(positions)
+  if editing.surveys().places_of(names) != known { return false }
 
-  fresh = editing.current.surveys.unrecorded(survey, plan.legs)
-  carve_tiles(edit editing, positions, fresh)
+  fresh = editing.surveys().unrecorded(survey, plan.legs)
+  editing.carve_tiles(positions, fresh)
 
   // It keeps the ledger from this last look until it's recorded, so no station can change between.
-  take_turn(edit editing)
-  if editing.current.surveys.places_of(names) != known {
-    locks.release(editing.current.file, :ledger)
-    redraw_tiles(edit editing, positions, editing.current.surveys)
+  editing.take_turn()
+  if editing.surveys().places_of(names) != known {
+    editing.give_up_turn()
+    editing.redraw_tiles(positions, editing.surveys())
     return false
   }
 
-  named = editing.current.surveys.unnamed(survey, plan.stations)
-  record(editing, :traverse(survey, fresh, named))
+  named = editing.surveys().unnamed(survey, plan.stations)
+  editing.record(:traverse(survey, fresh, named))
   true
 }
 
 pub fn erase(path: Path, survey: Name) {
   claim before io.File.write_at(file, _, _) { has_entered(file) }
-  claim before redraw_tiles(_, _, _) {
+  claim before Editor.redraw_tiles(_, _, _) {
     after locks.acquire_tiles(_, _, _) returned _ { Cave.catch_up returned _ }
   }
 
-  claim before write_tile(_, tile, _) { has_locked(tile.position) }
+  claim before Editor.write_tile(_, tile, _) { has_locked(tile.position) }
   claim before cave.read_header(_) { locks.acquire_survey(_, survey, :exclusive) returned _ }
 
   claim before locks.acquire_tiles(_, _, _) {
@@ -220,25 +217,23 @@ pub fn erase(path: Path, survey: Name) {
   }
 
   claim before locks.release(_, lock) { lock is :door | :header }
-  claim before record(_, change) { change == :erase(survey) }
-  claim if succeeds { record returned _ }
+  claim before Editor.record(_, change) { change == :erase(survey) }
+  claim if succeeds { Editor.record returned _ }
 
   file = open_to_change(path)
   locks.acquire_survey(file, survey, :exclusive)
   var editing = Editor(path, Cave.read(file), Held { names: [survey], is_alone: true })
-  header = editing.current.header
-  positions = surveys.tiles_touched(editing.current.surveys.legs_of(survey), header.tiles())
-  locks.acquire_tiles(editing.current.file, header, positions)
-  editing.hold_tiles(positions)
-  var remaining = copy editing.current.surveys
+  positions = surveys.tiles_touched(editing.surveys().legs_of(survey), editing.header().tiles())
+  editing.acquire_tiles(positions)
+  var remaining = copy editing.surveys()
   remaining.apply(:erase(survey))
-  redraw_tiles(edit editing, positions, remaining)
+  editing.redraw_tiles(positions, remaining)
 
   // This is recorded even if there's no such survey. The erase that removed it may have stopped
   // before its last sync, and a power cut mustn't bring back a survey that's reported as gone.
-  take_turn(edit editing)
-  record(editing, :erase(survey))
-  if not editing.current.surveys.by_name.has(survey) { fail Refusal.no_survey(survey) }
+  editing.take_turn()
+  editing.record(:erase(survey))
+  if not editing.surveys().by_name.has(survey) { fail Refusal.no_survey(survey) }
 }
 
 // A seal doesn't cover the names of its legs' surveys, so a rename needs no tiles.
@@ -246,17 +241,17 @@ pub fn rename(path: Path, from: Name, to: Word) {
   claim before io.File.write_at(file, _, _) { has_entered(file) }
   claim before Cave.read(_) { locks.acquire_both_surveys(_, from, to) returned _ }
   claim before locks.release(_, lock) { lock is :door | :header }
-  claim write_tile never called
+  claim Editor.write_tile never called
 
   // It's one change, which is only refused for a reason.
-  claim record.calls.size <= 1 and if succeeds { record returned _ }
-  claim before record(_, change) {
+  claim Editor.record.calls.size <= 1 and if succeeds { Editor.record returned _ }
+  claim before Editor.record(_, change) {
     change == :rename(from, to)
       and any Cave.read returned current { may_rename(current.surveys, from, to) }
   }
 
   claim if fails Refusal(_) {
-    record never called
+    Editor.record never called
       and any Cave.read returned current { not may_rename(current.surveys, from, to) }
   }
 
@@ -271,15 +266,15 @@ pub fn rename(path: Path, from: Name, to: Word) {
   // Now neither survey can come or go, and no new station can be placed under either name. So what
   // this finds is still true in its turn at the ledger, and others needn't wait while it looks.
   var editing = Editor(path, Cave.read(file), Held { names: [from, to], is_alone: true })
-  check_rename(editing.current.surveys, from, to) catch refusal {
+  check_rename(editing.surveys(), from, to) catch refusal {
     // The reason may be this same rename, which stopped before its last sync. A power cut mustn't
     // bring back a name that's reported as gone.
-    save_header_again(edit editing)
+    editing.save_header_again()
     fail refusal
   }
 
-  take_turn(edit editing)
-  record(editing, :rename(from, to))
+  editing.take_turn()
+  editing.record(:rename(from, to))
 }
 
 spec fn may_rename(all: Surveys, from: Text, to: Text) -> Bool {
@@ -308,156 +303,4 @@ fn open_to_change(path: Path) -> io.File {
   // back the old file, without this change.
   io.sync_parent(file_details.resolve_link(path))
   file
-}
-
-// Writes these tiles with the fresh legs added to the ones that they have.
-fn carve_tiles(edit editing: Editor, positions: [Cell], fresh: [Leg]) {
-  region = Block.around(positions) else return
-  before = editing.current.surveys.legs_by_tile(region)
-  added = surveys.legs_by_tile(fresh, region)
-  disk_space.check_room(
-    editing.current.file,
-    positions.count(position => before.legs_in(position).is_empty()),
-  )
-  for position in positions {
-    (old_legs, new_legs) = (before.legs_in(position), added.legs_in(position))
-    var tile = editing.current.tile(position, old_legs)
-    tile.carve_all(new_legs)
-    write_tile(edit editing, tile, old_legs + new_legs)
-  }
-}
-
-// Writes these tiles as they are with just the remaining surveys in the cave.
-fn redraw_tiles(edit editing: Editor, positions: [Cell], remaining: Surveys) {
-  region = Block.around(positions) else return
-  after = remaining.legs_by_tile(region)
-  for position in positions {
-    write_tile(edit editing, tiles.draw(position, after.legs_in(position)), after.legs_in(position))
-  }
-}
-
-fn write_tile(edit editing: Editor, tile: Tile, touching: [Leg]) {
-  claim before io.File.write_at(_, at, block) {
-    at == (old editing).current.header.tile_at(tile.position) and block.size == layout.block_size
-  }
-
-  claim before io.File.write_at(_, _, _) { Editor.check_before_tile returned _ }
-
-  (at, block) = (editing.current.header.tile_at(tile.position), layout.encode_tile(tile, touching))
-  editing.check_before_tile(at, block)
-  editing.current.file.write_at(at, block)
-}
-
-// Waits for the ledger, and reads what others have added to it.
-fn take_turn(edit editing: Editor) {
-  claim before Cave.catch_up(_) { locks.acquire(_, :ledger, :exclusive) returned _ }
-  claim if succeeds { Cave.catch_up returned _ }
-
-  locks.acquire(editing.current.file, :ledger, :exclusive)
-  editing.catch_up()
-}
-
-// Adds the change to the ledger, in the command's turn. It has happened once the header is
-// rewritten, which has to wait until the entry is on the disk.
-fn record(editing: Editor, change: Change) {
-  claim before write_header(_, extended, _) {
-    last cave.has_header(_, header) returned true and any append_entry(_, end, entry) returned _ {
-      end == header.ledger_end()
-        and bytes.spells(entry, change)
-        and layout.is_extended(header, entry, extended)
-    }
-  }
-
-  claim after write_header(_, _, _) returned _ { io.File.sync called }
-  claim if succeeds { write_header returned _ and io.File.sync never failed }
-
-  header = editing.current.header
-  entry = bytes.encode(change)
-  append_entry(editing, header.ledger_end(), entry)
-  extended = header.extended(entry)
-  write_header(editing, extended, entry)
-  sync(editing)
-
-  // A restore may have come in the instant before that write, and then this mustn't succeed.
-  editing.check_ledger(extended, entry)
-}
-
-// Makes the recorded changes last. A sync alone wouldn't save a header whose sync has once failed.
-fn save_header_again(edit editing: Editor) {
-  // It can't undo anyone's change.
-  claim before cave.read_header(_) { locks.acquire(_, :ledger, :exclusive) returned _ }
-  claim before write_header(_, header, _) {
-    last cave.read_header returned header and locks.release(_, :ledger) never called
-  }
-
-  take_turn(edit editing)
-  size = editing.current.file.size()
-  write_header(editing, editing.current.header, [])
-  sync(editing)
-
-  // A restore may have come in the instant before that write.
-  editing.check_name()
-  if editing.current.file.size() != size { fail Replaced {} }
-  _ = cave.read_surveys(editing.current.file, editing.current.header)
-}
-
-fn append_entry(editing: Editor, end: Int, entry: [u8]) {
-  // It leaves the entries that count alone.
-  claim before io.File.write_at(_, at, _) { at >= end }
-  claim before io.File.resize(_, size) { size >= end }
-
-  // It looks for a restore before each of its changes.
-  claim before io.File.resize(_, _) { Editor.check_ledger returned _ }
-  claim before io.File.write_at(_, _, _) {
-    Editor.check_ledger returned _
-      and after io.File.resize(_, _) returned _ { Editor.check_ledger returned _ }
-  }
-
-  claim after io.File.write_at(_, _, _) returned _ { io.File.sync called }
-  claim if succeeds {
-    io.File.write_at(_, end, entry) returned _ and io.File.sync never failed
-  }
-
-  // What a failed run left is cut off, and not just written over, because a block whose sync has
-  // failed may never be saved again.
-  file = editing.current.file
-  if file.size() > end {
-    editing.check_ledger(editing.current.header, [])
-    file.resize(end)
-  }
-
-  editing.check_ledger(editing.current.header, [])
-  file.write_at(end, entry)
-  sync(editing)
-}
-
-// `entry` is what the new header adds to the ledger.
-fn write_header(editing: Editor, header: Header, entry: [u8]) {
-  claim before io.File.write_at(_, _, _) {
-    locks.acquire(_, :header, :exclusive) returned _ and locks.release never called
-  }
-
-  // It looks for a restore after its last wait.
-  claim before io.File.write_at(_, _, _) {
-    after locks.acquire(_, _, _) returned _ { Editor.check_ledger returned _ }
-  }
-
-  claim before io.File.write_at(_, at, sector) { at == 0 and Header.encode(header) returned sector }
-  claim if succeeds {
-    io.File.write_at(_, 0, _) returned _ and locks.release(_, :header) returned _
-  }
-
-  file = editing.current.file
-  locks.acquire(file, :header, :exclusive)
-  editing.check_ledger(editing.current.header, entry)
-  file.write_at(0, header.encode())
-  locks.release(file, :header)
-}
-
-fn sync(editing: Editor) {
-  editing.current.file.sync() catch cause {
-    // It fails like this if the file has been replaced, which is no fault of the disk.
-    if cause.reason is :missing { editing.check_name() }
-    fail SyncFailed { cause }
-  }
 }

@@ -1,13 +1,20 @@
-// A cave that a command is changing in place, and how it notices that a backup has been restored.
+// Every write to a cave that's changed in place, and the looks for a restore that guard them.
 //
 // `mv` gives the name to another file. `cp` keeps the file and its locks, but wipes what the
-// command has written, and may leave any ledger. So the command looks at the file just before each
-// write.
+// command has written, and may leave any ledger. So each write comes just after a look at the file.
+import bytes
 import io
 import ./cave { Cave, News, Replaced }
+import ./disk_space
 import ./layout { Header }
+import ./legs { Leg }
+import ./locks
 import ./space { Block, Cell }
-import ./surveys
+import ./surveys { Change, Surveys }
+import ./tiles { Tile }
+
+// The change may or may not have happened, and some of the file's blocks may never be saved again.
+pub data SyncFailed { cause: io.Error }
 
 // What the command has locked. If the ledger gains a change that needed any of it, the file has
 // been overwritten with a later copy of the cave.
@@ -29,16 +36,178 @@ pub fn Editor.new(path: Path, take current: Cave, take held: Held) -> Editor {
   editor
 }
 
-// Call this once these tiles are locked, in place of any that it had. Others may have changed them
-// while it waited, so it catches up first.
-pub fn Editor.hold_tiles(edit self, positions: [Cell]) {
+pub fn Editor.header(self) -> Header { @current.header }
+
+// The surveys as they were last read, without this command's change.
+pub fn Editor.surveys(self) -> read Surveys { @current.surveys }
+
+// Waits for these tiles, in place of any that it had, and reads what others did to them meanwhile.
+pub fn Editor.acquire_tiles(edit self, positions: [Cell]) {
+  locks.acquire_tiles(@current.file, @current.header, positions)
   @held.tiles.clear()
   @mark = none
   @catch_up()
   @held.tiles.extend(positions)
 }
 
-pub fn Editor.catch_up(edit self) {
+pub fn Editor.release_tiles(self) { locks.release_tiles(@current.file, @current.header) }
+
+// Writes these tiles with the fresh legs added to the ones that they have.
+pub fn Editor.carve_tiles(edit self, positions: [Cell], fresh: [Leg]) {
+  region = Block.around(positions) else return
+  before = @current.surveys.legs_by_tile(region)
+  added = surveys.legs_by_tile(fresh, region)
+  disk_space.check_room(
+    @current.file,
+    positions.count(position => before.legs_in(position).is_empty()),
+  )
+  for position in positions {
+    (old_legs, new_legs) = (before.legs_in(position), added.legs_in(position))
+    var tile = @current.tile(position, old_legs)
+    tile.carve_all(new_legs)
+    @write_tile(tile, old_legs + new_legs)
+  }
+}
+
+// Writes these tiles as they are with just the remaining surveys in the cave.
+pub fn Editor.redraw_tiles(edit self, positions: [Cell], remaining: Surveys) {
+  region = Block.around(positions) else return
+  after = remaining.legs_by_tile(region)
+  for position in positions {
+    @write_tile(tiles.draw(position, after.legs_in(position)), after.legs_in(position))
+  }
+}
+
+fn Editor.write_tile(edit self, tile: Tile, touching: [Leg]) {
+  claim before io.File.write_at(_, at, block) {
+    at == (old self).current.header.tile_at(tile.position) and block.size == layout.block_size
+  }
+
+  claim before io.File.write_at(_, _, _) { Editor.check_before_tile returned _ }
+
+  (at, block) = (@current.header.tile_at(tile.position), layout.encode_tile(tile, touching))
+  @check_before_tile(at, block)
+  @current.file.write_at(at, block)
+}
+
+// Waits for the ledger, and reads what others have added to it.
+pub fn Editor.take_turn(edit self) {
+  claim before Cave.catch_up(_) { locks.acquire(_, :ledger, :exclusive) returned _ }
+  claim if succeeds { Cave.catch_up returned _ }
+
+  locks.acquire(@current.file, :ledger, :exclusive)
+  @catch_up()
+}
+
+pub fn Editor.give_up_turn(self) { locks.release(@current.file, :ledger) }
+
+// Adds the change to the ledger, in the command's turn. It has happened once the header is
+// rewritten, which has to wait until the entry is on the disk.
+pub fn Editor.record(self, change: Change) {
+  claim before Editor.write_header(_, extended, _) {
+    last cave.has_header(_, header) returned true
+      and any Editor.append_entry(_, end, entry) returned _ {
+        end == header.ledger_end()
+          and bytes.spells(entry, change)
+          and layout.is_extended(header, entry, extended)
+      }
+  }
+
+  claim after Editor.write_header(_, _, _) returned _ { io.File.sync called }
+  claim if succeeds { Editor.write_header returned _ and io.File.sync never failed }
+
+  header = @current.header
+  entry = bytes.encode(change)
+  @append_entry(header.ledger_end(), entry)
+  extended = header.extended(entry)
+  @write_header(extended, entry)
+  @sync()
+
+  // A restore may have come in the instant before that write, and then this mustn't succeed.
+  @check_ledger(extended, entry)
+}
+
+// Makes the recorded changes last. A sync alone wouldn't save a header whose sync has once failed.
+pub fn Editor.save_header_again(edit self) {
+  // It can't undo anyone's change.
+  claim before cave.read_header(_) { locks.acquire(_, :ledger, :exclusive) returned _ }
+  claim before Editor.write_header(_, header, _) {
+    last cave.read_header returned header and locks.release(_, :ledger) never called
+  }
+
+  @take_turn()
+  size = @current.file.size()
+  @write_header(@current.header, [])
+  @sync()
+
+  // A restore may have come in the instant before that write.
+  @check_name()
+  if @current.file.size() != size { fail Replaced {} }
+  _ = cave.read_surveys(@current.file, @current.header)
+}
+
+fn Editor.append_entry(self, end: Int, entry: [u8]) {
+  // It leaves the entries that count alone.
+  claim before io.File.write_at(_, at, _) { at >= end }
+  claim before io.File.resize(_, size) { size >= end }
+
+  // It looks for a restore before each of its changes.
+  claim before io.File.resize(_, _) { Editor.check_ledger returned _ }
+  claim before io.File.write_at(_, _, _) {
+    Editor.check_ledger returned _
+      and after io.File.resize(_, _) returned _ { Editor.check_ledger returned _ }
+  }
+
+  claim after io.File.write_at(_, _, _) returned _ { io.File.sync called }
+  claim if succeeds {
+    io.File.write_at(_, end, entry) returned _ and io.File.sync never failed
+  }
+
+  // What a failed run left is cut off, and not just written over, because a block whose sync has
+  // failed may never be saved again.
+  file = @current.file
+  if file.size() > end {
+    @check_ledger(@current.header, [])
+    file.resize(end)
+  }
+
+  @check_ledger(@current.header, [])
+  file.write_at(end, entry)
+  @sync()
+}
+
+// `entry` is what the new header adds to the ledger.
+fn Editor.write_header(self, header: Header, entry: [u8]) {
+  claim before io.File.write_at(_, _, _) {
+    locks.acquire(_, :header, :exclusive) returned _ and locks.release never called
+  }
+
+  // It looks for a restore after its last wait.
+  claim before io.File.write_at(_, _, _) {
+    after locks.acquire(_, _, _) returned _ { Editor.check_ledger returned _ }
+  }
+
+  claim before io.File.write_at(_, at, sector) { at == 0 and Header.encode(header) returned sector }
+  claim if succeeds {
+    io.File.write_at(_, 0, _) returned _ and locks.release(_, :header) returned _
+  }
+
+  file = @current.file
+  locks.acquire(file, :header, :exclusive)
+  @check_ledger(@current.header, entry)
+  file.write_at(0, header.encode())
+  locks.release(file, :header)
+}
+
+fn Editor.sync(self) {
+  @current.file.sync() catch cause {
+    // It fails like this if the file has been replaced, which is no fault of the disk.
+    if cause.reason is :missing { @check_name() }
+    fail SyncFailed { cause }
+  }
+}
+
+fn Editor.catch_up(edit self) {
   @check_name()
   news = @current.catch_up()
   if @held.has_survey_of(news) or @held.has_tile_of(news) { fail Replaced {} }
@@ -59,7 +228,7 @@ fn Held.has_tile_of(self, news: News) -> Bool {
 }
 
 // Call this just before writing the block. It only takes a lock if the header has changed.
-pub fn Editor.check_before_tile(edit self, at: Int, block: [u8]) {
+fn Editor.check_before_tile(edit self, at: Int, block: [u8]) {
   is_mark = if @mark is some(mark) { mark.at == at } else { not @has_bytes(at, block) }
   if not cave.has_header(@current.file, @current.header) { @catch_up() }
   @check_mark()
@@ -68,7 +237,7 @@ pub fn Editor.check_before_tile(edit self, at: Int, block: [u8]) {
 
 // With the ledger locked, no other command can change the header, or the entry that this one has
 // added. So this fails unless the file has both.
-pub fn Editor.check_ledger(self, header: Header, entry: [u8]) {
+fn Editor.check_ledger(self, header: Header, entry: [u8]) {
   @check_name()
   if not cave.has_header(@current.file, header) { fail Replaced {} }
   @check_mark()
@@ -78,7 +247,7 @@ pub fn Editor.check_ledger(self, header: Header, entry: [u8]) {
 }
 
 // A cave that has only been moved is still the cave.
-pub fn Editor.check_name(self) {
+fn Editor.check_name(self) {
   if io.stat(@path) is some(named) and not named.is_same_file(@current.file.stat()) {
     fail Replaced {}
   }

@@ -3,8 +3,9 @@ import cli
 import io
 import system
 import ./cave { Cave, Replaced }
-import ./changes { SyncFailed }
+import ./changes
 import ./drafts
+import ./editor { Editor, SyncFailed }
 import ./health
 import ./layout { Damage, Header }
 import ./legs { Leg }
@@ -26,16 +27,16 @@ claim never uses Header.decode except [cave.read_header]
 claim never uses Disk.write_at except [
   create,
   tidy.write_copy,
-  changes.write_tile,
-  changes.append_entry,
-  changes.write_header,
+  Editor.write_tile,
+  Editor.append_entry,
+  Editor.write_header,
 ]
 
-claim never uses Disk.resize except [create, tidy.write_copy, changes.append_entry]
+claim never uses Disk.resize except [create, tidy.write_copy, Editor.append_entry]
 
 // Only a command that has the ledger locked adds to it, or rewrites the header.
-claim before changes.append_entry(_, _, _) { locks.acquire(_, :ledger, :exclusive) returned _ }
-claim before changes.write_header(_, _, _) { locks.acquire(_, :ledger, :exclusive) returned _ }
+claim before Editor.append_entry(_, _, _) { locks.acquire(_, :ledger, :exclusive) returned _ }
+claim before Editor.write_header(_, _, _) { locks.acquire(_, :ledger, :exclusive) returned _ }
 
 // No command seals a tile that isn't what its legs draw, unless it read one like that.
 claim before layout.encode_tile(tile, touching) {
@@ -43,7 +44,7 @@ claim before layout.encode_tile(tile, touching) {
 }
 
 // No paint adds a leg that's wider than 100 m.
-claim before changes.record(_, change) {
+claim before Editor.record(_, change) {
   if change is :paint(_, added) | :traverse(_, added, _) {
     every leg in added { leg.width <= 10_000 }
   }
