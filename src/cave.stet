@@ -23,14 +23,17 @@ pub fn Cave.open(path: Path) -> Cave { Cave.read(file_details.open_regular_file(
 
 pub fn Cave.read(take file: io.File) -> Cave {
   header = read_header(file)
-  all = read_surveys(file, header)
-  Cave { file, header, surveys: all }
-}
-
-pub fn read_surveys(file: io.File, header: Header) -> Surveys {
   if header.ledger_end() > file.size() { fail Damage.bad_ledger }
   ledger = file.read_exact(header.ledger_at(), header.ledger_size) else fail Damage.bad_ledger
-  header.replay(ledger)
+  Cave { file, header, surveys: header.replay(ledger) }
+}
+
+// Reads the ledger's bytes again, with any that a failed command left after them.
+pub fn Cave.read_ledger_to_end(self) -> List<u8> {
+  size = Size.of(@file.size() - @header.ledger_at()) else fail Damage.bad_ledger
+  all = @file.read_exact(@header.ledger_at(), size) else fail Damage.bad_ledger
+  @header.verify(all.first_items(@header.ledger_size))
+  all
 }
 
 // Some changes, and the legs that they added or removed.

@@ -24,10 +24,15 @@ pub data Held {
   tiles: Set<Cell> = Set(),
 }
 
-// The first tile that the command changed. Even a copy with the same ledger wipes it.
-data Mark { at: Int, block: List<u8> }
+// Some bytes that the file must still have, unless it has been overwritten.
+data Mark { at: Int, expected: List<u8> }
 
-pub type Editor { path: Path, pub readonly current: Cave, held: Held, mark: Mark? = none }
+pub type Editor {
+  path: Path,
+  pub readonly current: Cave,
+  held: Held,
+  first_tile: Mark? = none,  // the first that it changed, which even a copy of the same cave wipes
+}
 
 // The cave must have been read after the locks were taken.
 pub fn Editor.new(path: Path, take current: Cave, take held: Held) -> Editor {
@@ -45,7 +50,7 @@ pub fn Editor.surveys(self) -> read Surveys { @current.surveys }
 pub fn Editor.acquire_tiles(edit self, positions: [Cell]) {
   locks.acquire_tiles(@current.file, @current.header, positions)
   @held.tiles.clear()
-  @mark = none
+  @first_tile = none
   @catch_up()
   @held.tiles.extend(positions)
 }
@@ -120,11 +125,9 @@ pub fn Editor.record(self, change: Change) {
   entry = bytes.encode(change)
   @append_entry(header.ledger_end(), entry)
   extended = header.extended(entry)
-  @write_header(extended, entry)
-  @sync()
-
-  // A restore may have come in the instant before that write, and then this mustn't succeed.
-  @check_ledger(extended, entry)
+  added = Mark { at: header.ledger_end(), expected: entry }
+  @write_header(extended, added)
+  @finish(extended, added)
 }
 
 // Makes the recorded changes last. A sync alone wouldn't save a header whose sync has once failed.
@@ -136,14 +139,19 @@ pub fn Editor.save_header_again(edit self) {
   }
 
   @take_turn()
-  size = @current.file.size()
-  @write_header(@current.header, [])
-  @sync()
 
-  // A restore may have come in the instant before that write.
-  @check_name()
-  if @current.file.size() != size { fail Replaced {} }
-  _ = cave.read_surveys(@current.file, @current.header)
+  // It has no entry of its own for its last look to find, so that looks for the whole ledger.
+  ledger = Mark { at: @current.header.ledger_at(), expected: @current.read_ledger_to_end() }
+  @write_header(@current.header, none)
+  @finish(@current.header, ledger)
+}
+
+// Syncs the header that was just written, and takes a last look. A restore may have come in the
+// instant before that write, and then the command mustn't succeed.
+fn Editor.finish(self, header: Header, ending: Mark) {
+  @sync()
+  @check_header(header)
+  @check_ending(ending)
 }
 
 fn Editor.append_entry(self, end: Int, entry: [u8]) {
@@ -152,10 +160,10 @@ fn Editor.append_entry(self, end: Int, entry: [u8]) {
   claim before io.File.resize(_, size) { size >= end }
 
   // It looks for a restore before each of its changes.
-  claim before io.File.resize(_, _) { Editor.check_ledger returned _ }
+  claim before io.File.resize(_, _) { Editor.check_header returned _ }
   claim before io.File.write_at(_, _, _) {
-    Editor.check_ledger returned _
-      and after io.File.resize(_, _) returned _ { Editor.check_ledger returned _ }
+    Editor.check_header returned _
+      and after io.File.resize(_, _) returned _ { Editor.check_header returned _ }
   }
 
   claim after io.File.write_at(_, _, _) returned _ { io.File.sync called }
@@ -167,24 +175,26 @@ fn Editor.append_entry(self, end: Int, entry: [u8]) {
   // failed may never be saved again.
   file = @current.file
   if file.size() > end {
-    @check_ledger(@current.header, [])
+    @check_header(@current.header)
     file.resize(end)
   }
 
-  @check_ledger(@current.header, [])
+  @check_header(@current.header)
   file.write_at(end, entry)
   @sync()
 }
 
-// `entry` is what the new header adds to the ledger.
-fn Editor.write_header(self, header: Header, entry: [u8]) {
+// `entry` is what the new header adds to the ledger, if anything.
+fn Editor.write_header(self, header: Header, entry: Mark?) {
   claim before io.File.write_at(_, _, _) {
     locks.acquire(_, :header, :exclusive) returned _ and locks.release never called
   }
 
   // It looks for a restore after its last wait.
   claim before io.File.write_at(_, _, _) {
-    after locks.acquire(_, _, _) returned _ { Editor.check_ledger returned _ }
+    after locks.acquire(_, _, _) returned _ {
+      Editor.check_header returned _ and (entry is none or Editor.check_ending returned _)
+    }
   }
 
   claim before io.File.write_at(_, at, sector) { at == 0 and Header.encode(header) returned sector }
@@ -194,7 +204,8 @@ fn Editor.write_header(self, header: Header, entry: [u8]) {
 
   file = @current.file
   locks.acquire(file, :header, :exclusive)
-  @check_ledger(@current.header, entry)
+  @check_header(@current.header)
+  if entry is some(added) { @check_ending(added) }
   file.write_at(0, header.encode())
   locks.release(file, :header)
 }
@@ -229,21 +240,24 @@ fn Held.has_tile_of(self, news: News) -> Bool {
 
 // Call this just before writing the block. It only takes a lock if the header has changed.
 fn Editor.check_before_tile(edit self, at: Int, block: [u8]) {
-  is_mark = if @mark is some(mark) { mark.at == at } else { not @has_bytes(at, block) }
+  is_first = if @first_tile is some(mark) { mark.at == at } else { not @has_bytes(at, block) }
   if not cave.has_header(@current.file, @current.header) { @catch_up() }
-  @check_mark()
-  if is_mark { @mark = Mark { at, block: copy block } }
+  @check_first_tile()
+  if is_first { @first_tile = Mark { at, expected: copy block } }
 }
 
-// With the ledger locked, no other command can change the header, or the entry that this one has
-// added. So this fails unless the file has both.
-fn Editor.check_ledger(self, header: Header, entry: [u8]) {
+// With the ledger locked, no other command can change the header. So this fails unless the file has
+// this one, and still has the command's tiles.
+fn Editor.check_header(self, header: Header) {
   @check_name()
   if not cave.has_header(@current.file, header) { fail Replaced {} }
-  @check_mark()
-  if entry.is_empty() { return }
-  at = @current.header.ledger_end()
-  if @current.file.size() != at + entry.size or not @has_bytes(at, entry) { fail Replaced {} }
+  @check_first_tile()
+}
+
+// Nor can another command change how the file ends.
+fn Editor.check_ending(self, ending: Mark) {
+  if @current.file.size() != ending.at + ending.expected.size { fail Replaced {} }
+  if not @has_bytes(ending.at, ending.expected) { fail Replaced {} }
 }
 
 // A cave that has only been moved is still the cave.
@@ -253,8 +267,8 @@ fn Editor.check_name(self) {
   }
 }
 
-fn Editor.check_mark(self) {
-  if @mark is some(mark) and not @has_bytes(mark.at, mark.block) { fail Replaced {} }
+fn Editor.check_first_tile(self) {
+  if @first_tile is some(mark) and not @has_bytes(mark.at, mark.expected) { fail Replaced {} }
 }
 
 fn Editor.has_bytes(self, at: Int, expected: [u8]) -> Bool {

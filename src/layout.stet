@@ -209,6 +209,10 @@ pub fn Header.restarted(self, all: Surveys) -> (Header, List<u8>) {
   (Header { from: @from, to: @to }.extended(ledger), ledger)
 }
 
+pub fn Header.verify(self, ledger: [u8]) {
+  if crc.crc32c(0, ledger) != @ledger_checksum { fail Damage.bad_ledger }
+}
+
 pub fn Header.replay(self, ledger: [u8]) -> Surveys {
   claim every saved: Surveys {
     if is_saved(self, ledger, saved) {
@@ -220,7 +224,7 @@ pub fn Header.replay(self, ledger: [u8]) -> Surveys {
     }
   }
 
-  if crc.crc32c(0, ledger) != @ledger_checksum { fail Damage.bad_ledger }
+  @verify(ledger)
   var changes = List<Change>(), at = 0
   while at < ledger.size {
     invariant every history: History {
