@@ -94,7 +94,7 @@ pub fn paint(path: Path, survey: Name, given: [Leg]) {
   current = Cave.read(file)
   if (current.header.from, current.header.to) != (header.from, header.to) { fail Replaced {} }
   fresh = current.surveys.unrecorded(survey, given)
-  var editing = Editor(path, current, Held { names: [survey], tiles: Set.of(positions) })
+  var editing = Editor(path, current, Held { names: [survey] })
   editing.carve_tiles(positions, fresh)
   editing.take_turn()
   editing.record(:paint(survey, fresh))

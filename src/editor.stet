@@ -16,12 +16,10 @@ import ./tiles { Tile }
 // The change may or may not have happened, and some of the file's blocks may never be saved again.
 pub data SyncFailed { cause: io.Error }
 
-// What the command has locked. If the ledger gains a change that needed any of it, the file has
-// been overwritten with a later copy of the cave.
+// The surveys that the command has locked.
 pub data Held {
   names: List<Text>,
-  is_alone: Bool = false,  // whether the painters of those surveys are locked out too
-  tiles: Set<Cell> = Set(),
+  is_alone: Bool = false,  // whether their painters are locked out too
 }
 
 // Some bytes that the file must still have, unless it has been overwritten.
@@ -31,6 +29,7 @@ pub type Editor {
   path: Path,
   pub readonly current: Cave,
   held: Held,
+  rewriting: Set<Cell> = Set(),  // the tiles that it has begun to carve or redraw
   first_tile: Mark? = none,  // the first that it changed, which even a copy of the same cave wipes
 }
 
@@ -46,26 +45,27 @@ pub fn Editor.header(self) -> Header { @current.header }
 // The surveys as they were last read, without this command's change.
 pub fn Editor.surveys(self) -> read Surveys { @current.surveys }
 
-// Waits for these tiles, in place of any that it had, and reads what others did to them meanwhile.
+// Waits for these tiles, and reads what others did to them meanwhile.
 pub fn Editor.acquire_tiles(edit self, positions: [Cell]) {
   locks.acquire_tiles(@current.file, @current.header, positions)
-  @held.tiles.clear()
-  @first_tile = none
   @catch_up()
-  @held.tiles.extend(positions)
 }
 
-pub fn Editor.release_tiles(self) { locks.release_tiles(@current.file, @current.header) }
+// Others may change the tiles from now on, so that's no longer a sign of a restore.
+pub fn Editor.release_tiles(edit self) {
+  locks.release_tiles(@current.file, @current.header)
+  @rewriting.clear()
+  @first_tile = none
+}
 
 // Writes these tiles with the fresh legs added to the ones that they have.
 pub fn Editor.carve_tiles(edit self, positions: [Cell], fresh: [Leg]) {
   region = Block.around(positions) else return
+  @rewriting.extend(positions)
   before = @current.surveys.legs_by_tile(region)
   added = surveys.legs_by_tile(fresh, region)
-  disk_space.check_room(
-    @current.file,
-    positions.count(position => before.legs_in(position).is_empty()),
-  )
+  new_tiles = positions.count(position => before.legs_in(position).is_empty())
+  disk_space.check_room(@current.file, new_tiles)
   for position in positions {
     (old_legs, new_legs) = (before.legs_in(position), added.legs_in(position))
     var tile = @current.tile(position, old_legs)
@@ -77,6 +77,7 @@ pub fn Editor.carve_tiles(edit self, positions: [Cell], fresh: [Leg]) {
 // Writes these tiles as they are with just the remaining surveys in the cave.
 pub fn Editor.redraw_tiles(edit self, positions: [Cell], remaining: Surveys) {
   region = Block.around(positions) else return
+  @rewriting.extend(positions)
   after = remaining.legs_by_tile(region)
   for position in positions {
     @write_tile(tiles.draw(position, after.legs_in(position)), after.legs_in(position))
@@ -218,10 +219,12 @@ fn Editor.sync(self) {
   }
 }
 
+// If the ledger has gained a change that needed one of the command's locks, the file has been
+// overwritten with a later copy of the cave.
 fn Editor.catch_up(edit self) {
   @check_name()
   news = @current.catch_up()
-  if @held.has_survey_of(news) or @held.has_tile_of(news) { fail Replaced {} }
+  if @held.has_survey_of(news) or @has_tile_of(news) { fail Replaced {} }
 }
 
 fn Held.has_survey_of(self, news: News) -> Bool {
@@ -232,10 +235,10 @@ fn Held.has_survey_of(self, news: News) -> Bool {
   })
 }
 
-fn Held.has_tile_of(self, news: News) -> Bool {
+fn Editor.has_tile_of(self, news: News) -> Bool {
   if news.legs.is_empty() { return false }
-  region = Block.around(@tiles.keys()) else return false
-  surveys.tiles_touched(news.legs, region).any(position => @tiles.has(position))
+  region = Block.around(@rewriting.keys()) else return false
+  surveys.tiles_touched(news.legs, region).any(position => @rewriting.has(position))
 }
 
 // Call this just before writing the block. It only takes a lock if the header has changed.
