@@ -16,9 +16,6 @@ pub type Cave {
   pub readonly surveys: Surveys,
 }
 
-// Another program has changed the file, as by restoring a backup. Locks don't stop that.
-pub data Replaced {}
-
 pub fn Cave.open(path: Path) -> Cave { Cave.read(file_details.open_regular_file(path)) }
 
 pub fn Cave.read(take file: io.File) -> Cave {

@@ -3,7 +3,7 @@
 // match the ledger, so nobody believes them, and nothing has changed.
 import file_details
 import io
-import ./cave { Cave, Replaced }
+import ./cave { Cave }
 import ./disk_space
 import ./editor { Editor, Held }
 import ./legs { Leg }
@@ -11,6 +11,7 @@ import ./locks
 import ./notes { Notes }
 import ./placing { Miss, Plan }
 import ./refusals { Refusal }
+import ./replacement { Replaced }
 import ./space { Cell }
 import ./stations { Places, Station, Word }
 import ./surveys { Name, Surveys }

@@ -4,11 +4,12 @@
 // command has written, and may leave any ledger. So each write comes just after a look at the file.
 import bytes
 import io
-import ./cave { Cave, News, Replaced }
+import ./cave { Cave, News }
 import ./disk_space
 import ./layout { Header }
 import ./legs { Leg }
 import ./locks
+import ./replacement { Replaced }
 import ./space { Block, Cell }
 import ./surveys { Change, Surveys }
 import ./tiles { Tile }
@@ -263,12 +264,7 @@ fn Editor.check_ending(self, ending: Mark) {
   if not @has_bytes(ending.at, ending.expected) { fail Replaced {} }
 }
 
-// A cave that has only been moved is still the cave.
-fn Editor.check_name(self) {
-  if io.stat(@path) is some(named) and not named.is_same_file(@current.file.stat()) {
-    fail Replaced {}
-  }
-}
+fn Editor.check_name(self) { replacement.check_not_displaced(@path, @current.file) }
 
 fn Editor.check_first_tile(self) {
   if @first_tile is some(mark) and not @has_bytes(mark.at, mark.expected) { fail Replaced {} }

@@ -8,6 +8,7 @@ import system
 import tasks
 import xxh
 import ./layout { Header, block_size }
+import ./replacement
 import ./space { Cell }
 
 // Each of these is a byte of the header's block. Locking it doesn't stop reads or writes.
@@ -49,10 +50,10 @@ pub fn enter(path: Path, mode: system.Lock) -> io.File {
 
   // Once it has the room, it makes sure that the file is still the cave.
   claim if succeeds {
-    last is_still_at(path, file) returned true and identical(file, result)
+    last replacement.is_still_at(path, file) returned true and identical(file, result)
   }
 
-  claim before is_still_at(_, file) {
+  claim before replacement.is_still_at(_, file) {
     any acquire(locked, lock, _) returned _ { lock is :room and identical(locked, file) }
   }
 
@@ -63,18 +64,8 @@ pub fn enter(path: Path, mode: system.Lock) -> io.File {
     release(file, :door)
 
     // If a tidy came first, the file that was opened is no longer the cave.
-    if is_still_at(path, file) { return file }
+    if replacement.is_still_at(path, file) { return file }
   }
-}
-
-pub fn is_still_at(path: Path, file: io.File) -> Bool {
-  claim if succeeds and result {
-    last io.stat(path) returned some(named)
-      and last io.File.stat(file) returned held
-      and named.is_same_file(held)
-  }
-
-  io.stat(path) is some(named) and named.is_same_file(file.stat())
 }
 
 // A survey's painters share its lock, and an erase takes it alone, so that the survey can't grow

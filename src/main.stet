@@ -2,7 +2,7 @@
 import cli
 import io
 import system
-import ./cave { Cave, Replaced }
+import ./cave { Cave }
 import ./changes
 import ./drafts
 import ./editor { Editor, SyncFailed }
@@ -14,6 +14,7 @@ import ./notes { Declination, Notes }
 import ./options { Command, Corners, End, Layer, Options, Trip, Window }
 import ./placing { Fault, Miss, Problem }
 import ./refusals { Refusal }
+import ./replacement { Replaced }
 import ./slices { Plane }
 import ./space { Block, Point, voxel_index }
 import ./stations { Station, Word }
@@ -210,15 +211,6 @@ fn run(command: Command) -> u8 {
   0
 }
 
-// A file that's overwritten while it's read seems damaged, though the cave may be sound.
-fn run_on_file(command: Command) -> u8 {
-  before = io.stat(command.path())
-  run(command) catch Damage(damage) {
-    if io.stat(command.path()) != before { fail Replaced {} }
-    fail damage
-  }
-}
-
 fn explain_problem(problem: Problem) -> Text {
   match problem {
     :unknown(name) => refusals.explain(:no_station(name))
@@ -233,7 +225,7 @@ fn explain_problem(problem: Problem) -> Text {
 
 fn main() -> u8 {
   given = cli.read<Options>("cave") catch e { return cli.report(e) }
-  run_on_file(given.command) catch e {
+  replacement.excusing_damage(given.command.path(), () => run(given.command)) catch e {
     match e {
       BadLine(bad) => io.report(refused, "cave: line {bad.number}: {bad.message}")
       Fault(fault) => io.report(

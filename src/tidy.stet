@@ -1,13 +1,13 @@
 // Gives erased space back to the disk, by replacing the cave's file with a fresh sparse copy.
 import file_details
 import io
-import unix { Metadata }
-import ./cave { Cave, Replaced }
+import ./cave { Cave }
 import ./drafts
 import ./layout { Header }
 import ./legs { Leg }
 import ./locks
 import ./refusals { Refusal }
+import ./replacement
 import ./surveys
 import ./tiles
 
@@ -25,7 +25,7 @@ pub fn tidy(path: Path) -> Saving {
 
   // Its last look at the file comes after all of its slow work.
   claim before Disk.publish(_, _, _) {
-    after io.File.sync(_) returned _ { check_untouched returned _ }
+    after io.File.sync(_) returned _ { replacement.check_untouched returned _ }
   }
 
   claim if succeeds {
@@ -69,24 +69,12 @@ pub fn tidy(path: Path) -> Saving {
       draft.sync()
       after = file_details.metadata_of(draft).blocks
     },
-    () => check_untouched(current, path, real, before),
+    () => replacement.check_untouched(current, path, real, before),
   )
 
   // The painters have to wait until now, or they'd paint the old file.
   locks.release(current.file, :room)
   Saving { before: before.blocks * 512, after: after * 512 }
-}
-
-// Fails unless swapping the copy in at `real` would replace just the cave that was copied.
-fn check_untouched(copied: Cave, path: Path, real: Path, before: Metadata) {
-  if not locks.is_still_at(path, copied.file) { fail Replaced {} }
-  if not cave.has_header(copied.file, copied.header) { fail Replaced {} }
-  named = file_details.metadata(real, false) else fail Replaced {}
-  if (named.device, named.inode) != (before.device, before.inode) { fail Replaced {} }
-
-  // `cp` empties the file first, so one that's still at work has left it short.
-  if named.size < copied.header.ledger_end() { fail Replaced {} }
-  if named.links > 1 { fail Refusal.hard_linked }
 }
 
 // Copies the tiles that have a passage in them, and the legs of the surveys that are left.

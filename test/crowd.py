@@ -7,19 +7,10 @@ import threading
 import time
 from concurrent.futures import ThreadPoolExecutor
 
-PROGRAM = os.environ["PROGRAM"]
+from helpers import PROGRAM, attempt, run
+
 SURVEYS = 60
 LEGS = 200
-
-
-def run(*words):
-    return subprocess.run([PROGRAM, *words], capture_output=True, text=True)
-
-
-def succeed(*words):
-    result = run(*words)
-    assert result.returncode == 0, (words, result)
-    return result.stdout
 
 
 def run_and_maybe_kill(words, delay):
@@ -51,16 +42,16 @@ def keep_tidying(finished):
 
 def is_whole(n):
     """Returns whether the survey is there, and fails if just a part of it is."""
-    if run("connected", "cave", point(n, 0), point(n, LEGS)).stdout == "connected\n":
+    if attempt("connected", "cave", point(n, 0), point(n, LEGS), codes=[0, 1]).stdout == "connected\n":
         return True
     layer = f"z={n // 8 * 1.5 - 5}"
     y = n % 8 * 1.5 - 5
-    row = succeed("slice", "cave", layer, "--from", f"-1001,{y}", "--to", f"1001,{y}")
+    row = run("slice", "cave", layer, "--from", f"-1001,{y}", "--to", f"1001,{y}")
     assert set(row.splitlines()[1]) == {"#"}, f"survey {n} is half painted"
     return False
 
 
-succeed("create", "cave")
+run("create", "cave")
 dice = random.Random(0)
 delays = [dice.uniform(0, 0.02) if n % 2 else None for n in range(SURVEYS)]
 finished = threading.Event()
@@ -72,7 +63,7 @@ with ThreadPoolExecutor(7) as pool:
         finished.set()
     tidier.result()
 
-listed = succeed("list", "cave").splitlines()
+listed = run("list", "cave").splitlines()
 for n in range(SURVEYS):
     is_listed = f"s{n} {LEGS}" in listed
     assert is_listed or not succeeded[n], f"survey {n} was lost"
@@ -82,9 +73,9 @@ print(f"{succeeded.count(False)} painters were killed")
 # Painting them all again finishes the work. No painter may write over another's tile.
 with ThreadPoolExecutor(6) as pool:
     assert all(pool.map(paint, range(SURVEYS), [None] * SURVEYS))
-succeed("check", "cave")
+run("check", "cave")
 assert all(is_whole(n) for n in range(SURVEYS))
 
 # The next tidy removes a copy that a killed one left.
-succeed("tidy", "cave")
+run("tidy", "cave")
 assert [name for name in os.listdir() if not name.startswith("legs")] == ["cave"], os.listdir()

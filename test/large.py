@@ -3,16 +3,9 @@
 import math
 import os
 import random
-import subprocess
 from concurrent.futures import ThreadPoolExecutor
 
-PROGRAM = os.environ["PROGRAM"]
-
-
-def run(*words, legs="", code=0):
-    result = subprocess.run([PROGRAM, *words], input=legs, capture_output=True, text=True)
-    assert result.returncode == code, (words, result.returncode, result.stderr)
-    return result.stdout
+from helpers import run
 
 
 def text(point):
@@ -40,8 +33,8 @@ for _ in range(200):
 
 run("create", "cave")
 with ThreadPoolExecutor(4) as pool:
-    list(pool.map(lambda n: run("paint", "cave", f"s{n}", legs=surveys[n]), range(200)))
-run("paint", "cave", "island", legs="7900,7900,1900 7910,7900,1900 2")
+    list(pool.map(lambda n: run("paint", "cave", f"s{n}", input=surveys[n]), range(200)))
+run("paint", "cave", "island", input="7900,7900,1900 7910,7900,1900 2")
 assert len(run("list", "cave").splitlines()) == 201
 assert run("check", "cave").endswith(" 0 stale\n")
 assert run("connected", "cave", "0,0,0", text(stations[-1])) == "connected\n"

@@ -1,31 +1,17 @@
 #!/usr/bin/env python3
 """Renames every trip of a cave of 100,000 legs, with no tidy, and times the commands that follow."""
 import os
-import resource
 import subprocess
 
-PROGRAM = os.environ["PROGRAM"]
+from helpers import cpu_seconds, run
+
 TRIPS = int(os.environ.get("TRIPS", 200))  # slow/many_renames.sh has 2,000.
 LEGS = 100_000 // TRIPS
 SAMPLES = 20
 
 
-def run(*words, lines=""):
-    return subprocess.run([PROGRAM, *words], input=lines, capture_output=True, text=True, check=True).stdout
-
-
-def cpu_seconds(*words, lines=""):
-    def used():
-        usage = resource.getrusage(resource.RUSAGE_CHILDREN)
-        return usage.ru_utime + usage.ru_stime
-
-    before = used()
-    run(*words, lines=lines)
-    return used() - before
-
-
 def paint(cave):
-    return cpu_seconds("paint", cave, "extra", lines="0,0,900 6,0,900 1")
+    return cpu_seconds("paint", cave, "extra", input="0,0,900 6,0,900 1")
 
 
 def rename(cave, n):
@@ -35,7 +21,7 @@ def rename(cave, n):
 run("create", "cave")
 for n in range(TRIPS):
     chain = "".join(f"{step} {step + 1} 2 0 0 1\n" for step in range(LEGS))
-    run("traverse", "cave", f"trip{n}", lines=f"0 = {n * 3 - 3000},0,0\n{chain}")
+    run("traverse", "cave", f"trip{n}", input=f"0 = {n * 3 - 3000},0,0\n{chain}")
 stations = run("stations", "cave")
 subprocess.run(["cp", "--sparse=always", "cave", "first"], check=True)
 subprocess.run(["sync", "first"], check=True)

@@ -9,14 +9,7 @@ import threading
 import time
 from concurrent.futures import ThreadPoolExecutor
 
-PROGRAM = os.environ["PROGRAM"]
-
-
-def run(*words, legs="", code=0):
-    command = [PROGRAM, *words]
-    result = subprocess.run(command, input=legs, capture_output=True, text=True, timeout=60)
-    assert result.returncode == code, (words, result)
-    return result.stdout
+from helpers import PROGRAM, run
 
 
 def passages(z, width):
@@ -24,7 +17,7 @@ def passages(z, width):
 
 
 run("create", "cave")
-run("paint", "cave", "old", legs=passages(3, 1))
+run("paint", "cave", "old", input=passages(3, 1))
 with open("wider", "w") as file:
     file.write(passages(3, 10))
 
@@ -43,7 +36,7 @@ try:
     check = subprocess.Popen([PROGRAM, "check", "cave"], stdout=subprocess.PIPE, text=True)
     time.sleep(1)
     for z in (-300, 300):
-        run("paint", "cave", "trip", legs=f"0,0,{z} 6,0,{z} 1")
+        run("paint", "cave", "trip", input=f"0,0,{z} 6,0,{z} 1")
         run("erase", "cave", "trip")
     assert check.poll() is None
 finally:
@@ -60,12 +53,12 @@ def north(n, width):
 
 def keep_painting(n):
     for trip in itertools.takewhile(lambda _: not finished.is_set(), itertools.count()):
-        run("paint", "cave", f"s{n}", legs=north(n, 2 + trip % 3))
+        run("paint", "cave", f"s{n}", input=north(n, 2 + trip % 3))
         if trip % 3 == 2:
             run("erase", "cave", f"s{n}")
 
 
-run("paint", "cave", "old", legs="".join(north(n, 1) for n in range(4)))
+run("paint", "cave", "old", input="".join(north(n, 1) for n in range(4)))
 line = run("check", "cave", code=1)
 finished = threading.Event()
 with ThreadPoolExecutor(4) as pool:

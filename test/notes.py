@@ -3,27 +3,10 @@
 import math
 import os
 import random
-import resource
-import subprocess
 
-PROGRAM = os.environ["PROGRAM"]
+from helpers import cpu_seconds, run
+
 LEGS = 100_000
-
-
-def run(*words, lines=(), code=0):
-    result = subprocess.run([PROGRAM, *words], input="".join(lines), capture_output=True, text=True)
-    assert result.returncode == code, (words, result.returncode, result.stderr)
-    return result.stdout
-
-
-def cpu_seconds(*words, lines):
-    def used():
-        usage = resource.getrusage(resource.RUSAGE_CHILDREN)
-        return usage.ru_utime + usage.ru_stime
-
-    before = used()
-    assert run(*words, lines=lines) == ""
-    return used() - before
 
 
 def text(point):
@@ -54,21 +37,21 @@ dice.shuffle(legs)
 
 run("create", "painted")
 run("create", "cave")
-painting = cpu_seconds("paint", "painted", "long", lines=legs)
-traversing = cpu_seconds("traverse", "cave", "long", lines=notes)
+painting = cpu_seconds("paint", "painted", "long", input="".join(legs))
+traversing = cpu_seconds("traverse", "cave", "long", input="".join(notes))
 print(f"the paint took {painting:.1f} s, and the traverse {traversing:.1f} s")
 assert traversing < 2 * painting
 assert run("slice", "cave", "z=0") == run("slice", "painted", "z=0")
 assert run("check", "cave") == run("check", "painted")
 
 listing = "".join(sorted(f"long:{name} {text(place)} long\n" for name, place in zip(names, places)))
-assert run("traverse", "cave", "long", lines=notes) == ""
+assert run("traverse", "cave", "long", input="".join(notes)) == ""
 run("tidy", "cave")
 assert run("list", "cave") == f"long {LEGS}\n"
 assert run("stations", "cave") == listing
 assert run("connected", "cave", f"long:{names[0]}", f"long:{names[-1]}") == "connected\n"
 
-renaming = cpu_seconds("rename", "cave", "long", "main", lines=[])
+renaming = cpu_seconds("rename", "cave", "long", "main")
 print(f"the rename took {renaming:.2f} s")
 assert renaming < painting / 10
 assert run("list", "cave") == f"main {LEGS}\n"

@@ -7,17 +7,14 @@ import signal
 import subprocess
 import time
 
-PROGRAM = os.environ["PROGRAM"]
+from helpers import PROGRAM, run
+
 REPLACED = (3, "cave: the cave's file was replaced, moved or removed meanwhile\n")
 RESTORES = ["cp --sparse=always backup cave", "mv backup cave", "mv cave other; mv backup cave"]
 
 
 def shell(line):
     subprocess.run(line, shell=True, check=True)
-
-
-def run(*words, lines=""):
-    return subprocess.run([PROGRAM, *words], input=lines, capture_output=True, text=True, check=True).stdout
 
 
 def start(*words):
@@ -55,10 +52,10 @@ def stop_while_copying():
 
 run("create", "saved")
 NO_LEDGER = os.path.getsize("saved")
-run("traverse", "saved", "entrance", lines="1 = 0,0,0\n1 2 6 90 0 1")
+run("traverse", "saved", "entrance", input="1 = 0,0,0\n1 2 6 90 0 1")
 shell("cp --sparse=always saved small; cp --sparse=always saved large")
-run("paint", "small", "main", lines="0,9,0 6,9,0 1")
-run("paint", "large", "main", lines="-7000,0,0 7000,0,0 20")
+run("paint", "small", "main", input="0,9,0 6,9,0 1")
+run("paint", "large", "main", input="-7000,0,0 7000,0,0 20")
 shell("printf '0,9,0 6,9,0 1\n6,9,0 90,9,0 1' >legs; echo 'entrance:2 1 90 0 0 1' >notes")
 
 # Each change waits for its turn at the ledger, which this keeps until the restore is done.

@@ -8,7 +8,8 @@ import subprocess
 import sys
 import time
 
-PROGRAM = os.environ["PROGRAM"]
+from helpers import PROGRAM, run
+
 FREE = shutil.disk_usage(".").free
 SECONDS = 10 + FREE / 20e9  # It has to count until the disk would be full.
 MEGABYTES = 200
@@ -37,7 +38,7 @@ if FREE > 1e12:
     sys.exit()
 
 corners = ["--from", "-15000,-15000,-7000", "--to", "15000,15000,7000"]
-subprocess.run([PROGRAM, "create", "cave", *corners], check=True)
+run("create", "cave", *corners)
 
 # The width is in millimetres by mistake.
 TOO_WIDE = b"line 1: a width must be from 0.01 to 100 metres"

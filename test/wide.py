@@ -1,24 +1,20 @@
 #!/usr/bin/env python3
 """No new leg is wider than 100 m, and a cave that already has one keeps it."""
 import hashlib
-import os
-import subprocess
 
-PROGRAM = os.environ["PROGRAM"]
+from helpers import attempt, run
 
 
-def run(*words, legs="", code=0):
-    result = subprocess.run([PROGRAM, *words], input=legs, capture_output=True, text=True)
-    assert result.returncode == code, (words, result)
-    return result.stderr if code == 2 else result.stdout
+def refusal(*words, input):
+    return attempt(*words, input=input, codes=[2]).stderr
 
 
 run("create", "hill")
-run("paint", "hill", "pair", legs="0,0,0 6,0,0 1\n0,40,0 6,40,0 1\n")
-assert "line 2" in run("paint", "hill", "pair", legs="6,0,0 6,40,0 1\n6,0,0 9,0,0 150\n", code=2)
+run("paint", "hill", "pair", input="0,0,0 6,0,0 1\n0,40,0 6,40,0 1\n")
+assert "line 2" in refusal("paint", "hill", "pair", input="6,0,0 6,40,0 1\n6,0,0 9,0,0 150\n")
 assert run("connected", "hill", "0,0,0", "0,40,0", code=1) == "not connected\n"
-assert "width" in run("paint", "hill", "hall", legs="0,0,-200 0,0,-200 100.01\n", code=2)
-run("paint", "hill", "hall", legs="0,0,-200 0,0,-200 100\n")
+assert "width" in refusal("paint", "hill", "hall", input="0,0,-200 0,0,-200 100.01\n")
+run("paint", "hill", "hall", input="0,0,-200 0,0,-200 100\n")
 assert run("slice", "hill", "z=-200", "--from", "49,-0.5", "--to", "51,0.5") == (
     "z = -200: x from 49 to 51 across, y from 0.5 to -0.5 down\n..###\n...##\n..###\n"
 )
@@ -58,8 +54,8 @@ assert wall() == "...##"
 run("connected", "old", "0,0,0", "0,80,0", code=1)
 
 # Paints cross the wide leg, in another survey and in its own.
-run("paint", "old", "link", legs="6,60,0 6,80,0 1\n")
-run("paint", "old", "pair", legs="80,0,0 84.5,0,0 0.5\n")
+run("paint", "old", "link", input="6,60,0 6,80,0 1\n")
+run("paint", "old", "pair", input="80,0,0 84.5,0,0 0.5\n")
 assert run("check", "old") == "788 tiles, 0 stale\n"
 run("tidy", "old")
 run("connected", "old", "0,0,0", "0,80,0")
