@@ -1,6 +1,7 @@
 // Survey legs, and the voxels that each one opens.
 part legs_proofs, legs_walk
 
+import ./lines
 import ./space { Block, Cell, Point, max_distance, voxel_size }
 
 // A saved leg may be this wide, because caves from before `max_new_width` have to go on opening.
@@ -19,8 +20,6 @@ pub data Leg { from: Point, to: Point, width: Width }
 const min_painted_width = 87
 
 pub table Mistake | message: Literal {
-  not_utf8        | "the line isn't UTF-8"
-  lone_cr         | "a line must end with LF or CR LF, and not with CR alone"
   bad_shape       | "expected two points and a width, as in 0,0,0 12.5,3,-1 2"
   bad_point       | "a point must be X,Y,Z in metres, with at most two decimals and within 100 km of 0"
   bad_width       | "a width must be from 0.01 to 100 metres, with at most two decimals"
@@ -30,7 +29,7 @@ pub table Mistake | message: Literal {
 pub fn read_line(line: [u8]) -> Leg? {
   claim if succeeds and result is some(leg) { leg.width <= max_new_width }
 
-  words = words_of(line)
+  words = lines.words_of(line)
   if words.is_empty() { return none }
   [from, to, width] = words else fail Mistake.bad_shape
   centimetres = read_width(width)
@@ -39,28 +38,6 @@ pub fn read_line(line: [u8]) -> Leg? {
     to: Point.read(to) else fail Mistake.bad_point,
     width: centimetres,
   }
-}
-
-// Returns the words that come before any comment.
-pub fn words_of(line: [u8]) -> List<Str> {
-  if trimmed(line).has('\r') { fail Mistake.lone_cr }  // A comment would hide the legs after it.
-  (content, _) = line.cut('#')
-  text = trimmed(content).utf8() else fail Mistake.not_utf8
-  if text.is_blank() { [] } else { text.words().list() }
-}
-
-const byte_order_mark = "\u{feff}"
-
-// Drops spaces and byte order marks from both ends. Joining files leaves their marks at the start
-// of a line, or at the end of one that had no ending.
-fn trimmed(text: [u8]) -> [u8] {
-  var rest = text.trim()
-  while (rest.strip_prefix(byte_order_mark) else rest.strip_suffix(byte_order_mark))
-      is some(shorter) {
-    rest = shorter.trim()
-  }
-
-  rest
 }
 
 pub fn read_width(text: Str) -> NewWidth {

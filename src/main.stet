@@ -9,6 +9,7 @@ import ./editor { Editor, SyncFailed }
 import ./health
 import ./layout { Damage, Header }
 import ./legs { Leg }
+import ./lines
 import ./locks
 import ./notes { Declination, Notes }
 import ./options { Command, Corners, End, Layer, Options, Trip, Window }
@@ -76,34 +77,35 @@ fn create(path: Path, corners: Corners) {
 
 // Reads standard input if there's no file. This finishes before anything is locked, so a slow pipe
 // holds up nobody.
+fn read_lines(file: Path?, add: fn(Int, [u8]) fails lines.Mistake | legs.Mistake | notes.Mistake) {
+  var number = 0
+  io.reader_or_stdin(file).each_line(line => {
+    number += 1
+    add(number, line) catch e {
+      message = match e {
+        lines.Mistake(mistake) => mistake.message
+        legs.Mistake(mistake) => mistake.message
+        notes.Mistake(mistake) => mistake.message
+      }
+
+      fail BadLine { number, message }
+    }
+  })
+}
+
 fn read_legs(file: Path?) -> List<Leg> {
   claim if succeeds {
     every leg in result { leg.width <= legs.max_new_width }
   }
 
-  var all = List<Leg>(), number = 0
-  io.reader_or_stdin(file).each_line(line => {
-    number += 1
-    leg = legs.read_line(line) catch mistake { fail BadLine { number, message: mistake.message } }
-    if leg is some(found) { all.push(found) }
-  })
-
+  var all = List<Leg>()
+  read_lines(file, (_, line) => if legs.read_line(line) is some(leg) { all.push(leg) })
   all
 }
 
-// The same goes for notes.
 fn read_notes(file: Path?, survey: Word, declination: Declination) -> Notes {
-  var trip = Notes { survey }, number = 0
-  io.reader_or_stdin(file).each_line(line => {
-    number += 1
-    trip.add_line(number, line, declination) catch e {
-      match e {
-        legs.Mistake(mistake) => fail BadLine { number, message: mistake.message }
-        notes.Mistake(mistake) => fail BadLine { number, message: mistake.message }
-      }
-    }
-  })
-
+  var trip = Notes { survey }
+  read_lines(file, (number, line) => trip.add_line(number, line, declination))
   trip
 }
 
@@ -118,8 +120,8 @@ fn change<T, E>(path: Path, work: fn() -> T fails E | SyncFailed) -> T {
 
 fn print_line(line: Str) { io.with_stdout(add => add("{line}\n")) }
 
-fn print_lines(lines: [Text]) {
-  io.with_stdout(add => for line in lines { add("{line}\n") })
+fn print_lines(all: [Text]) {
+  io.with_stdout(add => for line in all { add("{line}\n") })
 }
 
 fn traverse(path: Path, survey: Word, input: Path?, given: Trip) {
@@ -184,10 +186,10 @@ fn list_stations(path: Path) {
     for station in survey.stations { named_by.get_or_insert(station, Set()).add(name) }
   }
 
-  lines = named_by.map(
+  listing = named_by.map(
     (station, names) => "{station.name} {station.place} {names.keys().sorted().join(" ")}"
   )
-  print_lines(lines.sorted())
+  print_lines(listing.sorted())
 }
 
 fn run(command: Command) -> u8 {

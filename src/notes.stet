@@ -1,5 +1,6 @@
 // A trip's notes: fixed stations, and legs that were measured with a tape, a compass and a clino.
 import ./legs { NewWidth }
+import ./lines
 import ./space { Point }
 import ./stations { Station, Word }
 
@@ -32,7 +33,7 @@ pub table Mistake | message: Literal {
 }
 
 pub fn Notes.add_line(edit self, number: Int, line: [u8], declination: Declination) {
-  match legs.words_of(line) {
+  match lines.words_of(line) {
     [] => {}
     [station, "=", point] => {
       name = full_name(@survey, station)

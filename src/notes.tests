@@ -53,8 +53,8 @@ test "a wrong line is refused for what's wrong with it" {
   }
 
   expect read("1 = 0,0") fails legs.Mistake.bad_point
-  expect read("1 = 0,0,0 # top\r1 2 1 0 0 1") fails legs.Mistake.lone_cr
-  expect read([0xff]) fails legs.Mistake.not_utf8
+  expect read("1 = 0,0,0 # top\r1 2 1 0 0 1") fails lines.Mistake.lone_cr
+  expect read([0xff]) fails lines.Mistake.not_utf8
 }
 
 test "a compass turns clockwise from north, and a clino points upward" {
