@@ -13,7 +13,7 @@ import ./placing { Miss, Plan }
 import ./refusals { Refusal }
 import ./replacement { Replaced }
 import ./space { Cell }
-import ./stations { Places, Station, Word }
+import ./stations { NewWord, Places, Station }
 import ./surveys { Name, Surveys }
 import ./tiles
 
@@ -238,7 +238,7 @@ pub fn erase(path: Path, survey: Name) {
 }
 
 // A seal doesn't cover the names of its legs' surveys, so a rename needs no tiles.
-pub fn rename(path: Path, from: Name, to: Word) {
+pub fn rename(path: Path, from: Name, to: NewWord) {
   claim before io.File.write_at(file, _, _) { has_entered(file) }
   claim before Cave.read(_) { locks.acquire_both_surveys(_, from, to) returned _ }
   claim before locks.release(_, lock) { lock is :door | :header }

@@ -18,7 +18,7 @@ import ./refusals { Refusal }
 import ./replacement { Replaced }
 import ./slices { Plane }
 import ./space { Block, Point, voxel_index }
-import ./stations { Station, Word }
+import ./stations { NewWord, Station }
 import ./tidy
 import ./tiles
 
@@ -103,7 +103,7 @@ fn read_legs(file: Path?) -> List<Leg> {
   all
 }
 
-fn read_notes(file: Path?, survey: Word, declination: Declination) -> Notes {
+fn read_notes(file: Path?, survey: NewWord, declination: Declination) -> Notes {
   var trip = Notes { survey }
   read_lines(file, (number, line) => trip.add_line(number, line, declination))
   trip
@@ -124,7 +124,7 @@ fn print_lines(all: [Text]) {
   io.with_stdout(add => for line in all { add("{line}\n") })
 }
 
-fn traverse(path: Path, survey: Word, input: Path?, given: Trip) {
+fn traverse(path: Path, survey: NewWord, input: Path?, given: Trip) {
   trip = read_notes(input, survey, given.declination.hundredths)
   misses = change(path, () => changes.traverse(path, trip, given.allow.centimetres))
   print_lines(misses.map(miss => "line {miss.line}: {describe(miss)}"))

@@ -2,7 +2,7 @@
 import ./legs { NewWidth }
 import ./lines
 import ./space { Point }
-import ./stations { Station, Word }
+import ./stations { NewWord, Station }
 
 // Lengths are in centimetres, and angles are in hundredths of a degree.
 pub type Tape = Int where 0 <= it <= 100_000
@@ -20,7 +20,7 @@ pub data Fix { line: Int, station: Station }
 pub data Shot { line: Int, from: Text, to: Text, offset: Offset, width: NewWidth }
 
 // Both lists are in the order of the lines.
-pub data Notes { survey: Word, fixes: List<Fix> = [], shots: List<Shot> = [] }
+pub data Notes { survey: NewWord, fixes: List<Fix> = [], shots: List<Shot> = [] }
 
 pub table Mistake | message: Literal {
   bad_shape       | "expected STATION = X,Y,Z or FROM TO TAPE COMPASS CLINO WIDTH"
@@ -63,10 +63,11 @@ pub fn Notes.names(self) -> Set<Text> {
 }
 
 fn full_name(survey: Str, word: Str) -> Text {
-  if stations.has_format_character(word) { fail Mistake.hidden_in_name }
-  if stations.is_word(word) { return "{survey}:{word}" }
-  if not stations.is_full_name(word) { fail Mistake.bad_name }
-  word
+  if stations.is_new_word(word) { return "{survey}:{word}" }
+  if stations.is_new_full_name(word) { return word }
+
+  // Nobody could see what's wrong with such a name, so it has its own message.
+  fail if stations.has_format_character(word) { Mistake.hidden_in_name } else { Mistake.bad_name }
 }
 
 fn read_offset(tape: Str, compass: Str, clino: Str, declination: Declination) -> Offset {

@@ -2,7 +2,7 @@
 import cli
 import ./notes { Declination }
 import ./space { Axis, Coordinate, Point, read_coordinate, read_hundredths }
-import ./stations { Word }
+import ./stations { NewWord }
 import ./surveys { Name }
 
 // Keeps a voxel cave survey in one sparse file. All lengths are in metres.
@@ -13,10 +13,10 @@ pub type Command =
   // add legs, each a line of X,Y,Z X,Y,Z WIDTH
   | paint(cave: cli.File, survey: Name, legs: cli.File?)
   // add a trip's notes, each a line of STATION = X,Y,Z or FROM TO TAPE COMPASS CLINO WIDTH
-  | traverse(cave: cli.File, survey: Word, notes: cli.File?, Trip)
+  | traverse(cave: cli.File, survey: NewWord, notes: cli.File?, Trip)
   | erase(cave: cli.File, survey: Name)  // remove a survey, and keep what others measured
   // give a survey a new name, in its stations too
-  | rename(cave: cli.File, old: Name, new: Word)
+  | rename(cave: cli.File, old: Name, new: NewWord)
   | slice(cave: cli.File, plane: Layer, Window)  // print a layer, with # for rock and . for passage
   // say whether passage joins two points, each X,Y,Z or SURVEY:STATION
   | connected(cave: cli.File, from: End, to: End)

@@ -14,23 +14,29 @@ pub spec fn agree(these: [Station], others: [Station]) -> Bool {
   every a in these, b in others { a.name != b.name or a.place == b.place }
 }
 
-// A name to give a survey that has stations.
-pub type Word = Text
-  where is_word(it) and not has_format_character(it),
-    "must be one word, with no , : = # or control characters, or format ones such as a soft hyphen"
-
-// These don't show, so they'd make two names of what seems to be one. A cave may already have them.
-pub fn has_format_character(text: Str) -> Bool {
-  text.chars.any(c => unicode.category(c) is :format)
-}
-
-// Whether it can be either part of a station's full name.
-pub fn is_word(text: Str) -> Bool {
+// Whether it can be either part of a station's full name, in a cave that any build saved.
+fn is_word(text: Str) -> Bool {
   surveys.is_name(text) and not text.bytes.any(byte => byte is ',' | ':' | '=' | '#')
 }
 
 pub fn is_full_name(text: Str) -> Bool {
   text.cut(':') is (survey, some(own)) and is_word(survey) and is_word(own)
+}
+
+// Either part of a name that notes or a rename give now.
+pub type NewWord = Text
+  where is_new_word(it),
+    "must be one word, with no , : = # or control characters, or format ones such as a soft hyphen"
+
+pub fn is_new_word(text: Str) -> Bool { is_word(text) and not has_format_character(text) }
+
+pub fn is_new_full_name(text: Str) -> Bool {
+  text.cut(':') is (survey, some(own)) and is_new_word(survey) and is_new_word(own)
+}
+
+// These don't show, so they'd make two names of what seems to be one.
+pub fn has_format_character(text: Str) -> Bool {
+  text.chars.any(c => unicode.category(c) is :format)
 }
 
 pub fn is_of_survey(full_name: Str, survey: Str) -> Bool { full_name.cut(':').0 == survey }
