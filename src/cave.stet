@@ -7,7 +7,8 @@ import ./layout { Damage, Header }
 import ./legs { Leg }
 import ./locks
 import ./space { Cell, Point }
-import ./surveys { Change, LegsByTile, Surveys, is_index_of, is_passage, is_within }
+import ./surveys { Change, Surveys, is_passage, is_within }
+import ./tile_index { LegsByTile, is_index_of }
 import ./tiles { Tile }
 
 pub type Cave {
@@ -117,7 +118,7 @@ pub fn Cave.connection(self, from: Point, to: Point) -> Connection {
         == not (is_passage(@surveys, from.voxel()) and is_passage(@surveys, to.voxel()))
   }
 
-  index = @surveys.legs_by_tile(@header.tiles())
+  index = tile_index.of_surveys(@surveys, @header.tiles())
   if not @is_open(index, from.voxel()) { return :in_rock(from) }
   if not @is_open(index, to.voxel()) { return :in_rock(to) }
   var search = Flood(from.voxel(), to.voxel())

@@ -15,6 +15,7 @@ import ./replacement { Replaced }
 import ./space { Cell }
 import ./stations { NewWord, Places, Station }
 import ./surveys { Name, Surveys }
+import ./tile_index
 import ./tiles
 
 spec fn has_locked(position: Cell) -> Bool {
@@ -51,7 +52,7 @@ pub fn paint(path: Path, survey: Name, given: [Leg]) {
   claim if fails Refusal.outside(leg, header) { given.has(leg) and not header.has_room_for(leg) }
 
   // A list of tiles can be too large for memory, so the disk's room has to come first.
-  claim before surveys.legs_by_tile(_, _) { Disk.free_space called }
+  claim before tile_index.of_legs(_, _) { Disk.free_space called }
 
   // Until its last step, it only keeps other painters out of the tiles that its legs touch.
   claim before locks.enter(_, mode) { mode is :shared }
@@ -86,7 +87,7 @@ pub fn paint(path: Path, survey: Name, given: [Leg]) {
   }
 
   disk_space.check_not_vast(file, header, given)
-  positions = surveys.tiles_touched(given, header.tiles())
+  positions = tile_index.tiles_touched(given, header.tiles())
   if positions.is_empty() { fail Refusal.no_legs }
   locks.acquire_survey(file, survey, :shared)
   locks.acquire_tiles(file, header, positions)
@@ -144,7 +145,7 @@ fn try_plan(edit editing: Editor, survey: Name, plan: Plan, known: Places) -> Bo
   claim before io.File.write_at(file, _, _) { identical(file, old editing.current.file) }
   claim before Editor.write_tile(_, tile, _) { has_locked(tile.position) }
   claim before Cave.catch_up(_) { locks.acquire_tiles returned _ }
-  claim before surveys.legs_by_tile(_, _) { Disk.free_space called }
+  claim before tile_index.of_legs(_, _) { Disk.free_space called }
   claim before locks.acquire_tiles(_, _, positions) {
     every position in positions {
       any leg in plan.legs { tiles.touches(leg, position) }
@@ -184,7 +185,7 @@ fn try_plan(edit editing: Editor, survey: Name, plan: Plan, known: Places) -> Bo
   names = Set.of(plan.stations.map(station => station.name))
   header = editing.header()
   disk_space.check_not_vast(editing.current.file, header, plan.legs)
-  positions = surveys.tiles_touched(plan.legs, header.tiles())
+  positions = tile_index.tiles_touched(plan.legs, header.tiles())
   editing.acquire_tiles(positions)
   if editing.surveys().places_of(names) != known { return false }
 
@@ -224,7 +225,7 @@ pub fn erase(path: Path, survey: Name) {
   file = open_to_change(path)
   locks.acquire_survey(file, survey, :exclusive)
   var editing = Editor(path, Cave.read(file), Held { names: [survey], is_alone: true })
-  positions = surveys.tiles_touched(editing.surveys().legs_of(survey), editing.header().tiles())
+  positions = tile_index.tiles_touched(editing.surveys().legs_of(survey), editing.header().tiles())
   editing.acquire_tiles(positions)
   var remaining = copy editing.surveys()
   remaining.apply(:erase(survey))

@@ -12,6 +12,7 @@ import ./locks
 import ./replacement { Replaced }
 import ./space { Block, Cell }
 import ./surveys { Change, Surveys }
+import ./tile_index
 import ./tiles { Tile }
 
 // The change may or may not have happened, and some of the file's blocks may never be saved again.
@@ -63,8 +64,8 @@ pub fn Editor.release_tiles(edit self) {
 pub fn Editor.carve_tiles(edit self, positions: [Cell], fresh: [Leg]) {
   region = Block.around(positions) else return
   @rewriting.extend(positions)
-  before = @current.surveys.legs_by_tile(region)
-  added = surveys.legs_by_tile(fresh, region)
+  before = tile_index.of_surveys(@current.surveys, region)
+  added = tile_index.of_legs(fresh, region)
   new_tiles = positions.count(position => before.legs_in(position).is_empty())
   disk_space.check_room(@current.file, new_tiles)
   for position in positions {
@@ -79,7 +80,7 @@ pub fn Editor.carve_tiles(edit self, positions: [Cell], fresh: [Leg]) {
 pub fn Editor.redraw_tiles(edit self, positions: [Cell], remaining: Surveys) {
   region = Block.around(positions) else return
   @rewriting.extend(positions)
-  after = remaining.legs_by_tile(region)
+  after = tile_index.of_surveys(remaining, region)
   for position in positions {
     @write_tile(tiles.draw(position, after.legs_in(position)), after.legs_in(position))
   }
@@ -239,7 +240,7 @@ fn Held.has_survey_of(self, news: News) -> Bool {
 fn Editor.has_tile_of(self, news: News) -> Bool {
   if news.legs.is_empty() { return false }
   region = Block.around(@rewriting.keys()) else return false
-  surveys.tiles_touched(news.legs, region).any(position => @rewriting.has(position))
+  tile_index.tiles_touched(news.legs, region).any(position => @rewriting.has(position))
 }
 
 // Call this just before writing the block. It only takes a lock if the header has changed.

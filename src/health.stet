@@ -5,7 +5,7 @@
 import ./cave { Cave }
 import ./locks
 import ./space { Cell }
-import ./surveys { LegsByTile }
+import ./tile_index { LegsByTile }
 import ./tiles { Tile }
 
 // How many tiles have a passage, and how many of those aren't stored as the ledger says.
@@ -24,7 +24,7 @@ pub fn check(path: Path) -> Health {
   claim before Disk.lock(_, _, _, mode) { mode is :unlock or locks.holds_none() }
 
   current = Cave.open(path)
-  index = current.surveys.legs_by_tile(current.header.tiles())
+  index = tile_index.of_surveys(current.surveys, current.header.tiles())
   positions = index.positions()
   var inspection = Inspection { current, index }
   for position in positions { inspection.examine(position) }
@@ -51,7 +51,7 @@ fn Inspection.examine(edit self, position: Cell) {
   if @stored(position) == drawn or @stored_at_rest(position) == drawn { return }
 
   // One paint clears all of its tiles here, so steady painters aren't waited for tile by tile.
-  @rewritten.extend(surveys.tiles_touched(@current.catch_up().legs, @current.header.tiles()))
+  @rewritten.extend(tile_index.tiles_touched(@current.catch_up().legs, @current.header.tiles()))
   if not @rewritten.has(position) { @stale.add(position) }
 }
 
@@ -78,7 +78,7 @@ fn Inspection.health(self) -> Health {
   positions = if @rewritten.is_empty() {
     @index.positions()
   } else {
-    @current.surveys.legs_by_tile(@current.header.tiles()).positions()
+    tile_index.of_surveys(@current.surveys, @current.header.tiles()).positions()
   }
 
   Health { tiles: positions.size, stale: @stale.difference(@rewritten).size }

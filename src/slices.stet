@@ -2,7 +2,7 @@
 import io
 import ./cave { Cave }
 import ./space { Axis, Block, Cell, metres, voxel_size }
-import ./surveys { LegsByTile }
+import ./tile_index { LegsByTile }
 import ./tiles
 
 // The layer of voxels whose index on `axis` is `index`.
@@ -28,7 +28,7 @@ pub fn Plane.voxel(self, right: space.Index, up: space.Index) -> Cell {
 pub fn print(current: Cave, plane: Plane, window: Block?, add: fn([u8]) fails io.Error) {
   far = space.voxel_index(space.max_distance)
   wanted = tiles.covering(window else Block.between(plane.voxel(-far, -far), plane.voxel(far, far)))
-  index = current.surveys.legs_by_tile(wanted)
+  index = tile_index.of_surveys(current.surveys, wanted)
   title = "{plane.axis} = {place(plane.index)}"
   shown = (window else frame(current, index, plane)) else {
     add("{title}: solid rock\n")

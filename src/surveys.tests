@@ -1,4 +1,5 @@
 import ./model { leg }
+import ./tile_index
 
 test "a leg that two surveys measured stays in its tile until both are erased" {
   (shared, own) = (leg("2,2,2 5,2,2 1"), leg("20,2,2 25,2,2 1"))
@@ -7,12 +8,12 @@ test "a leg that two surveys measured stays in its tile until both are erased" {
   var surveys = Surveys.new()
   surveys.apply(:paint("ann", [shared, own]))
   surveys.apply(:paint("bob", [shared]))
-  expect surveys.legs_by_tile(within).legs_in(second) == [own]
+  expect tile_index.of_surveys(surveys, within).legs_in(second) == [own]
 
   surveys.apply(:erase("ann"))
-  expect surveys.legs_by_tile(within).positions() == [first]
+  expect tile_index.of_surveys(surveys, within).positions() == [first]
   surveys.apply(:erase("bob"))
-  expect surveys.legs_by_tile(within).positions().is_empty()
+  expect tile_index.of_surveys(surveys, within).positions().is_empty()
 }
 
 test "a survey records each leg once" {

@@ -9,6 +9,7 @@ import ./locks
 import ./refusals { Refusal }
 import ./replacement
 import ./surveys
+import ./tile_index
 import ./tiles
 
 // The space that the file took on the disk, in bytes.
@@ -108,7 +109,7 @@ fn write_copy(current: Cave, draft: io.File) {
   draft.resize(header.ledger_at())
   draft.write_at(0, header.encode())
 
-  index = current.surveys.legs_by_tile(header.tiles())
+  index = tile_index.of_surveys(current.surveys, header.tiles())
   for position in index.positions().sorted_by(position => header.tile_at(position)) {
     touching = index.legs_in(position)
     draft.write_at(
