@@ -18,7 +18,7 @@ import ./refusals { Refusal }
 import ./replacement { Replaced }
 import ./slices { Plane }
 import ./space { Block, Point, voxel_index }
-import ./stations { NewWord, Station }
+import ./stations { NewWord }
 import ./tidy
 import ./tiles
 
@@ -181,14 +181,9 @@ fn list(path: Path) {
 }
 
 fn list_stations(path: Path) {
-  var named_by = Map<Station, Set<Text>>()
-  for name, survey in Cave.open(path).surveys.by_name {
-    for station in survey.stations { named_by.get_or_insert(station, Set()).add(name) }
-  }
-
-  listing = named_by.map(
-    (station, names) => "{station.name} {station.place} {names.keys().sorted().join(" ")}"
-  )
+  listing = Cave.open(path).surveys
+    .named_by()
+    .map((station, names) => "{station.name} {station.place} {names.keys().sorted().join(" ")}")
   print_lines(listing.sorted())
 }
 

@@ -20,7 +20,10 @@ pub type Change =
 pub Change is Bytes { is_saved = true }
 
 // A survey has its own copy of each station that its notes named, so a station stays until the last
-// of those surveys is erased. It may have one twice, if a rename made two into one.
+// of those surveys is erased.
+//
+// It may have one twice, if it named both `OLD:X` and `NEW:X` before a rename. Merging those would
+// slow every reading of the ledger, and only a listing can tell, so `Surveys.named_by` does it.
 pub data Survey { legs: List<Leg> = [], stations: List<Station> = [] }
 
 // A leg and its backsight count as one. Both are kept, since the seals of their tiles cover both.
@@ -169,13 +172,9 @@ pub fn Surveys.apply(edit self, change: Change) {
   }
 
   match change {
-    :paint(survey, added) => @by_name.get_or_insert(survey, Survey {}).legs.extend(added)
+    :paint(survey, added) => @add(survey, Survey { legs: added })
+    :traverse(survey, added, named) => @add(survey, Survey { legs: added, stations: named })
     :erase(survey) => { _ = @by_name.swap_remove(survey) }
-    :traverse(survey, added, named) => {
-      edit grown = @by_name.get_or_insert(survey, Survey {})
-      grown.legs.extend(added)
-      grown.stations.extend(named)
-    }
     :rename(from, to) => {
       @move_survey(from, to)
       @rename_stations(from, to)
@@ -238,10 +237,7 @@ fn Survey.rename_stations(edit self, from: Str, to: Str) {
       == any earlier in old @stations { stations.is_renamed(earlier, from, to, station) }
   }
 
-  if not @names_any_of(from) { return }
-
-  // An erased survey may have left stations under the new name, and then two can become one.
-  may_merge = @names_any_of(to)
+  if not @stations.any(station => stations.is_of_survey(station.name, from)) { return }
   spec before = @stations
   for done, edit station in @stations {
     invariant every at in 0..done { stations.is_renamed(before[at], from, to, @stations[at]) }
@@ -253,12 +249,16 @@ fn Survey.rename_stations(edit self, from: Str, to: Str) {
     @stations.has(station)
       == any earlier in before { stations.is_renamed(earlier, from, to, station) }
   }
-
-  if may_merge { @stations = Set.of(@stations).keys() }
 }
 
-fn Survey.names_any_of(self, survey: Str) -> Bool {
-  @stations.any(station => stations.is_of_survey(station.name, survey))
+// Returns each station once, with the surveys that name it.
+pub fn Surveys.named_by(self) -> Map<Station, Set<Text>> {
+  var named_by = Map<Station, Set<Text>>()
+  for name, survey in @by_name {
+    for station in survey.stations { named_by.get_or_insert(station, Set()).add(name) }
+  }
+
+  named_by
 }
 
 // Returns the legs that the survey doesn't have yet, each once. So it's harmless to repeat a paint.

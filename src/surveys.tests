@@ -54,14 +54,16 @@ test "a rename moves a survey, and renames just its stations, whoever named them
   ])
 }
 
-test "a survey that named a station under both names has it once after a rename" {
+test "a survey that named a station under both names is listed for it once after a rename" {
   var surveys = Surveys.new()
   for name in ["ann", "bob"] {
     surveys.apply(:traverse(name, [], at_origin(["ann:1", "cy:1"])))
   }
 
   surveys.apply(:rename("ann", "cy"))
-  for name in ["cy", "bob"] { expect surveys.by_name[name].stations == at_origin(["cy:1"]) }
+  named_by = surveys.named_by()
+  expect named_by.keys() == at_origin(["cy:1"])
+  expect named_by.values()[0].keys().sorted() == ["bob", "cy"]
 }
 
 expect is_name("höhle-2") and ["", "a b", "a\n"].all(text => not is_name(text))

@@ -55,16 +55,6 @@ pub fn of_legs(all: [Leg], within: Block) -> LegsByTile {
   index
 }
 
-// Returns the positions of the tiles in `within` that any of these legs touch.
-pub fn tiles_touched(all: [Leg], within: Block) -> List<Cell> {
-  claim every position: Cell {
-    result.has(position)
-      == (within.has(position) and any leg in all { tiles.touches(leg, position) })
-  }
-
-  of_legs(all, within).positions()
-}
-
 // The same, for the legs of every survey.
 pub fn of_surveys(measured: Surveys, within: Block) -> LegsByTile {
   claim every position: Cell, leg: Leg {
@@ -87,4 +77,14 @@ pub fn of_surveys(measured: Surveys, within: Block) -> LegsByTile {
   }
 
   index
+}
+
+// Returns the positions of the tiles in `within` that any of these legs touch.
+pub fn tiles_touched(all: [Leg], within: Block) -> List<Cell> {
+  claim every position: Cell {
+    result.has(position)
+      == (within.has(position) and any leg in all { tiles.touches(leg, position) })
+  }
+
+  of_legs(all, within).positions()
 }
