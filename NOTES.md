@@ -36,9 +36,12 @@ None.
 - A byte order mark is ignored anywhere before a line's first word or after its last, which is where
   it lands if the page before has no final line ending.
 - In notes, the `=` that fixes a station has a space on each side.
-- Coordinates are within 100 km of 0. A declination and `--allow` have at most two decimals.
-- `paint` takes any one word as a survey's name. That name, and a station in `connected`, may have a
-  format character. A rename leaves any that's in a station's own name.
+- Coordinates are within 100 km of 0. Angles have at most two decimals, as lengths do.
+- A format character is any of Unicode's category Cf. Names that merely look alike still differ, as
+  do a Latin and a Cyrillic `a`, or an `é` that's one character and one that's two.
+- `paint` takes any one word as a survey's name. That name, the survey that's erased or renamed, and
+  a station in `connected` may have a format character. A rename leaves any that's in a station's own
+  name.
 
 ### Changes
 - If `create` is given one corner, the other is the default. The corners can't be changed later.
@@ -48,14 +51,19 @@ None.
   Two legs of a survey that have the same places and width count as one, whatever their stations.
 - A leg may fill the cave's outermost voxels. It's outside once its painted width reaches as far as
   the centres of the next layer. A station is only outside if its voxel is.
+- `paint` and `traverse` may add to the same survey.
 - Fixing another survey's station counts as naming it.
-- Notes with several faults are refused for one of them.
+- Notes that fix a station outside the cave are refused. Notes with several faults are refused for
+  one of them.
 - A traverse that finds one of its stations placed, erased or renamed by another command, while it's
   running, starts again from the cave as it is then. If that's another survey's station, it's
   refused, even if the station has since come back somewhere else.
 - Erasing a survey that isn't there is refused.
-- A rename takes along each station `OLD:X`, even one that an earlier, erased survey OLD left. If
-  there's no survey OLD, that's what its refusal says, whether or not there's a survey NEW.
+- A rename takes along each station `OLD:X`, even one that an earlier, erased survey OLD left. OLD is
+  then free for another survey.
+- An erased survey NEW may have left a station `NEW:X`, which another survey still names. If `OLD:X`
+  is in the same place, a rename makes them one station. If it's elsewhere, the rename is refused.
+- If there's no survey OLD, that's what a rename's refusal says, whether or not there's a survey NEW.
 
 ### Questions
 - A point in rock, or outside the cave, is connected to nothing, not even itself.
@@ -69,6 +77,9 @@ None.
 - Commands wait for locks for as long as it takes. New painters queue behind a tidy that's waiting,
   so tidies aren't to be run without a pause. They also queue behind an erase or a rename of their
   own survey.
+- A rename waits for those who are changing OLD or NEW. It doesn't wait for another survey's traverse
+  that names `OLD:X`, which is refused if the rename finishes first.
+- `slice` and `connected` don't wait for a paint or a tidy to finish.
 - A paint or an erase locks only its own tiles, however many there are, and keeps those that it has
   while it waits for the next.
 - A command that's suspended in its turn at the ledger, or while it reads the header, holds up every
@@ -76,9 +87,15 @@ None.
 
 ### Trouble with files
 - If the file changed while a command ran, the command says that it was replaced, and not that it's
-  damaged.
+  damaged. One that was half copied before the command began is reported as damaged.
+- A change carries on in a cave that has only been moved. If a restore finishes before it's recorded,
+  and it exits with 3, it has recorded nothing.
+- If the file is replaced, overwritten with a different cave, moved or removed while a tidy copies
+  it, the tidy exits with 3, and leaves that name alone and no copy behind.
 - A tidy follows a symbolic link, keeps the file's permissions, and is refused if the file has a
-  second hard link. It removes the hidden copy that a killed tidy left.
+  second hard link, even one that's made while it copies. It removes the hidden copy that a killed
+  tidy left.
+- Once a cave is tidied, a build from before `rename` can read it again, whatever was renamed.
 - After a failed sync, a change tries a tidy before it reports the failure.
 - A command whose reader closes the pipe ends quietly with 141. If `--help` can't be written, the
   exit code is 101.
